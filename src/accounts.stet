@@ -1,0 +1,41 @@
+// Clerks add accounts for litigants, lawyers and other clerks, and hand out their tokens.
+import json { Json }
+import sql { Row }
+import server/auth
+import server/db { Page, Tx }
+import server/http { Created, MaybeStaff, Staff }
+import server/owned
+import server/row
+import server/row_ids { Id }
+import server/verbs { Verbs }
+import ./access { Accounts, Role }
+
+pub fn add_routes(edit router: http.Router<Text>) {
+  router.change("POST /accounts", add_account)
+  router.read("GET /accounts", list_accounts)
+
+  // A token is never stored, so a retry can't be sent the same one. It gets a new one.
+  router.change("POST /accounts/:id/token", replace_token, key: :ignored)
+}
+
+type Name = Text where 1 <= it.char_count() <= 200 and not it.is_blank()
+
+data NewAccount is Json { name: Name, role: Role }
+data Account is Json, Row { id: Id<Accounts>, name: Text, role: Role }
+
+fn add_account(clerk: Staff<Text>, edit tx: Tx, new: NewAccount) -> Created<Account> {
+  Created(row.required(tx.execute_one<Account>("""
+    insert into {access.accounts(clerk)} (name, role) values ({new.name}, {new.role}) returning *
+    """)))
+}
+
+fn list_accounts(user: MaybeStaff<Text>, paging: owned.Wanted<100>) -> Page<Account> {
+  db.page<Account>(access.visible_accounts(user), "id", paging.page())
+}
+
+// The account's last token stops working.
+fn replace_token(clerk: Staff<Text>, edit tx: Tx, id: Int) -> http.Response {
+  token = auth.new_token()
+  tx.must_change("update {access.accounts(clerk)} set token_hash = {token.hash} where id = {id}")
+  http.json_with_token(201, "token", token)
+}

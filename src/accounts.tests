@@ -1,0 +1,27 @@
+import keys
+import server/scenarios { anonymous }
+import ./court { add_lawyer, add_litigant, clerk, with_server }
+
+with scenarios
+with Keys, keys.KeyChecks = court.test_keys()
+
+test "only clerks hand out tokens, and a new token ends the last one" {
+  with_server(() => {
+    lee = add_lawyer("lee")
+    expect lee.client.get("/accounts").status() == 200
+    expect anonymous().get("/accounts").status() == 401
+    expect lee.client.post("/accounts", `{"name":"me","role":"clerk"}`).status() == 403
+    expect lee.client.post("/accounts/{lee.id}/token", "").status() == 403
+    expect clerk().post("/accounts/{lee.id}/token", "").status() == 201
+    expect lee.client.get("/accounts").status() == 401
+  })
+}
+
+test "clerks see every account, and others only their own" {
+  with_server(() => {
+    (_, ann) = (add_lawyer("lee"), add_litigant("ann"))
+    expect clerk().get("/accounts").int_at("items.size") == 3
+    expect ann.client.get("/accounts").json_at("items")
+      == `[{"id":3,"name":"ann","role":"litigant"}]`
+  })
+}
