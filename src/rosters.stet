@@ -1,0 +1,80 @@
+// Everyone who takes part in one case, and the changes that a clerk may make to that.
+import ./parties { Handover, Party, Side }
+
+pub const max_parties = 1000
+
+pub type Refusal =
+  | no_such_party
+  | already_a_party
+  | too_many_parties
+  | opposing_sides
+  | not_counsel
+  | already_counsel
+  | own_counsel
+  | party_dismissed
+
+pub type Roster {
+  // The side of everyone who has ever been a party or counsel. Those who have left are still here,
+  // because they may have been in that side's private room.
+  pub readonly sides: Map<Int, Side> = Map(),
+  pub readonly parties: Map<Int, Party> = Map(),
+}
+  claim every id, party in @parties { party.id == id and is_on_its_side(party, @sides) }
+
+  // Nobody ever changes sides.
+  claim every method {
+    every person, side in old @sides { @sides.get(person) == side }
+  }
+
+fn is_on_its_side(party: Party, sides: Map<Int, Side>) -> Bool {
+  sides.get(party.person) == party.side
+    and party.lawyers.all(lawyer => sides.get(lawyer) == party.side)
+}
+
+fn Roster.opposes(self, person: Int, side: Side) -> Bool {
+  @sides.get(person) is some(known) and known != side
+}
+
+pub fn Roster.add_party(edit self, id: Int, person: Int, side: Side) {
+  require not @parties.has(id)
+
+  if @opposes(person, side) { fail Refusal.opposing_sides }
+  if @parties.any((_, party) => party.is_active and party.person == person) {
+    fail Refusal.already_a_party
+  }
+
+  if @parties.size >= max_parties { fail Refusal.too_many_parties }
+  @sides[person] = side
+  @parties[id] = Party(id, person, side)
+}
+
+// Returns the ids of the parties that this lawyer represents.
+pub fn Roster.clients_of(self, lawyer: Int) -> List<Int> {
+  @parties.filter_map((id, party) => if party.lawyers.has(lawyer) { id } else { none })
+}
+
+fn Roster.refusal(self, party: Party, handover: Handover) -> Refusal? {
+  if not party.is_active { return :party_dismissed }
+  if handover.outgoing is some(outgoing) and not party.lawyers.has(outgoing) { return :not_counsel }
+
+  incoming = try handover.incoming
+  if @opposes(incoming, party.side) { return :opposing_sides }
+  if incoming == party.person { return :own_counsel }
+  if handover.outgoing is none and party.lawyers.has(incoming) { return :already_counsel }
+  none
+}
+
+pub fn Roster.hand_over(edit self, party_id: Int, handover: Handover) {
+  // A lawyer who leaves one party still represents the others.
+  claim every other: Int {
+    if other != party_id { @parties.get(other) == (old @parties).get(other) }
+  }
+
+  claim if fails { identical(self, old self) }
+
+  party = @parties.get(party_id) else fail Refusal.no_such_party
+  if @refusal(party, handover) is some(refusal) { fail refusal }
+
+  if handover.incoming is some(lawyer) { @sides[lawyer] = party.side }
+  @parties[party_id].hand_over(handover)
+}
