@@ -37,6 +37,10 @@ pub fn sign_in(request: http.SignInRequest, admin_token: keys.Key) -> auth.SignI
   })
 }
 
+pub fn account_id(user: MaybeStaff<Text>) -> Int {
+  user.caller.id.to_int() else panic("sign_in only gives out the ids of accounts")
+}
+
 // ## Accounts
 
 pub type Accounts {}
@@ -59,4 +63,57 @@ pub fn accounts(clerk: Staff<Text>) -> sql.Writable<Accounts, sql.Everyone> {
 pub fn visible_accounts(user: MaybeStaff<Text>) -> sql.Rows<Accounts> {
   if user.staff is some(clerk) { return accounts(clerk).read_only() }
   Accounts.readable(user.caller.owner())
+}
+
+// ## Cases
+
+pub type Cases {}
+Cases is tables.Shared { name = "court_case" }
+
+pub Cases is row_ids.Table {
+  Key = Int
+  fn column() -> row_ids.Column { Cases.whole().ids_in("id") }
+}
+
+pub type Members {}
+Members is tables.Shared { name = "case_member" }
+
+pub type Parties {}
+
+Parties is tables.Shared {
+  name = "party"
+  fixed = ["case_id", "person_id", "side"]
+}
+
+pub fn cases(_: Staff<Text>) -> sql.Writable<Cases, sql.Everyone> { Cases.rows() }
+pub fn members(_: Staff<Text>) -> sql.Writable<Members, sql.Everyone> { Members.rows() }
+pub fn parties(_: Staff<Text>) -> sql.Writable<Parties, sql.Everyone> { Parties.rows() }
+
+// A case is seen by clerks, by its parties, and by their lawyers until they leave it.
+pub fn visible_cases(user: MaybeStaff<Text>) -> sql.Rows<Cases> {
+  if user.staff is not none { return Cases.rows().read_only() }
+  me = account_id(user)
+  Cases.rows().read_only().where("""
+    id in (
+      select party.case_id from {Members.rows()} join {Parties.rows()} using (case_id)
+      where case_member.account_id = {me}
+        and (party.person_id = {me} or {me} = any(party.lawyer_ids)))
+    """)
+}
+
+pub fn visible_parties(user: MaybeStaff<Text>, case_id: Int) -> sql.Rows<Parties> {
+  Parties.rows().read_only().where("""
+    case_id = {case_id}
+      and exists (select 1 from {visible_cases(user)} where court_case.id = {case_id})
+    """)
+}
+
+pub data Person is Json, Row { id: Int, name: Text }
+
+// Whoever sees a case sees the names of those who have taken part in it.
+pub fn visible_people(user: MaybeStaff<Text>, case_id: Int) -> sql.Rows<Person> {
+  Accounts.whole().any_owner_read<Person>("""
+    id in (select case_member.account_id from {Members.rows()} where case_member.case_id = {case_id})
+      and exists (select 1 from {visible_cases(user)} where court_case.id = {case_id})
+    """)
 }

@@ -1,4 +1,5 @@
 // Clerks add accounts for litigants, lawyers and other clerks, and hand out their tokens.
+import error
 import json { Json }
 import sql { Row }
 import server/auth
@@ -38,4 +39,13 @@ fn replace_token(clerk: Staff<Text>, edit tx: Tx, id: Int) -> http.Response {
   token = auth.new_token()
   tx.must_change("update {access.accounts(clerk)} set token_hash = {token.hash} where id = {id}")
   http.json_with_token(201, "token", token)
+}
+
+// Fails with 400 unless the account that a request names in `field` has one of these roles.
+pub fn check_role(edit tx: Tx, clerk: Staff<Text>, field: Str, id: Int, allowed: [Role]) {
+  found = tx.one<Role>("select role from {access.accounts(clerk)} where id = {id}")
+  role = error.check_field(field, found, "there's no such account")
+  if not allowed.has(role) {
+    fail error.with_field(error.bad_request("that account has the wrong role"), field)
+  }
 }

@@ -2,7 +2,7 @@
 import json
 import keys { FakeKeys }
 import server/db { Schema }
-import server/scenarios { TestClient, as_user }
+import server/scenarios { Reply, TestClient, as_user }
 import server/test_db
 import ./database
 import ./main
@@ -32,3 +32,17 @@ fn add_person(name: Str, role: Str) -> Person {
 
 pub fn add_lawyer(name: Str) -> Person { add_person(name, "lawyer") }
 pub fn add_litigant(name: Str) -> Person { add_person(name, "litigant") }
+
+pub fn new_case(number: Str) -> Int {
+  body = json.object().put("number", number).put("title", "Case {number}").finish()
+  clerk().post("/cases", body).int_at("id")
+}
+
+pub fn post_party(case_id: Int, person_id: Int, side: Str) -> Reply {
+  body = json.object().put("person_id", person_id).put("side", side).finish()
+  clerk().post("/cases/{case_id}/parties", body)
+}
+
+pub fn new_party(case_id: Int, person: Person, side: Str) -> Int {
+  post_party(case_id, person.id, side).int_at("id")
+}

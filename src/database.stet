@@ -1,5 +1,6 @@
 // The tables, and the rules that the database keeps whichever route writes to them.
 import server/db
+import server/db_rules
 import server/idempotency_sql
 
 pub type Migrations {}
@@ -22,5 +23,38 @@ pub Migrations is db.Schema {
         insert into account (name, role) values ('admin', 'clerk')
         """,
     ),
+    db.step(
+      "create_case",
+      """
+        create table court_case (
+          id bigserial primary key,
+          number text not null unique,
+          title text not null);
+
+        -- Everyone who has been a party or counsel, each on one side.
+        create table case_member (
+          case_id bigint not null references court_case,
+          account_id bigint not null references account,
+          side text not null check (side in ('plaintiff', 'defendant')),
+          primary key (case_id, account_id),
+          unique (account_id, case_id, side));
+
+        create table party (
+          id bigserial primary key,
+          case_id bigint not null,
+          person_id bigint not null,
+          side text not null,
+          is_active boolean not null,
+          lawyer_ids bigint[] not null,
+          recipient_id bigint not null,
+          unique (case_id, id),
+          foreign key (person_id, case_id, side) references case_member (account_id, case_id, side),
+          constraint has_recipient check (
+            recipient_id = any(lawyer_ids)
+              or (cardinality(lawyer_ids) = 0 and recipient_id = person_id)))
+        """,
+    ),
+    db_rules.on_update("side_is_final", "case_member", "false"),
+    db_rules.on_delete("side_is_kept", "case_member", "false"),
   ]
 }

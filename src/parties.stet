@@ -22,6 +22,12 @@ pub type Party {
   // Notices go to one of its own lawyers, or to the party itself if it has none.
   claim if @lawyers.is_empty() { @recipient == @person } else { @lawyers.has(@recipient) }
 
+pub Party is Row {
+  person as "person_id"
+  lawyers as "lawyer_ids"
+  recipient as "recipient_id"
+}
+
 pub fn Party.new(id: Int, person: Int, side: Side) -> Party {
   Party { id, person, side, is_active: true, lawyers: [], recipient: person }
 }

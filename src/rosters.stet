@@ -31,6 +31,12 @@ fn is_on_its_side(party: Party, sides: Map<Int, Side>) -> Bool {
     and party.lawyers.all(lawyer => sides.get(lawyer) == party.side)
 }
 
+// Returns none if what was stored breaks the roster's rules.
+pub fn Roster.restore(sides: Map<Int, Side>, parties: Map<Int, Party>) -> Roster? {
+  if not parties.all((id, party) => party.id == id and is_on_its_side(party, sides)) { return none }
+  Roster { sides, parties }
+}
+
 fn Roster.opposes(self, person: Int, side: Side) -> Bool {
   @sides.get(person) is some(known) and known != side
 }

@@ -1,0 +1,67 @@
+// Loads a case's roster, and saves it. Every change to a roster goes through `change`.
+import error
+import sql { Row }
+import server/db { Tx }
+import server/http { Staff }
+import ./access
+import ./parties { Party, Side }
+import ./rosters { Refusal, Roster }
+
+data MemberRow is Row { case_id: Int, account_id: Int, side: Side }
+data PartyRow is Row { case_id: Int, party: Party }
+
+// Fails with 404 if there's no such case.
+pub fn load(edit tx: Tx, clerk: Staff<Text>, case_id: Int) -> Roster {
+  _ = error.found(tx.one<Int>("select id from {access.cases(clerk)} where id = {case_id}"))
+  members = tx.all<MemberRow>(
+    "select * from {access.members(clerk)} where case_id = {case_id} order by account_id"
+  )
+  stored =
+    tx.all<Party>("select * from {access.parties(clerk)} where case_id = {case_id} order by id")
+
+  sides = Map.of(members, member => (member.account_id, member.side))
+  Roster.restore(sides, Map.of(stored, party => (party.id, party)))
+    else fail error.other("case {case_id} has someone on the wrong side")
+}
+
+// Applies `apply` to the case's roster, saves the difference, and returns the new roster.
+pub fn change(
+  edit tx: Tx,
+  clerk: Staff<Text>,
+  case_id: Int,
+  apply: fn(edit Roster) fails Refusal,
+) -> Roster {
+  before = load(edit tx, clerk, case_id)
+  var after = copy before
+  apply(edit after) catch refusal { fail as_error(case_id, refusal) }
+
+  for account_id, side in after.sides {
+    if before.sides.has(account_id) { continue }
+    tx.insert(access.members(clerk), MemberRow { case_id, account_id, side })
+  }
+
+  for id, party in after.parties {
+    if before.parties.get(id) is some(earlier) {
+      tx.save(access.parties(clerk), earlier, party)
+    } else {
+      tx.insert(access.parties(clerk), PartyRow { case_id, party })
+    }
+  }
+
+  after
+}
+
+fn as_error(case_id: Int, refusal: Refusal) -> error.Error {
+  reason: error.Sentence = match refusal {
+    :no_such_party => "case {case_id} has no such party"
+    :already_a_party => "that person is already a party to case {case_id}"
+    :too_many_parties => "case {case_id} can't have any more parties"
+    :opposing_sides => "that would put someone on both sides of case {case_id}"
+    :not_counsel => "the lawyer doesn't represent the selected party in case {case_id}"
+    :already_counsel => "the lawyer already represents the selected party in case {case_id}"
+    :own_counsel => "a party to case {case_id} would be its own counsel"
+    :party_dismissed => "the selected party has been dismissed from case {case_id}"
+  }
+
+  error.new(if refusal is :no_such_party { 404 } else { 409 }, reason, code: "{refusal}")
+}

@@ -1,0 +1,89 @@
+// The routes for cases and their parties.
+import error
+import json { Json }
+import sql { Row }
+import server/db { Page, Tx }
+import server/db_group
+import server/http { Created, MaybeStaff, Staff }
+import server/owned
+import server/row_ids { Id }
+import server/verbs { Verbs }
+import ./access { Cases, Person }
+import ./accounts
+import ./case_files
+import ./parties { Party, Side, Standing }
+
+pub fn add_routes(edit router: http.Router<Text>) {
+  router.change("POST /cases", open_case)
+  router.read("GET /cases", list_cases)
+  router.query("GET /cases/:id", show_case)
+  router.change("POST /cases/:id/parties", add_party)
+}
+
+type CaseNumber = Text where 1 <= it.char_count() <= 100 and it == it.trim()
+type Title = Text where it.char_count() <= 500 and not it.is_blank()
+
+data NewCase is Json { number: CaseNumber, title: Title }
+data Case is Json, Row { id: Id<Cases>, number: Text, title: Text }
+
+fn open_case(clerk: Staff<Text>, edit tx: Tx, new: NewCase) -> Created<Case> {
+  Created(
+    tx.execute_one<Case>("""
+      insert into {access.cases(clerk)} (number, title) values ({new.number}, {new.title})
+      on conflict (number) do nothing returning *
+      """)
+      else fail error.conflict("another case has that number", code: "number_taken")
+  )
+}
+
+fn list_cases(user: MaybeStaff<Text>, paging: owned.Wanted<100>) -> Page<Case> {
+  db.page<Case>(access.visible_cases(user), "id", paging.page())
+}
+
+pub data PartyView is Json {
+  id: Int,
+  person_id: Int,
+  side: Side,
+  standing: Standing,
+  lawyer_ids: List<Int>,
+  recipient_id: Int,
+}
+
+pub fn view_of(party: Party) -> PartyView {
+  PartyView {
+    id: party.id,
+    person_id: party.person,
+    side: party.side,
+    standing: party.standing(),
+    lawyer_ids: party.lawyers,
+    recipient_id: party.recipient,
+  }
+}
+
+data CaseView is Json {
+  id: Int,
+  number: Text,
+  title: Text,
+  parties: List<PartyView>,
+  people: List<Person>,  // Everyone who has been a party or counsel.
+}
+
+fn show_case(user: MaybeStaff<Text>, edit tx: Tx, id: Int) -> CaseView {
+  found = error.found(tx.find<Case>(access.visible_cases(user), id))
+  listed = tx.all<Party>("select * from {access.visible_parties(user, id)} order by id")
+  people = tx.all<Person>("select * from {access.visible_people(user, id)} order by id")
+  CaseView { id, number: found.number, title: found.title, parties: listed.map(view_of), people }
+}
+
+data NewParty is Json { person_id: Int, side: Side }
+
+// A new party represents itself until a lawyer joins.
+fn add_party(clerk: Staff<Text>, edit tx: Tx, id: Int, new: NewParty) -> Created<PartyView> {
+  accounts.check_role(edit tx, clerk, "person_id", new.person_id, [:litigant, :lawyer])
+  party_id = db_group.next_id(edit tx, "party (id)")
+  roster = case_files.change(edit tx, clerk, id, roster => {
+    roster.add_party(party_id, new.person_id, new.side)
+  })
+
+  Created(view_of(roster.parties[party_id]))
+}
