@@ -37,8 +37,8 @@ pub fn sign_in(request: http.SignInRequest, admin_token: keys.Key) -> auth.SignI
   })
 }
 
-pub fn account_id(user: MaybeStaff<Text>) -> Int {
-  user.caller.id.to_int() else panic("sign_in only gives out the ids of accounts")
+pub fn account_id(caller_id: Str) -> Int {
+  caller_id.to_int() else panic("sign_in only gives out the ids of accounts")
 }
 
 // ## Accounts
@@ -92,7 +92,7 @@ pub fn parties(_: Staff<Text>) -> sql.Writable<Parties, sql.Everyone> { Parties.
 // A case is seen by clerks, by its parties, and by their lawyers until they leave it.
 pub fn visible_cases(user: MaybeStaff<Text>) -> sql.Rows<Cases> {
   if user.staff is not none { return Cases.rows().read_only() }
-  me = account_id(user)
+  me = account_id(user.caller.id)
   Cases.rows().read_only().where("""
     id in (
       select party.case_id from {Members.rows()} join {Parties.rows()} using (case_id)
@@ -116,4 +116,20 @@ pub fn visible_people(user: MaybeStaff<Text>, case_id: Int) -> sql.Rows<Person> 
     id in (select case_member.account_id from {Members.rows()} where case_member.case_id = {case_id})
       and exists (select 1 from {visible_cases(user)} where court_case.id = {case_id})
     """)
+}
+
+// ## Substitutions
+
+pub type Substitutions {}
+Substitutions is tables.Shared { name = "substitution" }
+
+pub type SubstitutedCases {}
+SubstitutedCases is tables.Shared { name = "substituted_case" }
+
+pub fn substitutions(_: Staff<Text>) -> sql.Writable<Substitutions, sql.Everyone> {
+  Substitutions.rows()
+}
+
+pub fn substituted_cases(_: Staff<Text>) -> sql.Writable<SubstitutedCases, sql.Everyone> {
+  SubstitutedCases.rows()
 }

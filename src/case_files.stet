@@ -1,18 +1,23 @@
 // Loads a case's roster, and saves it. Every change to a roster goes through `change`.
 import error
+import json { Json }
 import sql { Row }
 import server/db { Tx }
 import server/http { Staff }
 import ./access
-import ./parties { Party, Side }
+import ./parties { Party, PartyView, Side }
 import ./rosters { Refusal, Roster }
 
 data MemberRow is Row { case_id: Int, account_id: Int, side: Side }
 data PartyRow is Row { case_id: Int, party: Party }
 
-// Fails with 404 if there's no such case.
+pub fn check_exists(edit tx: Tx, clerk: Staff<Text>, case_id: Int) {
+  _ = tx.one<Int>("select id from {access.cases(clerk)} where id = {case_id}")
+    else fail error.not_found("there's no case {case_id}")
+}
+
 pub fn load(edit tx: Tx, clerk: Staff<Text>, case_id: Int) -> Roster {
-  _ = error.found(tx.one<Int>("select id from {access.cases(clerk)} where id = {case_id}"))
+  check_exists(edit tx, clerk, case_id)
   members = tx.all<MemberRow>(
     "select * from {access.members(clerk)} where case_id = {case_id} order by account_id"
   )
@@ -24,13 +29,16 @@ pub fn load(edit tx: Tx, clerk: Staff<Text>, case_id: Int) -> Roster {
     else fail error.other("case {case_id} has someone on the wrong side")
 }
 
-// Applies `apply` to the case's roster, saves the difference, and returns the new roster.
+// What a change did to one case. It only lists what's different.
+pub data Report is Json { case_id: Int, parties: List<PartyView> }
+
+// Applies `apply` to the case's roster, and saves the difference.
 pub fn change(
   edit tx: Tx,
   clerk: Staff<Text>,
   case_id: Int,
   apply: fn(edit Roster) fails Refusal,
-) -> Roster {
+) -> Report {
   before = load(edit tx, clerk, case_id)
   var after = copy before
   apply(edit after) catch refusal { fail as_error(case_id, refusal) }
@@ -40,15 +48,16 @@ pub fn change(
     tx.insert(access.members(clerk), MemberRow { case_id, account_id, side })
   }
 
-  for id, party in after.parties {
-    if before.parties.get(id) is some(earlier) {
+  changed = after.parties.values().filter(party => before.parties.get(party.id) != party)
+  for party in changed {
+    if before.parties.get(party.id) is some(earlier) {
       tx.save(access.parties(clerk), earlier, party)
     } else {
       tx.insert(access.parties(clerk), PartyRow { case_id, party })
     }
   }
 
-  after
+  Report { case_id, parties: changed.map(party => party.view()) }
 }
 
 fn as_error(case_id: Int, refusal: Refusal) -> error.Error {

@@ -11,7 +11,7 @@ import server/verbs { Verbs }
 import ./access { Cases, Person }
 import ./accounts
 import ./case_files
-import ./parties { Party, Side, Standing }
+import ./parties { Party, PartyView, Side }
 
 pub fn add_routes(edit router: http.Router<Text>) {
   router.change("POST /cases", open_case)
@@ -40,26 +40,6 @@ fn list_cases(user: MaybeStaff<Text>, paging: owned.Wanted<100>) -> Page<Case> {
   db.page<Case>(access.visible_cases(user), "id", paging.page())
 }
 
-pub data PartyView is Json {
-  id: Int,
-  person_id: Int,
-  side: Side,
-  standing: Standing,
-  lawyer_ids: List<Int>,
-  recipient_id: Int,
-}
-
-pub fn view_of(party: Party) -> PartyView {
-  PartyView {
-    id: party.id,
-    person_id: party.person,
-    side: party.side,
-    standing: party.standing(),
-    lawyer_ids: party.lawyers,
-    recipient_id: party.recipient,
-  }
-}
-
 data CaseView is Json {
   id: Int,
   number: Text,
@@ -72,7 +52,13 @@ fn show_case(user: MaybeStaff<Text>, edit tx: Tx, id: Int) -> CaseView {
   found = error.found(tx.find<Case>(access.visible_cases(user), id))
   listed = tx.all<Party>("select * from {access.visible_parties(user, id)} order by id")
   people = tx.all<Person>("select * from {access.visible_people(user, id)} order by id")
-  CaseView { id, number: found.number, title: found.title, parties: listed.map(view_of), people }
+  CaseView {
+    id,
+    number: found.number,
+    title: found.title,
+    parties: listed.map(party => party.view()),
+    people,
+  }
 }
 
 data NewParty is Json { person_id: Int, side: Side }
@@ -81,9 +67,10 @@ data NewParty is Json { person_id: Int, side: Side }
 fn add_party(clerk: Staff<Text>, edit tx: Tx, id: Int, new: NewParty) -> Created<PartyView> {
   accounts.check_role(edit tx, clerk, "person_id", new.person_id, [:litigant, :lawyer])
   party_id = db_group.next_id(edit tx, "party (id)")
-  roster = case_files.change(edit tx, clerk, id, roster => {
+  report = case_files.change(edit tx, clerk, id, roster => {
     roster.add_party(party_id, new.person_id, new.side)
   })
 
-  Created(view_of(roster.parties[party_id]))
+  [added] = report.parties else panic("adding a party changes no other")
+  Created(added)
 }

@@ -1,5 +1,5 @@
 // What the tests of the routes share: a server beside an empty database, and short ways to call it.
-import json
+import json { Json }
 import keys { FakeKeys }
 import server/db { Schema }
 import server/scenarios { Reply, TestClient, as_user }
@@ -45,4 +45,51 @@ pub fn post_party(case_id: Int, person_id: Int, side: Str) -> Reply {
 
 pub fn new_party(case_id: Int, person: Person, side: Str) -> Int {
   post_party(case_id, person.id, side).int_at("id")
+}
+
+// Ann, Bo and Cy are litigants, and Lee, Mia and Noor are lawyers.
+pub data Cast { ann: Person, bo: Person, cy: Person, lee: Person, mia: Person, noor: Person }
+
+pub fn cast() -> Cast {
+  Cast {
+    ann: add_litigant("ann"),
+    bo: add_litigant("bo"),
+    cy: add_litigant("cy"),
+    lee: add_lawyer("lee"),
+    mia: add_lawyer("mia"),
+    noor: add_lawyer("noor"),
+  }
+}
+
+// The ids of a case and of its three parties.
+pub data Lawsuit { id: Int, ann: Int, bo: Int, cy: Int }
+
+// Ann and Bo, whom Lee represents, sue Cy, whom Mia represents.
+pub fn new_lawsuit(people: Cast, number: Str) -> Lawsuit {
+  id = new_case(number)
+  suit = Lawsuit {
+    id,
+    ann: new_party(id, people.ann, "plaintiff"),
+    bo: new_party(id, people.bo, "plaintiff"),
+    cy: new_party(id, people.cy, "defendant"),
+  }
+
+  expect substitute(none, people.lee.id, [select(id, [suit.ann, suit.bo])]).status() == 201
+  expect substitute(none, people.mia.id, [suit.only(suit.cy)]).status() == 201
+  suit
+}
+
+pub data Selected is Json { case_id: Int, party_ids: List<Int>? }
+data Substitution is Json { outgoing_id: Int?, incoming_id: Int?, cases: List<Selected> }
+
+pub fn select(case_id: Int, party_ids: List<Int>) -> Selected { Selected { case_id, party_ids } }
+pub fn Lawsuit.whole(self) -> Selected { Selected { case_id: @id, party_ids: none } }
+pub fn Lawsuit.only(self, party_id: Int) -> Selected { select(@id, [party_id]) }
+
+pub fn substitution(outgoing_id: Int?, incoming_id: Int?, cases: List<Selected>) -> Text {
+  json.encode(Substitution { outgoing_id, incoming_id, cases })
+}
+
+pub fn substitute(outgoing_id: Int?, incoming_id: Int?, cases: List<Selected>) -> Reply {
+  clerk().post("/substitutions", substitution(outgoing_id, incoming_id, cases))
 }

@@ -56,5 +56,23 @@ pub Migrations is db.Schema {
     ),
     db_rules.on_update("side_is_final", "case_member", "false"),
     db_rules.on_delete("side_is_kept", "case_member", "false"),
+    db.step(
+      "create_substitution",
+      """
+        create table substitution (
+          id bigserial primary key,
+          outgoing_id bigint references account,
+          incoming_id bigint references account,
+          clerk_id bigint not null references account,
+          recorded_at timestamptz not null default now(),
+          check (outgoing_id is distinct from incoming_id));
+
+        create table substituted_case (
+          case_id bigint not null references court_case,
+          substitution_id bigint not null references substitution,
+          party_ids bigint[] not null,
+          primary key (case_id, substitution_id))
+        """,
+    ),
   ]
 }

@@ -45,6 +45,26 @@ pub fn Party.standing(self) -> Standing {
   }
 }
 
+pub data PartyView is Json {
+  id: Int,
+  person_id: Int,
+  side: Side,
+  standing: Standing,
+  lawyer_ids: List<Int>,
+  recipient_id: Int,
+}
+
+pub fn Party.view(self) -> PartyView {
+  PartyView {
+    id: @id,
+    person_id: @person,
+    side: @side,
+    standing: @standing(),
+    lawyer_ids: @lawyers,
+    recipient_id: @recipient,
+  }
+}
+
 // With no outgoing lawyer, one joins. With no incoming lawyer, one withdraws.
 pub data Handover { outgoing: Int?, incoming: Int? }
 

@@ -84,3 +84,11 @@ pub fn Roster.hand_over(edit self, party_id: Int, handover: Handover) {
   if handover.incoming is some(lawyer) { @sides[lawyer] = party.side }
   @parties[party_id].hand_over(handover)
 }
+
+// Hands over each selected party, or with no selection, each of the outgoing lawyer's clients. If
+// it fails, it may have handed some of them over, so the roster mustn't be saved.
+pub fn Roster.substitute(edit self, handover: Handover, selected: List<Int>?) {
+  party_ids = selected else @clients_of(handover.outgoing else panic("no party was selected"))
+  if party_ids.is_empty() { fail Refusal.not_counsel }
+  for party_id in party_ids { @hand_over(party_id, handover) }
+}

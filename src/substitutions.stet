@@ -1,0 +1,109 @@
+// A clerk records that a lawyer is replaced, joins or withdraws, in any number of cases at once.
+import error
+import json { Json }
+import sql { Row }
+import server/db { Page, Tx }
+import server/http { Created, Staff }
+import server/owned
+import server/row
+import server/verbs { Verbs }
+import ./access
+import ./accounts
+import ./case_files { Report }
+import ./parties { Handover }
+
+pub fn add_routes(edit router: http.Router<Text>) {
+  router.change("POST /substitutions", record)
+  router.query("GET /cases/:id/substitutions", list_for_case)
+}
+
+fn has_no_repeats(ids: [Int]) -> Bool { Set.of(ids).size == ids.size }
+
+// An empty list is refused, so that it can't be taken for all of the lawyer's clients.
+type PartyIds = List<Int>
+  where not it.is_empty() and has_no_repeats(it), "must name at least one party, and each only once"
+
+// Without `party_ids`, it selects every party that the outgoing lawyer represents in the case.
+data Selection is Json { case_id: Int, party_ids: PartyIds? = none }
+
+type Selections = List<Selection>
+  where 1 <= it.size <= 1000 and has_no_repeats(it.map(selection => selection.case_id)),
+    "must name 1 to 1000 cases, and each only once"
+
+data NewSubstitution is Json {
+  outgoing_id: Int? = none,
+  incoming_id: Int? = none,
+  cases: Selections,
+}
+
+data Recorded is Json { id: Int, cases: List<Report> }
+data CaseRow is Row { substitution_id: Int, case_id: Int, party_ids: List<Int> }
+
+// This is one transaction, so a refusal in any case undoes them all.
+fn record(clerk: Staff<Text>, edit tx: Tx, new: NewSubstitution) -> Created<Recorded> {
+  handover = checked_handover(edit tx, clerk, new)
+  id = row.required(tx.execute_one<Int>("""
+    insert into {access.substitutions(clerk)} (outgoing_id, incoming_id, clerk_id)
+    values ({new.outgoing_id}, {new.incoming_id}, {access.account_id(clerk.id)}) returning id
+    """))
+
+  var reports = List<Report>()
+  for Selection { case_id, party_ids } in new.cases {
+    report =
+      case_files.change(edit tx, clerk, case_id, roster => roster.substitute(handover, party_ids))
+    changed = report.parties.map(party => party.id)
+    tx.insert(access.substituted_cases(clerk), CaseRow {
+      substitution_id: id,
+      case_id,
+      party_ids: changed,
+    })
+
+    reports.push(report)
+  }
+
+  Created(Recorded { id, cases: reports })
+}
+
+fn checked_handover(edit tx: Tx, clerk: Staff<Text>, new: NewSubstitution) -> Handover {
+  if new.outgoing_id == new.incoming_id {
+    fail error.bad_request("name an outgoing lawyer, an incoming lawyer, or two different lawyers")
+  }
+
+  if new.outgoing_id is none and new.cases.any(selection => selection.party_ids is none) {
+    fail error.bad_request("with no outgoing lawyer, each case needs its party_ids")
+  }
+
+  for (field, named) in [("outgoing_id", new.outgoing_id), ("incoming_id", new.incoming_id)] {
+    if named is some(lawyer) {
+      accounts.check_role(edit tx, clerk, field, lawyer, [:lawyer])
+    }
+  }
+
+  Handover { outgoing: new.outgoing_id, incoming: new.incoming_id }
+}
+
+data Entry is Row {
+  id: Int,
+  outgoing_id: Int?,
+  incoming_id: Int?,
+  party_ids: List<Int>,
+  clerk_id: Int,
+  recorded_at: Moment,
+}
+
+Entry is Json { writes_null = true }
+
+fn list_for_case(
+  clerk: Staff<Text>,
+  edit tx: Tx,
+  id: Int,
+  paging: owned.Wanted<100>,
+) -> Page<Entry> {
+  case_files.check_exists(edit tx, clerk, id)
+  entries: sql.Rows<Entry> = """
+    select id, outgoing_id, incoming_id, party_ids, clerk_id, recorded_at
+    from {access.substitutions(clerk)} join {access.substituted_cases(clerk)} on substitution_id = id
+    where case_id = {id}
+    """
+  tx.page<Entry>(entries, "id", paging.page())
+}
