@@ -133,3 +133,25 @@ pub fn substitutions(_: Staff<Text>) -> sql.Writable<Substitutions, sql.Everyone
 pub fn substituted_cases(_: Staff<Text>) -> sql.Writable<SubstitutedCases, sql.Everyone> {
   SubstitutedCases.rows()
 }
+
+// ## Notices
+
+pub type Notices {}
+
+Notices is tables.Shared {
+  name = "notice"
+  fixed = ["case_id", "party_id"]
+}
+
+pub Notices is row_ids.Table {
+  Key = Int
+  fn column() -> row_ids.Column { Notices.whole().ids_in("id") }
+}
+
+pub fn notices(_: Staff<Text>) -> sql.Writable<Notices, sql.Everyone> { Notices.rows() }
+
+// Only clerks and its recipient see a notice, or may record its delivery.
+pub fn visible_notices(user: MaybeStaff<Text>) -> sql.Writable<Notices, sql.Everyone> {
+  if user.staff is not none { return Notices.rows() }
+  Notices.rows().where("recipient_id = {account_id(user.caller.id)}")
+}

@@ -5,6 +5,7 @@ import sql { Row }
 import server/db { Tx }
 import server/http { Staff }
 import ./access
+import ./notices { Redirected }
 import ./parties { Party, PartyView, Side }
 import ./rosters { Refusal, Roster }
 
@@ -30,9 +31,13 @@ pub fn load(edit tx: Tx, clerk: Staff<Text>, case_id: Int) -> Roster {
 }
 
 // What a change did to one case. It only lists what's different.
-pub data Report is Json { case_id: Int, parties: List<PartyView> }
+pub data Report is Json {
+  case_id: Int,
+  parties: List<PartyView>,
+  redirected_notices: List<Redirected>,
+}
 
-// Applies `apply` to the case's roster, and saves the difference.
+// Applies `apply` to the case's roster, saves the difference, and repairs what depends on it.
 pub fn change(
   edit tx: Tx,
   clerk: Staff<Text>,
@@ -49,15 +54,17 @@ pub fn change(
   }
 
   changed = after.parties.values().filter(party => before.parties.get(party.id) != party)
+  var redirected_notices = List<Redirected>()
   for party in changed {
     if before.parties.get(party.id) is some(earlier) {
       tx.save(access.parties(clerk), earlier, party)
+      redirected_notices += notices.redirect(edit tx, clerk, party)
     } else {
       tx.insert(access.parties(clerk), PartyRow { case_id, party })
     }
   }
 
-  Report { case_id, parties: changed.map(party => party.view()) }
+  Report { case_id, parties: changed.map(party => party.view()), redirected_notices }
 }
 
 fn as_error(case_id: Int, refusal: Refusal) -> error.Error {

@@ -93,3 +93,17 @@ pub fn substitution(outgoing_id: Int?, incoming_id: Int?, cases: List<Selected>)
 pub fn substitute(outgoing_id: Int?, incoming_id: Int?, cases: List<Selected>) -> Reply {
   clerk().post("/substitutions", substitution(outgoing_id, incoming_id, cases))
 }
+
+pub fn post_notice(case_id: Int, party_id: Int) -> Reply {
+  body = json.object().put("party_id", party_id).put("subject", "Notice of hearing").finish()
+  clerk().post("/cases/{case_id}/notices", body)
+}
+
+pub fn new_notice(case_id: Int, party_id: Int) -> Int {
+  post_notice(case_id, party_id).int_at("id")
+}
+
+pub fn deliver(client: TestClient, notice_id: Int, recipient_id: Int) -> Reply {
+  body = json.object().put("recipient_id", recipient_id).finish()
+  client.post("/notices/{notice_id}/delivery", body)
+}

@@ -74,5 +74,38 @@ pub Migrations is db.Schema {
           primary key (case_id, substitution_id))
         """,
     ),
+    db.step(
+      "create_notice",
+      """
+        create table notice (
+          id bigserial primary key,
+          case_id bigint not null,
+          party_id bigint not null,
+          recipient_id bigint not null references account,
+          subject text not null,
+          body text not null,
+          status text not null default 'pending' check (status in ('pending', 'delivered')),
+          issued_at timestamptz not null default now(),
+          delivered_at timestamptz,
+          foreign key (case_id, party_id) references party (case_id, id),
+          check ((status = 'delivered') = (delivered_at is not null)));
+        create index notice_by_case on notice (case_id, id);
+        create index notice_by_party on notice (party_id, status);
+        create index notice_by_recipient on notice (recipient_id, id)
+        """,
+    ),
+    db_rules.always(
+      "waiting_notices_follow_recipient",
+      "party",
+      """
+        not exists (
+          select 1 from notice
+          where notice.party_id = party.id
+            and notice.status = 'pending'
+            and notice.recipient_id <> party.recipient_id)
+        """,
+    ),
+    db_rules.on_update("delivered_notice_is_final", "notice", "old.status = 'pending'"),
+    db_rules.on_delete("notice_is_kept", "notice", "false"),
   ]
 }

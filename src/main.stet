@@ -12,12 +12,14 @@ import ./access { Role }
 import ./accounts
 import ./cases
 import ./database
+import ./notices
 import ./substitutions
 
 fn add_routes(edit router: http.Router<Text>) {
   accounts.add_routes(edit router)
   cases.add_routes(edit router)
   substitutions.add_routes(edit router)
+  notices.add_routes(edit router)
   router.health("/healthz", () => true)
 }
 
