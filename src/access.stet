@@ -155,3 +155,40 @@ pub fn visible_notices(user: MaybeStaff<Text>) -> sql.Writable<Notices, sql.Ever
   if user.staff is not none { return Notices.rows() }
   Notices.rows().where("recipient_id = {account_id(user.caller.id)}")
 }
+
+// ## Hearings
+
+pub type Hearings {}
+
+Hearings is tables.Shared {
+  name = "hearing"
+  fixed = ["case_id"]
+}
+
+pub type Invitations {}
+Invitations is tables.Shared { name = "invitation" }
+
+pub fn hearings(_: Staff<Text>) -> sql.Writable<Hearings, sql.Everyone> { Hearings.rows() }
+pub fn invitations(_: Staff<Text>) -> sql.Writable<Invitations, sql.Everyone> { Invitations.rows() }
+
+// A hearing is seen by clerks, and by those who have an invitation to it.
+pub fn visible_hearings(user: MaybeStaff<Text>) -> sql.Rows<Hearings> {
+  if user.staff is not none { return Hearings.rows().read_only() }
+  Hearings.rows().read_only().where("""
+    id in (
+      select invitation.hearing_id from {Invitations.rows()}
+      where invitation.person_id = {account_id(user.caller.id)})
+    """)
+}
+
+// Whoever sees a hearing sees who else is invited.
+pub fn visible_invitations(user: MaybeStaff<Text>, hearing_id: Int) -> sql.Rows<Invitations> {
+  Invitations.rows().read_only().where("""
+    hearing_id = {hearing_id}
+      and exists (select 1 from {visible_hearings(user)} where hearing.id = {hearing_id})
+    """)
+}
+
+pub fn sees_room(user: MaybeStaff<Text>, member_ids: [Int]) -> Bool {
+  user.staff is not none or member_ids.has(account_id(user.caller.id))
+}

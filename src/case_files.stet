@@ -1,16 +1,20 @@
-// Loads a case's roster, and saves it. Every change to a roster goes through `change`.
+// Loads a case's roster, and saves it. Every change to a roster goes through `change`, which keeps
+// the case's notices and invitations in step with it.
 import error
 import json { Json }
 import sql { Row }
 import server/db { Tx }
 import server/http { Staff }
 import ./access
+import ./invitations { Invitation, Repair }
 import ./notices { Redirected }
 import ./parties { Party, PartyView, Side }
 import ./rosters { Refusal, Roster }
 
 data MemberRow is Row { case_id: Int, account_id: Int, side: Side }
 data PartyRow is Row { case_id: Int, party: Party }
+data InvitationRow is Row { case_id: Int, hearing_id: Int, invitation: Invitation }
+data OpenHearing is Row { id: Int, party_ids: List<Int>? }
 
 pub fn check_exists(edit tx: Tx, clerk: Staff<Text>, case_id: Int) {
   _ = tx.one<Int>("select id from {access.cases(clerk)} where id = {case_id}")
@@ -35,6 +39,7 @@ pub data Report is Json {
   case_id: Int,
   parties: List<PartyView>,
   redirected_notices: List<Redirected>,
+  invitations: List<Repair>,
 }
 
 // Applies `apply` to the case's roster, saves the difference, and repairs what depends on it.
@@ -64,10 +69,61 @@ pub fn change(
     }
   }
 
-  Report { case_id, parties: changed.map(party => party.view()), redirected_notices }
+  Report {
+    case_id,
+    parties: changed.map(party => party.view()),
+    redirected_notices,
+    invitations: rebuild_invitations(edit tx, clerk, case_id, after),
+  }
 }
 
-fn as_error(case_id: Int, refusal: Refusal) -> error.Error {
+// A hearing that has ended keeps its invitations, as the record of who was invited.
+fn rebuild_invitations(
+  edit tx: Tx,
+  clerk: Staff<Text>,
+  case_id: Int,
+  roster: Roster,
+) -> List<Repair> {
+  open = tx.all<OpenHearing>("""
+    select * from {access.hearings(clerk)}
+    where case_id = {case_id} and not is_canceled and ends_at > {Clock.now()} order by starts_at, id
+    """)
+
+  var repairs = List<Repair>()
+  for hearing in open {
+    wanted = invitations.for_hearing(roster, hearing.party_ids)
+    repair = set_invitations(edit tx, clerk, case_id, hearing.id, wanted)
+    if not repair.is_empty() { repairs.push(repair) }
+  }
+
+  repairs
+}
+
+pub fn set_invitations(
+  edit tx: Tx,
+  clerk: Staff<Text>,
+  case_id: Int,
+  hearing_id: Int,
+  wanted: [Invitation],
+) -> Repair {
+  rows = access.invitations(clerk)
+  stored =
+    tx.all<Invitation>("select * from {rows} where hearing_id = {hearing_id} order by person_id")
+  repair = invitations.repair(hearing_id, stored, wanted)
+
+  stale = (repair.revoked + repair.updated).map(invitation => invitation.person_id)
+  if not stale.is_empty() {
+    tx.execute("delete from {rows} where hearing_id = {hearing_id} and person_id = any({stale})")
+  }
+
+  for invitation in repair.issued + repair.updated {
+    tx.insert(rows, InvitationRow { case_id, hearing_id, invitation })
+  }
+
+  repair
+}
+
+pub fn as_error(case_id: Int, refusal: Refusal) -> error.Error {
   reason: error.Sentence = match refusal {
     :no_such_party => "case {case_id} has no such party"
     :already_a_party => "that person is already a party to case {case_id}"

@@ -107,3 +107,27 @@ pub fn deliver(client: TestClient, notice_id: Int, recipient_id: Int) -> Reply {
   body = json.object().put("recipient_id", recipient_id).finish()
   client.post("/notices/{notice_id}/delivery", body)
 }
+
+// An hour of the day on which each scene begins, just after 9.
+pub fn hour(of_day: Int) -> Text { "2027-03-01T{of_day.zero_pad(2)}:00:00Z" }
+
+data Scheduled is Json { starts_at: Text, ends_at: Text, party_ids: List<Int>? }
+
+pub fn post_hearing(case_id: Int, from: Int, to: Int, party_ids: List<Int>? = none) -> Reply {
+  body = json.encode(Scheduled { starts_at: hour(from), ends_at: hour(to), party_ids })
+  clerk().post("/cases/{case_id}/hearings", body)
+}
+
+pub fn new_hearing(case_id: Int, from: Int, to: Int, party_ids: List<Int>? = none) -> Int {
+  post_hearing(case_id, from, to, party_ids).int_at("id")
+}
+
+pub fn ids_at(reply: Reply, path: Str) -> List<Int> {
+  json.try_decode<List<Int>>(reply.json_at(path)) else panic("that isn't a list of ids")
+}
+
+// Who is in the plaintiffs' room, and who is in the defendants'.
+pub fn rooms(hearing_id: Int) -> (List<Int>, List<Int>) {
+  shown = clerk().get("/hearings/{hearing_id}")
+  (ids_at(shown, "rooms.0.member_ids"), ids_at(shown, "rooms.1.member_ids"))
+}

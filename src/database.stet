@@ -107,5 +107,32 @@ pub Migrations is db.Schema {
     ),
     db_rules.on_update("delivered_notice_is_final", "notice", "old.status = 'pending'"),
     db_rules.on_delete("notice_is_kept", "notice", "false"),
+    db.step(
+      "create_hearing",
+      """
+        create table hearing (
+          id bigserial primary key,
+          case_id bigint not null references court_case,
+          starts_at timestamptz not null,
+          ends_at timestamptz not null check (ends_at > starts_at),
+          party_ids bigint[],
+          is_canceled boolean not null default false,
+          unique (case_id, id));
+
+        -- An invitation is also a seat in a private room, which has to be that person's side's.
+        create table invitation (
+          hearing_id bigint not null,
+          person_id bigint not null,
+          case_id bigint not null,
+          room text not null,
+          as_party text,
+          counsel_for bigint[] not null,
+          primary key (hearing_id, person_id),
+          foreign key (case_id, hearing_id) references hearing (case_id, id),
+          constraint in_own_sides_room foreign key (person_id, case_id, room)
+            references case_member (account_id, case_id, side));
+        create index invitation_by_person on invitation (person_id, hearing_id)
+        """,
+    ),
   ]
 }

@@ -12,6 +12,7 @@ import ./access { Role }
 import ./accounts
 import ./cases
 import ./database
+import ./hearings
 import ./notices
 import ./substitutions
 
@@ -20,6 +21,7 @@ fn add_routes(edit router: http.Router<Text>) {
   cases.add_routes(edit router)
   substitutions.add_routes(edit router)
   notices.add_routes(edit router)
+  hearings.add_routes(edit router)
   router.health("/healthz", () => true)
 }
 

@@ -10,6 +10,11 @@ pub type Standing = represented | self_represented | dismissed
 pub Standing is Json
 pub Standing is Row
 
+// The parties that a request selects. An empty list is refused, so it can't be taken for them all.
+pub type Ids = List<Int>
+  where not it.is_empty() and Set.of(it).size == it.size,
+    "must name at least one party, and each only once"
+
 // People are known by the ids of their accounts.
 pub type Party {
   pub readonly id: Int,

@@ -54,13 +54,18 @@ pub fn Roster.add_party(edit self, id: Int, person: Int, side: Side) {
   @parties[id] = Party(id, person, side)
 }
 
+pub fn Roster.active_party(self, id: Int) -> read Party {
+  party = @parties.get(id) else fail Refusal.no_such_party
+  if not party.is_active { fail Refusal.party_dismissed }
+  party
+}
+
 // Returns the ids of the parties that this lawyer represents.
 pub fn Roster.clients_of(self, lawyer: Int) -> List<Int> {
   @parties.filter_map((id, party) => if party.lawyers.has(lawyer) { id } else { none })
 }
 
 fn Roster.refusal(self, party: Party, handover: Handover) -> Refusal? {
-  if not party.is_active { return :party_dismissed }
   if handover.outgoing is some(outgoing) and not party.lawyers.has(outgoing) { return :not_counsel }
 
   incoming = try handover.incoming
@@ -78,7 +83,7 @@ pub fn Roster.hand_over(edit self, party_id: Int, handover: Handover) {
 
   claim if fails { identical(self, old self) }
 
-  party = @parties.get(party_id) else fail Refusal.no_such_party
+  party = @active_party(party_id)
   if @refusal(party, handover) is some(refusal) { fail refusal }
 
   if handover.incoming is some(lawyer) { @sides[lawyer] = party.side }

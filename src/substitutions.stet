@@ -17,17 +17,11 @@ pub fn add_routes(edit router: http.Router<Text>) {
   router.query("GET /cases/:id/substitutions", list_for_case)
 }
 
-fn has_no_repeats(ids: [Int]) -> Bool { Set.of(ids).size == ids.size }
-
-// An empty list is refused, so that it can't be taken for all of the lawyer's clients.
-type PartyIds = List<Int>
-  where not it.is_empty() and has_no_repeats(it), "must name at least one party, and each only once"
-
 // Without `party_ids`, it selects every party that the outgoing lawyer represents in the case.
-data Selection is Json { case_id: Int, party_ids: PartyIds? = none }
+data Selection is Json { case_id: Int, party_ids: parties.Ids? = none }
 
 type Selections = List<Selection>
-  where 1 <= it.size <= 1000 and has_no_repeats(it.map(selection => selection.case_id)),
+  where 1 <= it.size <= 1000 and Set.of(it.map(selection => selection.case_id)).size == it.size,
     "must name 1 to 1000 cases, and each only once"
 
 data NewSubstitution is Json {

@@ -1,0 +1,107 @@
+// The routes for remote hearings, with their invitations and private consultation rooms.
+import error
+import json { Json }
+import sql { Row }
+import server/db { Page, Tx }
+import server/db_group
+import server/http { Created, MaybeStaff, Staff }
+import server/owned
+import server/verbs { Verbs }
+import ./access { Cases }
+import ./case_files
+import ./invitations { Invitation }
+import ./parties { Side }
+
+pub fn add_routes(edit router: http.Router<Text>) {
+  router.change("POST /cases/:id/hearings", schedule)
+  router.query("GET /cases/:id/hearings", list_for_case)
+  router.query("GET /hearings/:id", show_hearing)
+  router.change("POST /hearings/:id/cancellation", cancel)
+}
+
+data Hearing is Json, Row {
+  id: Int,
+  case_id: Int,
+  starts_at: Moment,
+  ends_at: Moment,
+  party_ids: List<Int>?,
+  is_canceled: Bool,
+}
+
+// Without `party_ids`, it's for every party to the case, including those who are added later.
+data NewHearing is Json { starts_at: Moment, ends_at: Moment, party_ids: parties.Ids? = none }
+
+fn schedule(clerk: Staff<Text>, edit tx: Tx, id: Int, new: NewHearing) -> Created<Hearing> {
+  if new.ends_at <= max(new.starts_at, Clock.now()) {
+    fail error.with_field(
+      error.bad_request("must be after starts_at, and in the future"),
+      "ends_at",
+    )
+  }
+
+  roster = case_files.load(edit tx, clerk, id)
+  for party_id in new.party_ids else [] {
+    _ = roster.active_party(party_id) catch refusal { fail case_files.as_error(id, refusal) }
+  }
+
+  hearing = Hearing {
+    id: db_group.next_id(edit tx, "hearing (id)"),
+    case_id: id,
+    starts_at: new.starts_at,
+    ends_at: new.ends_at,
+    party_ids: new.party_ids,
+    is_canceled: false,
+  }
+
+  tx.insert(access.hearings(clerk), hearing)
+  wanted = invitations.for_hearing(roster, hearing.party_ids)
+  _ = case_files.set_invitations(edit tx, clerk, id, hearing.id, wanted)
+  Created(hearing)
+}
+
+fn cancel(clerk: Staff<Text>, edit tx: Tx, id: Int) -> Hearing {
+  hearing = error.found(tx.find<Hearing>(access.hearings(clerk), id))
+  if hearing.is_canceled { return hearing }
+  if hearing.ends_at <= Clock.now() {
+    fail error.conflict("that hearing has ended", code: "hearing_ended")
+  }
+
+  canceled = Hearing { ..hearing, is_canceled: true }
+  tx.save(access.hearings(clerk), hearing, canceled)
+  _ = case_files.set_invitations(edit tx, clerk, hearing.case_id, id, [])
+  canceled
+}
+
+fn list_for_case(
+  user: MaybeStaff<Text>,
+  edit tx: Tx,
+  id: Int,
+  paging: owned.Wanted<100>,
+) -> Page<Hearing> {
+  _ = error.found(tx.one<Int>("select id from {access.visible_cases(user)} where id = {id}"))
+  tx.page<Hearing>(
+    access.visible_hearings(user).where("case_id = {id}"),
+    "starts_at, id",
+    paging.page(),
+  )
+}
+
+data Room is Json { side: Side, member_ids: List<Int> }
+data HearingView is Json { hearing: Hearing, invitations: List<Invitation>, rooms: List<Room> }
+
+fn show_hearing(user: MaybeStaff<Text>, edit tx: Tx, id: Int) -> HearingView {
+  hearing = error.found(tx.find<Hearing>(access.visible_hearings(user), id))
+  invited =
+    tx.all<Invitation>("select * from {access.visible_invitations(user, id)} order by person_id")
+
+  rooms = Side.all.map(side => Room {
+    side,
+    member_ids: invited.filter(each => each.room == side).map(each => each.person_id),
+  })
+
+  HearingView {
+    hearing,
+    invitations: invited,
+    rooms: rooms.filter(room => access.sees_room(user, room.member_ids)),
+  }
+}
