@@ -189,6 +189,13 @@ pub fn visible_invitations(user: MaybeStaff<Text>, hearing_id: Int) -> sql.Rows<
     """)
 }
 
+// Only clerks and the person themselves see all of one person's invitations.
+pub fn invitations_of(user: MaybeStaff<Text>, person_id: Int) -> sql.Rows<Invitations> {
+  rows = Invitations.rows().read_only().where("person_id = {person_id}")
+  if user.staff is not none { return rows }
+  rows.where("person_id = {account_id(user.caller.id)}")
+}
+
 pub fn sees_room(user: MaybeStaff<Text>, member_ids: [Int]) -> Bool {
   user.staff is not none or member_ids.has(account_id(user.caller.id))
 }

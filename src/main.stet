@@ -10,6 +10,7 @@ import server/db { Db, Tx }
 import server/http
 import ./access { Role }
 import ./accounts
+import ./appearances
 import ./cases
 import ./database
 import ./hearings
@@ -22,6 +23,7 @@ fn add_routes(edit router: http.Router<Text>) {
   substitutions.add_routes(edit router)
   notices.add_routes(edit router)
   hearings.add_routes(edit router)
+  appearances.add_routes(edit router)
   router.health("/healthz", () => true)
 }
 

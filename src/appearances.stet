@@ -1,0 +1,51 @@
+// Each participant's current list of appearances: their invitations to hearings that haven't ended.
+import error
+import json { Json }
+import sql { Row }
+import server/db { Page, Tx }
+import server/http { MaybeStaff }
+import server/owned
+import server/verbs { Verbs }
+import ./access
+import ./parties { Side, Standing }
+
+pub fn add_routes(edit router: http.Router<Text>) {
+  router.query("GET /accounts/:id/appearances", list_appearances)
+}
+
+// Fails with 404 unless the caller is this person or a clerk.
+fn check_may_see(edit tx: Tx, user: MaybeStaff<Text>, person_id: Int) {
+  _ = error.found(
+    tx.one<Int>("select id from {access.visible_accounts(user)} where id = {person_id}")
+  )
+}
+
+data Appearance is Json, Row {
+  hearing_id: Int,
+  case_id: Int,
+  case_number: Text,
+  case_title: Text,
+  starts_at: Moment,
+  ends_at: Moment,
+  room: Side,
+  as_party: Standing?,
+  counsel_for: List<Int>,
+}
+
+fn list_appearances(
+  user: MaybeStaff<Text>,
+  edit tx: Tx,
+  id: Int,
+  paging: owned.Wanted<100>,
+) -> Page<Appearance> {
+  check_may_see(edit tx, user, id)
+  rows: sql.Rows<Appearance> = """
+    select hearing_id, hearing.case_id, number as case_number, title as case_title,
+      starts_at, ends_at, room, as_party, counsel_for
+    from {access.invitations_of(user, id)}
+      join {access.visible_hearings(user)} on hearing.id = hearing_id
+      join {access.visible_cases(user)} on court_case.id = hearing.case_id
+    where ends_at > {Clock.now()}
+    """
+  tx.page<Appearance>(rows, "starts_at, hearing_id", paging.page())
+}
