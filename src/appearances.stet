@@ -6,11 +6,13 @@ import server/db { Page, Tx }
 import server/http { MaybeStaff }
 import server/owned
 import server/verbs { Verbs }
-import ./access
+import ./access { Hearings, Invitations }
+import ./clashes { Booking, Clash }
 import ./parties { Side, Standing }
 
 pub fn add_routes(edit router: http.Router<Text>) {
   router.query("GET /accounts/:id/appearances", list_appearances)
+  router.query("GET /accounts/:id/clashes", list_clashes)
 }
 
 // Fails with 404 unless the caller is this person or a clerk.
@@ -48,4 +50,26 @@ fn list_appearances(
     where ends_at > {Clock.now()}
     """
   tx.page<Appearance>(rows, "starts_at, hearing_id", paging.page())
+}
+
+data Clashes is Json { clashes: List<Clash> }
+
+fn list_clashes(user: MaybeStaff<Text>, edit tx: Tx, id: Int) -> Clashes {
+  check_may_see(edit tx, user, id)
+  Clashes {
+    clashes: clashes_in(edit tx, access.invitations_of(user, id), access.visible_hearings(user)),
+  }
+}
+
+// Returns the clashes among one person's invitations, leaving out hearings that have ended.
+pub fn clashes_in(
+  edit tx: Tx,
+  invitations: sql.Rows<Invitations>,
+  hearings: sql.Rows<Hearings>,
+) -> List<Clash> {
+  clashes.among(tx.all<Booking>("""
+    select hearing_id, hearing.case_id, starts_at, ends_at
+    from {invitations} join {hearings} on hearing.id = hearing_id
+    where ends_at > {Clock.now()}
+    """))
 }

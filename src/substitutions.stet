@@ -9,7 +9,9 @@ import server/row
 import server/verbs { Verbs }
 import ./access
 import ./accounts
+import ./appearances
 import ./case_files { Report }
+import ./clashes { Clash }
 import ./parties { Handover }
 
 pub fn add_routes(edit router: http.Router<Text>) {
@@ -30,7 +32,7 @@ data NewSubstitution is Json {
   cases: Selections,
 }
 
-data Recorded is Json { id: Int, cases: List<Report> }
+data Recorded is Json { id: Int, cases: List<Report>, clashes: List<Clash> }
 data CaseRow is Row { substitution_id: Int, case_id: Int, party_ids: List<Int> }
 
 // This is one transaction, so a refusal in any case undoes them all.
@@ -55,7 +57,14 @@ fn record(clerk: Staff<Text>, edit tx: Tx, new: NewSubstitution) -> Created<Reco
     reports.push(report)
   }
 
-  Created(Recorded { id, cases: reports })
+  Created(Recorded { id, cases: reports, clashes: incoming_clashes(edit tx, clerk, handover) })
+}
+
+// These are in all of the lawyer's cases, selected or not. They're reported, and refuse nothing.
+fn incoming_clashes(edit tx: Tx, clerk: Staff<Text>, handover: Handover) -> List<Clash> {
+  lawyer = handover.incoming else return []
+  theirs = access.invitations(clerk).read_only().where("person_id = {lawyer}")
+  appearances.clashes_in(edit tx, theirs, access.hearings(clerk).read_only())
 }
 
 fn checked_handover(edit tx: Tx, clerk: Staff<Text>, new: NewSubstitution) -> Handover {

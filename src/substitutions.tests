@@ -1,6 +1,9 @@
 import keys
-import server/scenarios
-import ./court { Lawsuit, add_lawyer, cast, clerk, new_lawsuit, substitute, with_server }
+import tasks
+import server/scenarios { Reply, wait }
+import ./court {
+  Lawsuit, add_lawyer, cast, clerk, new_hearing, new_lawsuit, substitute, with_server,
+}
 
 with scenarios
 with Keys, keys.KeyChecks = court.test_keys()
@@ -89,5 +92,47 @@ test "a case's history says who was replaced, for whom, and by which clerk" {
     expect history.int_at("items.2.incoming_id") == people.noor.id
     expect history.json_at("items.2.party_ids") == "[{suit.ann},{suit.bo}]"
     expect history.int_at("items.2.clerk_id") == 1
+  })
+}
+
+fn clashing(reply: Reply) -> List<List<Int>> {
+  List.filled_by(reply.int_at("clashes.size"), clash => {
+    path = "clashes.{clash}.hearings"
+    List.filled_by(reply.int_at("{path}.size"), at => reply.int_at("{path}.{at}.hearing_id"))
+  })
+}
+
+test "the incoming lawyer's clashes are reported, with old cases and among the new ones" {
+  with_server(() => {
+    people = cast()
+    (lee, noor) = (people.lee.id, people.noor)
+    (a, b, c) = (new_lawsuit(people, "1"), new_lawsuit(people, "2"), new_lawsuit(people, "3"))
+    _ = substitute(lee, noor.id, [a.whole()])
+    morning = [new_hearing(a.id, 10, 12), new_hearing(b.id, 11, 12)]
+    afternoon = [new_hearing(b.id, 14, 15), new_hearing(c.id, 14, 16)]
+
+    // One follows straight on, one is for another lawyer's client, and one is canceled.
+    _ = new_hearing(c.id, 12, 13)
+    _ = new_hearing(c.id, 10, 11, [c.cy])
+    _ = clerk().post("/hearings/{new_hearing(c.id, 10, 16)}/cancellation", "")
+
+    reply = substitute(lee, noor.id, [b.whole(), c.whole()])
+    expect reply.status() == 201 and clashing(reply) == [morning, afternoon]
+
+    wait(3h)
+    expect clashing(noor.client.get("/accounts/{noor.id}/clashes")) == [afternoon]
+    expect people.lee.client.get("/accounts/{noor.id}/clashes").status() == 404
+    expect clashing(substitute(noor.id, none, [a.whole()])) == []
+  })
+}
+
+test "when two clerks give a lawyer clashing cases at once, one of them is told" {
+  with_server(() => {
+    people = cast()
+    suits = [new_lawsuit(people, "1"), new_lawsuit(people, "2")]
+    for suit in suits { _ = new_hearing(suit.id, 10, 11) }
+    replies =
+      tasks.map_index(2, at => substitute(people.lee.id, people.noor.id, [suits[at].whole()]))
+    expect replies.map(reply => reply.int_at("clashes.size")).sorted() == [0, 1]
   })
 }
