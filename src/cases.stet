@@ -10,7 +10,7 @@ import server/row_ids { Id }
 import server/verbs { Verbs }
 import ./access { Cases, Person }
 import ./accounts
-import ./case_files
+import ./case_files { Report }
 import ./parties { Party, PartyView, Side }
 
 pub fn add_routes(edit router: http.Router<Text>) {
@@ -18,6 +18,8 @@ pub fn add_routes(edit router: http.Router<Text>) {
   router.read("GET /cases", list_cases)
   router.query("GET /cases/:id", show_case)
   router.change("POST /cases/:id/parties", add_party)
+  router.change("PUT /cases/:id/parties/:party_id/recipient", designate)
+  router.change("POST /cases/:id/parties/:party_id/dismissal", dismiss)
 }
 
 type CaseNumber = Text where 1 <= it.char_count() <= 100 and it == it.trim()
@@ -73,4 +75,14 @@ fn add_party(clerk: Staff<Text>, edit tx: Tx, id: Int, new: NewParty) -> Created
 
   [added] = report.parties else panic("adding a party changes no other")
   Created(added)
+}
+
+data Designation is Json { lawyer_id: Int }
+
+fn designate(clerk: Staff<Text>, edit tx: Tx, id: Int, party_id: Int, new: Designation) -> Report {
+  case_files.change(edit tx, clerk, id, roster => roster.designate(party_id, new.lawyer_id))
+}
+
+fn dismiss(clerk: Staff<Text>, edit tx: Tx, id: Int, party_id: Int) -> Report {
+  case_files.change(edit tx, clerk, id, roster => roster.dismiss(party_id))
 }

@@ -1,6 +1,9 @@
 import keys
 import server/scenarios
-import ./court { add_lawyer, add_litigant, new_party, clerk, new_case, with_server }
+import ./court {
+  add_lawyer, add_litigant, new_party, cast, clerk, new_case, new_lawsuit, post_dismissal,
+  put_recipient, substitute, with_server,
+}
 
 with scenarios
 with Keys, keys.KeyChecks = court.test_keys()
@@ -45,5 +48,46 @@ test "a party is a litigant or a lawyer, and is added once, to one side" {
     expect court.post_party(case_id, 1, "defendant").status() == 400  // the clerk
     expect court.post_party(case_id, 99, "defendant").status() == 400
     expect court.post_party(99, ann.id, "defendant").status() == 404
+  })
+}
+
+test "a clerk chooses which co-counsel receives notices, and those that are waiting follow" {
+  with_server(() => {
+    people = cast()
+    (noor, suit) = (people.noor.id, new_lawsuit(people, "1"))
+    _ = court.new_notice(suit.id, suit.ann)
+    expect put_recipient(suit.id, suit.ann, noor).text_at("code") == "not_counsel"
+
+    expect substitute(none, noor, [suit.only(suit.ann)]).json_at("cases.0.redirected_notices")
+      == "[]"
+    expect put_recipient(suit.id, suit.ann, noor).int_at("redirected_notices.0.recipient_id")
+      == noor
+    expect put_recipient(suit.id, suit.ann, noor).json_at("parties") == "[]"
+  })
+}
+
+test "a dismissed party leaves its hearings, loses its lawyers and gets its own notices" {
+  with_server(() => {
+    people = cast()
+    suit = new_lawsuit(people, "1")
+    (hearing, _) = (court.new_hearing(suit.id, 10, 11), court.new_notice(suit.id, suit.cy))
+    reply = post_dismissal(suit.id, suit.cy)
+    expect reply.text_at("parties.0.standing") == "dismissed"
+    expect reply.int_at("redirected_notices.0.recipient_id") == people.cy.id
+    expect court.rooms(hearing) == ([people.ann.id, people.bo.id, people.lee.id], [])
+    expect people.mia.client.get("/cases/{suit.id}").status() == 404
+
+    for refused in [
+      post_dismissal(suit.id, suit.cy),
+      substitute(none, people.noor.id, [suit.only(suit.cy)]),
+      court.post_hearing(suit.id, 11, 12, [suit.cy]),
+    ] {
+      expect refused.text_at("code") == "party_dismissed"
+    }
+
+    // They may be joined again, but only on the same side.
+    expect court.post_party(suit.id, people.cy.id, "plaintiff").text_at("code") == "opposing_sides"
+    _ = new_party(suit.id, people.cy, "defendant")
+    expect court.rooms(hearing).1 == [people.cy.id]
   })
 }

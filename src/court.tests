@@ -131,3 +131,12 @@ pub fn rooms(hearing_id: Int) -> (List<Int>, List<Int>) {
   shown = clerk().get("/hearings/{hearing_id}")
   (ids_at(shown, "rooms.0.member_ids"), ids_at(shown, "rooms.1.member_ids"))
 }
+
+pub fn put_recipient(case_id: Int, party_id: Int, lawyer_id: Int) -> Reply {
+  body = json.object().put("lawyer_id", lawyer_id).finish()
+  clerk().put("/cases/{case_id}/parties/{party_id}/recipient", body)
+}
+
+pub fn post_dismissal(case_id: Int, party_id: Int) -> Reply {
+  clerk().post("/cases/{case_id}/parties/{party_id}/dismissal", "")
+}

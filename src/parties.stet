@@ -26,6 +26,7 @@ pub type Party {
 }
   // Notices go to one of its own lawyers, or to the party itself if it has none.
   claim if @lawyers.is_empty() { @recipient == @person } else { @lawyers.has(@recipient) }
+  claim @is_active or @lawyers.is_empty()
 
 pub Party is Row {
   person as "person_id"
@@ -75,6 +76,7 @@ pub data Handover { outgoing: Int?, incoming: Int? }
 
 // An incoming lawyer who is co-counsel already keeps their seniority.
 pub fn Party.hand_over(edit self, handover: Handover) {
+  require @is_active
   claim @id == old @id and @person == old @person and @side == old @side
   claim @is_active == old @is_active
   claim every lawyer: Int {
@@ -94,4 +96,17 @@ pub fn Party.hand_over(edit self, handover: Handover) {
   }
 
   if handover.incoming is some(lawyer) { @lawyers.push_unique(lawyer) }
+}
+
+pub fn Party.designate(edit self, lawyer: Int) {
+  require @lawyers.has(lawyer)
+
+  @recipient = lawyer
+}
+
+// Its lawyers are released, so any notices that it's still owed go to the party itself.
+pub fn Party.dismiss(edit self) {
+  @is_active = false
+  @lawyers.clear()
+  @recipient = @person
 }

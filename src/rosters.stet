@@ -97,3 +97,14 @@ pub fn Roster.substitute(edit self, handover: Handover, selected: List<Int>?) {
   if party_ids.is_empty() { fail Refusal.not_counsel }
   for party_id in party_ids { @hand_over(party_id, handover) }
 }
+
+// Chooses which of a party's lawyers receives its notices.
+pub fn Roster.designate(edit self, party_id: Int, lawyer: Int) {
+  if not @active_party(party_id).lawyers.has(lawyer) { fail Refusal.not_counsel }
+  @parties[party_id].designate(lawyer)
+}
+
+pub fn Roster.dismiss(edit self, party_id: Int) {
+  _ = @active_party(party_id)
+  @parties[party_id].dismiss()
+}
