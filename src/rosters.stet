@@ -62,6 +62,8 @@ pub fn Roster.active_party(self, id: Int) -> read Party {
 
 // Returns the ids of the parties that this lawyer represents.
 pub fn Roster.clients_of(self, lawyer: Int) -> List<Int> {
+  claim every id, party in @parties { result.has(id) == party.lawyers.has(lawyer) }
+
   @parties.filter_map((id, party) => if party.lawyers.has(lawyer) { id } else { none })
 }
 
@@ -82,6 +84,18 @@ pub fn Roster.hand_over(edit self, party_id: Int, handover: Handover) {
   }
 
   claim if fails { identical(self, old self) }
+  claim if succeeds {
+    (old @parties).get(party_id) is some(was)
+      and @parties.get(party_id) is some(now)
+      and is_handed_over(was, now, handover)
+  }
+
+  // A party's lawyer can always withdraw, or be replaced by one who is new to the case.
+  claim if (old @parties).get(party_id) is some(was) and handover.outgoing is some(outgoing) {
+    if was.lawyers.has(outgoing) and (old @sides).all((person, _) => handover.incoming != person) {
+      succeeds
+    }
+  }
 
   party = @active_party(party_id)
   if @refusal(party, handover) is some(refusal) { fail refusal }
@@ -90,12 +104,48 @@ pub fn Roster.hand_over(edit self, party_id: Int, handover: Handover) {
   @parties[party_id].hand_over(handover)
 }
 
+spec fn is_selected(party: Party, handover: Handover, selected: List<Int>?) -> Bool {
+  if selected is some(ids) { return ids.has(party.id) }
+  handover.outgoing is some(lawyer) and party.lawyers.has(lawyer)
+}
+
+spec fn is_handed_over(was: Party, now: Party, handover: Handover) -> Bool {
+  every lawyer: Int {
+    now.lawyers.has(lawyer)
+      == (handover.incoming == lawyer or (was.lawyers.has(lawyer) and handover.outgoing != lawyer))
+  }
+}
+
 // Hands over each selected party, or with no selection, each of the outgoing lawyer's clients. If
 // it fails, it may have handed some of them over, so the roster mustn't be saved.
 pub fn Roster.substitute(edit self, handover: Handover, selected: List<Int>?) {
+  // No other party is touched.
+  claim every id, party in old @parties {
+    if not is_selected(party, handover, selected) { @parties.get(id) == party }
+  }
+
+  // Each selected party loses the outgoing lawyer, gains the incoming one, and keeps the rest.
+  claim every id, party in old @parties {
+    if succeeds and is_selected(party, handover, selected) {
+      @parties.get(id) is some(now) and is_handed_over(party, now, handover)
+    }
+  }
+
   party_ids = selected else @clients_of(handover.outgoing else panic("no party was selected"))
   if party_ids.is_empty() { fail Refusal.not_counsel }
-  for party_id in party_ids { @hand_over(party_id, handover) }
+  for at, party_id in party_ids {
+    invariant every id, party in old @parties {
+      if party_ids[..at].has(id) {
+        @parties.get(id) is some(now) and is_handed_over(party, now, handover)
+      } else {
+        @parties.get(id) == party
+      }
+    }
+
+    invariant every person, side in old @sides { @sides.get(person) == side }
+
+    @hand_over(party_id, handover)
+  }
 }
 
 // Chooses which of a party's lawyers receives its notices.
