@@ -1,0 +1,121 @@
+// The tests that cross all of the routes: failures, the database's own rules, and who may do what.
+import keys
+import sql
+import server/access_test { Customer }
+import server/db
+import server/scenarios
+import server/test_db
+import ./court { cast, clerk, new_hearing, new_lawsuit, new_notice, substitute, with_server }
+
+with scenarios
+with Keys, keys.KeyChecks = court.test_keys()
+
+test "a substitution is whole or absent after a fault, and a retry records it once" {
+  set_time_limit(5m)
+  with_server(() => {
+    people = cast()
+    (lee, noor) = (people.lee.id, people.noor.id)
+    suits = [new_lawsuit(people, "1"), new_lawsuit(people, "2")]
+    for suit in suits {
+      _ = (new_hearing(suit.id, 10, 23), new_notice(suit.id, suit.ann))
+    }
+
+    body = court.substitution(lee, noor, suits.map(suit => suit.whole()))
+    retrying = clerk().with_header("idempotency-key", "k")
+
+    _ = simulate(() => retrying.post("/substitutions", body))
+    expect mentions(lee) + mentions(noor) == 8 and mentions(noor) % 8 == 0
+
+    reply = retrying.post("/substitutions", body)
+    expect reply.status() == 201 and reply.int_at("clashes.size") == 1
+    expect mentions(lee) == 0 and mentions(noor) == 8
+    expect test_db.rows("select id from substitution where incoming_id = {noor}").size == 1
+  })
+}
+
+// Counts this lawyer's clients, invitations and notices.
+fn mentions(lawyer: Int) -> Int {
+  test_db.rows("""
+    select 1 from party where {lawyer} = any(lawyer_ids)
+    union all select 1 from invitation where person_id = {lawyer}
+    union all select 1 from notice where recipient_id = {lawyer}
+    """).size
+}
+
+// No route sends these statements. They stand for a later mistake, or for a repair by hand.
+test "the database refuses a write that breaks a rule" {
+  with_server(() => {
+    people = cast()
+    (lee, mia, suit) = (people.lee.id, people.mia.id, new_lawsuit(people, "1"))
+    (delivered, waiting) = (new_notice(suit.id, suit.ann), new_notice(suit.id, suit.ann))
+    _ = (new_hearing(suit.id, 10, 11), court.deliver(clerk(), delivered, lee))
+
+    expect breaks("has_recipient", "update party set lawyer_ids = '\{}' where id = {suit.bo}")
+    expect breaks("has_recipient", "update party set recipient_id = person_id where id = {suit.bo}")
+    expect breaks(
+      "waiting_notices_follow_recipient",
+      "update notice set recipient_id = {mia} where id = {waiting}",
+    )
+    expect breaks(
+      "waiting_notices_follow_recipient",
+      "update party set lawyer_ids = '\{}', recipient_id = person_id",
+    )
+    expect breaks(
+      "delivered_notice_is_final",
+      "update notice set recipient_id = {mia} where id = {delivered}",
+    )
+    expect breaks("notice_is_kept", "delete from notice where id = {delivered}")
+    expect breaks(
+      "in_own_sides_room",
+      "update invitation set room = 'defendant' where person_id = {lee}",
+    )
+    expect breaks("side_is_final", "update case_member set side = side")
+
+    // Nothing else refers to a lawyer in a case that has no hearings.
+    unheard = new_lawsuit(people, "2").id
+    expect breaks(
+      "side_is_kept",
+      "delete from case_member where case_id = {unheard} and account_id = {lee}",
+    )
+  })
+}
+
+fn breaks(rule: Str, statement: Sql) -> Bool {
+  with db.Pool = db.new_pool(), db.Db = test_db.of_scene() {
+    _ = db.execute(db.unchecked(statement)) catch e { return "{e.detail()}".contains(rule) }
+    false
+  }
+}
+
+// Each customer is a litigant and their lawyer, with a case of their own.
+fn set_up_customer(name: Str) -> Customer {
+  (litigant, lawyer) = (court.add_litigant("{name} litigant"), court.add_lawyer("{name} lawyer"))
+  case_id = court.new_case(name)
+  party_id = court.new_party(case_id, litigant, "plaintiff")
+  both = [party_id, court.new_party(case_id, court.add_litigant("{name} spouse"), "plaintiff")]
+  former = court.add_lawyer("{name} former lawyer")
+  _ = substitute(none, former.id, [court.select(case_id, both)])
+  _ = substitute(former.id, lawyer.id, [court.select(case_id, both)])
+  _ = (new_hearing(case_id, 10, 12, both), new_hearing(case_id, 11, 12))
+  _ = court.deliver(lawyer.client, new_notice(case_id, party_id), lawyer.id)
+  _ = new_notice(case_id, party_id)
+  Customer {
+    people: [lawyer.client, litigant.client],
+    staff: [clerk()],
+    staff_only: [
+      "POST /accounts",
+      "POST /accounts/:id/token",
+      "POST /cases",
+      "POST PUT /cases/:id/*",
+      "GET /cases/:id/substitutions",
+      "POST /hearings/:id/cancellation",
+      "POST /substitutions",
+    ],
+  }
+}
+
+// This finds each route by itself, including any that are added later.
+test "each route keeps one case's people from another's" {
+  set_time_limit(5m)
+  access_test.run(with_server, set_up_customer)
+}
