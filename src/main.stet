@@ -37,7 +37,8 @@ fn main() {
     fail config.invalid("ADMIN_TOKEN", "it's under 16 bytes, so it could be guessed")
   }
 
-  http_config = http.Config { max_body: 65_536, staff_role: Int(Role.clerk) }
+  // The longest notice is 126 KB if JSON escapes all of its characters.
+  http_config = http.Config { max_body: 256 << 10, staff_role: Int(Role.clerk) }
 
   // Check the settings first, since a migration can't be undone.
   http_config.validate(host)
@@ -45,6 +46,10 @@ fn main() {
   // Transactions behave as if they ran one at a time, across all copies of the server. So what a
   // handler has checked is still true when it commits.
   var opened = db.open_from_settings(db.all_serializable())
+
+  // A substitution in 1,000 cases takes seconds, and would keep losing to smaller writes unless
+  // they waited for it.
+  opened.max_write_pause = 10s
   opened.migrate<database.Migrations>()
 
   // Up to four cores serve requests. They share what's created above, and the database's

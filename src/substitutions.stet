@@ -43,8 +43,9 @@ fn record(clerk: Staff<Text>, edit tx: Tx, new: NewSubstitution) -> Created<Reco
     values ({new.outgoing_id}, {new.incoming_id}, {access.account_id(clerk.id)}) returning id
     """))
 
+  // Two substitutions that took the same cases in different orders would deadlock.
   var reports = List<Report>()
-  for Selection { case_id, party_ids } in new.cases {
+  for Selection { case_id, party_ids } in new.cases.sorted_by(selection => selection.case_id) {
     report =
       case_files.change(edit tx, clerk, case_id, roster => roster.substitute(handover, party_ids))
     changed = report.parties.map(party => party.id)

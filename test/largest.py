@@ -1,0 +1,173 @@
+#!/usr/bin/env python3
+"""Runs two copies of the built server on one database, with racing clerks and the largest inputs."""
+import collections
+import contextlib
+import datetime
+import http.client
+import itertools
+import json
+import os
+import subprocess
+import threading
+import time
+from concurrent.futures import ThreadPoolExecutor
+
+TOKEN = "a token that's only for this script"
+PORTS = [int(os.environ["PORT"]), int(os.environ["PORT"]) + 1]
+HEARING_DAY = datetime.date.today() + datetime.timedelta(days=2)
+
+
+def call(method, path, body=None, copy=0):
+    connection = http.client.HTTPConnection("127.0.0.1", PORTS[copy], timeout=60)
+    headers = {"authorization": f"Bearer {TOKEN}", "content-type": "application/json"}
+    try:
+        connection.request(method, path, None if body is None else json.dumps(body), headers)
+        reply = connection.getresponse()
+        text = reply.read()
+        return reply.status, json.loads(text) if text.startswith(b"{") else text
+    finally:
+        connection.close()
+
+
+def ok(method, path, body=None):
+    status, reply = call(method, path, body)
+    assert status in (200, 201), (method, path, status, reply)
+    return reply
+
+
+def add(path, **body):
+    return ok("POST", path, body)["id"]
+
+
+def timed(label, method, path, body=None):
+    began = time.monotonic()
+    reply = ok(method, path, body)
+    print(f"{label}: {time.monotonic() - began:.2f} s")
+    return reply
+
+
+def account(role):
+    return add("/accounts", name=role, role=role)
+
+
+def hearing(case):
+    return add(f"/cases/{case}/hearings", starts_at=f"{HEARING_DAY}T09:00:00Z", ends_at=f"{HEARING_DAY}T10:00:00Z")
+
+
+def small_case(number, litigant):
+    """Opens a case with one party, one hearing and one waiting notice."""
+    case = add("/cases", number=number, title="A small case")
+    party = add(f"/cases/{case}/parties", person_id=litigant, side="plaintiff")
+    hearing(case)
+    add(f"/cases/{case}/notices", party_id=party, subject="Notice of hearing")
+    return {"case_id": case, "party_ids": [party]}
+
+
+@contextlib.contextmanager
+def other_clerks_at_work(litigant):
+    """Meanwhile, three clerks open other cases and give them to a lawyer. None may be refused."""
+    is_done = threading.Event()
+
+    def work(clerk):
+        lawyer = account("lawyer")
+        for n in itertools.count():
+            add("/substitutions", incoming_id=lawyer, cases=[small_case(f"other-{clerk}-{n}", litigant)])
+            if is_done.wait(0.02):
+                return
+
+    with ThreadPoolExecutor(3) as pool:
+        clerks = [pool.submit(work, clerk) for clerk in range(3)]
+        try:
+            yield
+        finally:
+            is_done.set()
+        for clerk in clerks:
+            clerk.result()
+
+
+def most_cases():
+    litigant, lee, noor = account("litigant"), account("lawyer"), account("lawyer")
+    cases = [small_case(f"many-{n}", litigant) for n in range(1000)]
+    add("/substitutions", incoming_id=lee, cases=cases)
+
+    body = {"outgoing_id": lee, "incoming_id": noor, "cases": cases}
+    with other_clerks_at_work(litigant):
+        report = timed("a substitution in 1,000 cases", "POST", "/substitutions", body)
+    assert [len(case["redirected_notices"]) for case in report["cases"]] == [1] * 1000
+    assert [len(clash["hearings"]) for clash in report["clashes"]] == [1000]
+    assert ok("GET", f"/accounts/{lee}/appearances")["items"] == []
+    assert len(timed("a page of appearances", "GET", f"/accounts/{noor}/appearances")["items"]) == 100
+
+    body["cases"] = cases + [{"case_id": 0}]
+    assert call("POST", "/substitutions", body)[0] == 400
+
+
+def most_parties():
+    case, lee, noor = add("/cases", number="large", title="A large case"), account("lawyer"), account("lawyer")
+    path = f"/cases/{case}/parties"
+    parties = [add(path, person_id=account("litigant"), side="defendant") for _ in range(1000)]
+    status, reply = call("POST", path, {"person_id": account("litigant"), "side": "defendant"})
+    assert (status, reply["code"]) == (409, "too_many_parties")
+
+    hearings = [hearing(case) for _ in range(10)]
+    body = {"incoming_id": lee, "cases": [{"case_id": case, "party_ids": parties}]}
+    timed("a lawyer joins for 1,000 parties in 10 hearings", "POST", "/substitutions", body)
+    body = {"outgoing_id": lee, "incoming_id": noor, "cases": [{"case_id": case}]}
+    timed("and is replaced", "POST", "/substitutions", body)
+    members = ok("GET", f"/hearings/{hearings[-1]}")["rooms"][1]["member_ids"]
+    assert len(members) == 1001 and noor in members and lee not in members
+
+    # JSON's escapes make these 12 bytes for each character.
+    add(f"/cases/{case}/notices", party_id=parties[0], subject="\U0001d11e" * 500, body="\U0001d11e" * 10_000)
+
+
+def racing_clerks():
+    """Eight clerks, on both copies, each replace the same lawyer in the same cases."""
+    litigant, lee = account("litigant"), account("lawyer")
+    cases = [small_case(f"race-{n}", litigant) for n in range(10)]
+    add("/substitutions", incoming_id=lee, cases=cases)
+    lawyers = [account("lawyer") for _ in range(8)]
+
+    def replace(n):
+        body = {"outgoing_id": lee, "incoming_id": lawyers[n], "cases": cases[n:] + cases[:n]}
+        return call("POST", "/substitutions", body, copy=n % 2)[0]
+
+    began = time.monotonic()
+    with ThreadPoolExecutor(8) as pool:
+        statuses = list(pool.map(replace, range(8)))
+    print(f"eight racing substitutions: {time.monotonic() - began:.2f} s")
+    assert collections.Counter(statuses) == {201: 1, 409: 7}, statuses
+
+    winner = lawyers[statuses.index(201)]
+    for lawyer in lawyers + [lee]:
+        assert len(ok("GET", f"/accounts/{lawyer}/appearances")["items"]) == (10 if lawyer == winner else 0)
+    for case in cases:
+        assert ok("GET", f"/notices?case_id={case['case_id']}")["items"][0]["recipient_id"] == winner
+
+
+def wait_until_up(copy):
+    for _ in range(300):
+        try:
+            if call("GET", "/healthz", copy=copy)[0] == 200:
+                return
+        except OSError:
+            pass
+        time.sleep(0.1)
+    raise SystemExit("the server didn't start")
+
+
+with open("server.log", "w") as log:
+    servers = [
+        subprocess.Popen([os.environ["PROGRAM"]], env={**os.environ, "PORT": str(port), "ADMIN_TOKEN": TOKEN}, stderr=log)
+        for port in PORTS
+    ]
+try:
+    for copy in range(len(PORTS)):
+        wait_until_up(copy)
+    racing_clerks()
+    most_cases()
+    most_parties()
+finally:
+    for server in servers:
+        server.terminate()
+        server.wait()
