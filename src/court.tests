@@ -1,6 +1,7 @@
 // What the tests of the routes share: a server beside an empty database, and short ways to call it.
 import json { Json }
 import keys { FakeKeys }
+import sql
 import server/db { Schema }
 import server/scenarios { Reply, TestClient, as_user }
 import server/test_db
@@ -14,7 +15,15 @@ pub fn test_keys() -> FakeKeys {
   FakeKeys.with_keys([("DATABASE_URL", "".bytes), ("ADMIN_TOKEN", admin_token.bytes)])
 }
 
-pub fn with_server(scene: fn()) { test_db.run(main.main, database.Migrations.steps, scene) }
+// Each table's ids have a range of their own, so that one can't pass for another's.
+const separate_ids: Sql = """
+  select setval('court_case_id_seq', 1000), setval('party_id_seq', 2000),
+    setval('hearing_id_seq', 3000), setval('notice_id_seq', 4000), setval('substitution_id_seq', 5000)
+  """
+
+pub fn with_server(scene: fn()) {
+  test_db.run(main.main, database.Migrations.steps, inserts: [separate_ids], scene)
+}
 
 fn with_token(name: Str, token: Str) -> TestClient {
   as_user(name).with_header("authorization", "Bearer {token}")
