@@ -21,3 +21,28 @@
 6. A substitution happens in all of the selected cases or in none, and leaves every other party's
    lawyers alone.
 7. Only clerks change a case, and nobody else sees another person's notices or appearances.
+
+## Other rules
+- A party may have several lawyers. The first to join receives its notices, and an incoming lawyer
+  takes that over from an outgoing one. After a withdrawal they go to the longest serving who is left.
+- A lawyer may be a party, and may represent others on that side, but isn't their own counsel.
+  A clerk's account can't be a party or counsel.
+- A substitution is refused if the outgoing lawyer has no client in a selected case. Its reply lists
+  the cases in order of id.
+- A represented party is invited along with its lawyers, and sits in the same room.
+- A hearing for the whole case also invites parties who are added later.
+- A hearing that's under way is rebuilt like any other. One that has ended keeps its invitations as
+  a record, drops off lists of appearances, and can't be canceled.
+- A hearing has to end in the future. To move one, cancel it and schedule another. Canceling revokes
+  its invitations, so only clerks see it afterward. Neither issues a notice by itself.
+- A clash never refuses anything. All of the incoming lawyer's are reported, in any case, even those
+  that they had before, and those where they're a party. Hearings that are back to back don't clash.
+- Hearings that overlap in a chain are reported as one clash, in order of time.
+- A notice that has been redirected can't be recorded as delivered to its earlier recipient.
+- A departing lawyer keeps the notices that were delivered to them, and the incoming one isn't shown
+  those. A represented party isn't shown the notices that go to its lawyer.
+- Dismissing a party releases its lawyers and revokes its invitations. It still sees the case, and
+  any notices, waiting or new, go to it directly. The person may be added again, on the same side.
+- A substitution takes up to 1,000 cases, and a case has up to 1,000 parties, counting those that
+  were dismissed. In characters, a name has up to 200, a case number 100, a title or a subject 500,
+  and a notice's body 10,000.

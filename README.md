@@ -1,3 +1,85 @@
 # Substituting Counsel
 
-A court service that replaces a lawyer across selected cases. It's an HTTP API on Postgres.
+An HTTP service for a county court, which keeps its data in Postgres. When a clerk records that a
+lawyer is replaced, joins or withdraws in selected cases, one transaction rebuilds the hearing
+invitations and private consultation rooms, redirects the notices that are still waiting, and treats
+anyone left without counsel as representing themselves. The reply lists all of that, with the
+incoming lawyer's hearing clashes. [NOTES.md](NOTES.md) has the rules, and the open questions.
+
+## Run it
+Postgres 14 or later has to be installed.
+
+    stet build
+    export ADMIN_TOKEN=$(openssl rand -hex 16)    # the first clerk's token
+    kit/bin/with-database tmp/main &
+
+That serves http://127.0.0.1:8080 on a development database. For one of your own, set
+`DATABASE_URL` and run the program by itself. `HOST` and `PORT` say where it listens, and `HOSTS`
+lists the names that it answers to. Any number of copies can share a database.
+
+Here Lee represents Ann and Bo, and Noor takes over for Ann alone:
+
+    api() { curl -s "127.0.0.1:8080$1" -H "Authorization: Bearer $ADMIN_TOKEN" ${2:+--json} ${2:+"$2"}; echo; }
+    api /accounts '{"name": "Ann", "role": "litigant"}'    # 2
+    api /accounts '{"name": "Bo", "role": "litigant"}'     # 3
+    api /accounts '{"name": "Lee", "role": "lawyer"}'      # 4
+    api /accounts '{"name": "Noor", "role": "lawyer"}'     # 5
+    api /cases '{"number": "27-CV-101", "title": "Ann and Bo v. Acme"}'
+    api /cases/1/parties '{"person_id": 2, "side": "plaintiff"}'
+    api /cases/1/parties '{"person_id": 3, "side": "plaintiff"}'
+    api /substitutions '{"incoming_id": 4, "cases": [{"case_id": 1, "party_ids": [1, 2]}]}'
+    api /cases/1/hearings '{"starts_at": "2040-03-01T09:00:00Z", "ends_at": "2040-03-01T10:00:00Z"}'
+    api /cases/1/notices '{"party_id": 1, "subject": "Notice of hearing"}'
+    api /substitutions '{"outgoing_id": 4, "incoming_id": 5, "cases": [{"case_id": 1, "party_ids": [1]}]}'
+    api /accounts/4/appearances    # Lee is still invited, for Bo.
+
+## Routes
+Every route but `GET /healthz` takes a bearer token. Clerks may use them all, on anything.
+
+| Route | Body or query | Who else may use it |
+|-|-|-|
+| `POST /accounts` | `name`, `role` (`litigant`, `lawyer` or `clerk`) | |
+| `POST /accounts/:id/token` | Nothing. The account's last token stops working | |
+| `GET /accounts` | | Anyone, to see their own |
+| `GET /accounts/:id/appearances` | | That person |
+| `GET /accounts/:id/clashes` | | That person |
+| `POST /cases` | `number`, `title` | |
+| `GET /cases`, `GET /cases/:id` | | Its parties and their current lawyers |
+| `POST /cases/:id/parties` | `person_id`, `side` (`plaintiff` or `defendant`) | |
+| `PUT /cases/:id/parties/:party_id/recipient` | `lawyer_id`, the co-counsel who is to receive notices | |
+| `POST /cases/:id/parties/:party_id/dismissal` | | |
+| `POST /substitutions` | `outgoing_id`, `incoming_id`, `cases`: a list of `case_id` and `party_ids` | |
+| `GET /cases/:id/substitutions` | | |
+| `POST /cases/:id/hearings` | `starts_at`, `ends_at`, and `party_ids` unless it's for the whole case | |
+| `GET /cases/:id/hearings` | | Those who see the case, for hearings they're invited to |
+| `GET /hearings/:id` | | Those invited. They're shown only their own side's room |
+| `POST /hearings/:id/cancellation` | | |
+| `POST /cases/:id/notices` | `party_id`, `subject`, and an optional `body` | |
+| `GET /notices` | Optional `case_id`, `status` (`pending` or `delivered`) | Anyone, to see those addressed to them |
+| `POST /notices/:id/delivery` | `recipient_id`, who was given it | Its recipient |
+
+In a substitution, leave out `incoming_id` for a withdrawal, or `outgoing_id` for a lawyer who
+joins. Leave out `party_ids` to select all of the outgoing lawyer's clients in that case.
+
+A list has up to 100 `items`. If it has a `next`, pass that as `after` for more. A write that's sent
+again with the same `Idempotency-Key` header is done once, apart from a new token. A refusal has an
+`error`, and a conflict also has a `code`, such as `opposing_sides` or `not_counsel`.
+
+## What's proved, and what isn't
+**Proved,** for the code that works on one case in memory:
+- A party's notice recipient is one of its own lawyers, or the party itself if it has none.
+- In a substitution, each selected party loses the outgoing lawyer, gains the incoming one and keeps
+  its other lawyers. No other party changes.
+- A party's lawyer can always withdraw, or be replaced by one who is new to the case.
+- The invitations worked out for a hearing go to its active parties and their lawyers, and to nobody
+  else. So a departing lawyer is among them only while appearing for another party in that hearing.
+- Each of those invitations is to the room of that person's own side, and nobody ever changes sides.
+
+**Checked by the database on every write,** and tested by sending it bad ones: every party has such a
+recipient, a waiting notice is addressed to that recipient, a delivered notice never changes, and
+each person's rooms in a case are all on one side.
+
+**Only tested:** loading and saving a case, choosing which hearings to rebuild, the substitution's
+report, clashes, lists of appearances, who may see and do what, and that a substitution is all or
+nothing through crashes, retries and races. The server is compared with a plain model over generated
+steps, and two built copies are run with racing clerks, 1,000 cases and 1,000 parties.
