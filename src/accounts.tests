@@ -25,3 +25,13 @@ test "clerks see every account, and others only their own" {
       == `[{"id":3,"name":"ann","role":"litigant"}]`
   })
 }
+
+test "a clerk who is added may do what the first does, until their token is replaced" {
+  with_server(() => {
+    kim = court.add_clerk("kim")
+    expect kim.client.post("/accounts", `{"name":"lee","role":"lawyer"}`).status() == 201
+    expect kim.client.get("/accounts").int_at("items.size") == 3
+    expect clerk().post("/accounts/{kim.id}/token", "").status() == 201
+    expect kim.client.get("/accounts").status() == 401
+  })
+}

@@ -39,6 +39,7 @@ fn add_person(name: Str, role: Str) -> Person {
   Person { id, client: with_token(name, clerk().post("/accounts/{id}/token", "").text_at("token")) }
 }
 
+pub fn add_clerk(name: Str) -> Person { add_person(name, "clerk") }
 pub fn add_lawyer(name: Str) -> Person { add_person(name, "lawyer") }
 pub fn add_litigant(name: Str) -> Person { add_person(name, "litigant") }
 

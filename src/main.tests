@@ -101,7 +101,7 @@ fn set_up_customer(name: Str) -> Customer {
   _ = new_notice(case_id, party_id)
   Customer {
     people: [lawyer.client, litigant.client],
-    staff: [clerk()],
+    staff: [clerk(), court.add_clerk("{name} clerk").client],
     staff_only: [
       "POST /accounts",
       "POST /accounts/:id/token",

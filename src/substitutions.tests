@@ -84,14 +84,16 @@ test "a substitution that makes no sense is refused" {
 test "a case's history says who was replaced, for whom, and by which clerk" {
   with_server(() => {
     people = cast()
-    suit = new_lawsuit(people, "1")
-    _ = substitute(people.lee.id, people.noor.id, [suit.whole()])
+    (suit, kim) = (new_lawsuit(people, "1"), court.add_clerk("kim"))
+    body = court.substitution(people.lee.id, people.noor.id, [suit.whole()])
+    expect kim.client.post("/substitutions", body).status() == 201
+
     history = clerk().get("/cases/{suit.id}/substitutions")
     expect history.int_at("items.size") == 3 and history.json_at("items.0.outgoing_id") == "null"
     expect history.int_at("items.2.outgoing_id") == people.lee.id
     expect history.int_at("items.2.incoming_id") == people.noor.id
     expect history.json_at("items.2.party_ids") == "[{suit.ann},{suit.bo}]"
-    expect history.int_at("items.2.clerk_id") == 1
+    expect history.int_at("items.1.clerk_id") == 1 and history.int_at("items.2.clerk_id") == kim.id
   })
 }
 
@@ -134,5 +136,17 @@ test "when two clerks give a lawyer clashing cases at once, one of them is told"
     replies =
       tasks.map_index(2, at => substitute(people.lee.id, people.noor.id, [suits[at].whole()]))
     expect replies.map(reply => reply.int_at("clashes.size")).sorted() == [0, 1]
+  })
+}
+
+test "two clerks who choose the same idempotency key each have their substitution recorded" {
+  with_server(() => {
+    people = cast()
+    for number, client in [clerk(), court.add_clerk("kim").client] {
+      suit = new_lawsuit(people, "{number}")
+      body = court.substitution(people.lee.id, people.noor.id, [suit.whole()])
+      reply = client.with_header("idempotency-key", "k").post("/substitutions", body)
+      expect reply.int_at("cases.0.case_id") == suit.id
+    }
   })
 }
