@@ -74,21 +74,39 @@ pub fn Party.view(self) -> PartyView {
 // With no outgoing lawyer, one joins. With no incoming lawyer, one withdraws.
 pub data Handover { outgoing: Int?, incoming: Int? }
 
-// An incoming lawyer who is co-counsel already keeps their seniority.
+// What a handover makes of a party.
+pub spec fn is_handed_over(was: Party, now: Party, handover: Handover) -> Bool {
+  now.id == was.id
+    and now.person == was.person
+    and now.side == was.side
+    and now.is_active == was.is_active
+    and has_new_lawyers(was, now, handover)
+    and has_new_recipient(was, now, handover)
+}
+
+// It loses the outgoing lawyer, gains the incoming one, and keeps the rest.
+spec fn has_new_lawyers(was: Party, now: Party, handover: Handover) -> Bool {
+  every lawyer: Int {
+    now.lawyers.has(lawyer)
+      == (handover.incoming == lawyer or (was.lawyers.has(lawyer) and handover.outgoing != lawyer))
+  }
+}
+
+// Notices stay with a lawyer who stays. Otherwise they go to the incoming lawyer, or to the longest
+// serving who is left, or to the party itself.
+spec fn has_new_recipient(was: Party, now: Party, handover: Handover) -> Bool {
+  staying = was.lawyers.filter(lawyer => handover.outgoing != lawyer)
+  if staying.has(was.recipient) { return now.recipient == was.recipient }
+  if handover.incoming is some(lawyer) { return now.recipient == lawyer }
+  now.recipient == if staying.is_empty() { was.person } else { staying[0] }
+}
+
 pub fn Party.hand_over(edit self, handover: Handover) {
   require @is_active
-  claim @id == old @id and @person == old @person and @side == old @side
-  claim @is_active == old @is_active
-  claim every lawyer: Int {
-    @lawyers.has(lawyer)
-      == (handover.incoming == lawyer
-        or ((old @lawyers).has(lawyer) and handover.outgoing != lawyer))
-  }
+  claim is_handed_over(old self, self, handover)
 
-  // Notices stay with a lawyer who stays, and otherwise go to the incoming lawyer if there is one.
-  spec recipient_stays = (old @lawyers).has(old @recipient) and handover.outgoing != old @recipient
-  claim if recipient_stays { @recipient == old @recipient }
-  claim if not recipient_stays and handover.incoming is some(lawyer) { @recipient == lawyer }
+  // Those who stay keep their seniority, even an incoming lawyer who is co-counsel already.
+  claim (old @lawyers).filter(lawyer => handover.outgoing != lawyer).is_prefix_of(@lawyers)
 
   @lawyers.retain(lawyer => handover.outgoing != lawyer)
   if not @lawyers.has(@recipient) {

@@ -1,5 +1,5 @@
 // Everyone who takes part in one case, and the changes that a clerk may make to that.
-import ./parties { Handover, Party, Side }
+import ./parties { Handover, Party, Side, is_handed_over }
 
 pub const max_parties = 1000
 
@@ -63,6 +63,8 @@ pub fn Roster.active_party(self, id: Int) -> read Party {
 // Returns the ids of the parties that this lawyer represents.
 pub fn Roster.clients_of(self, lawyer: Int) -> List<Int> {
   claim every id, party in @parties { result.has(id) == party.lawyers.has(lawyer) }
+  claim every id in result { @parties.has(id) }
+  claim result.all_distinct(id => id)
 
   @parties.filter_map((id, party) => if party.lawyers.has(lawyer) { id } else { none })
 }
@@ -77,6 +79,16 @@ fn Roster.refusal(self, party: Party, handover: Handover) -> Refusal? {
   none
 }
 
+// Whether the court's rules allow this party to be handed over.
+spec fn is_allowed(party: Party, handover: Handover, sides: Map<Int, Side>) -> Bool {
+  if not party.is_active { return false }
+  if handover.outgoing is some(lawyer) and not party.lawyers.has(lawyer) { return false }
+  incoming = handover.incoming else return true
+  incoming != party.person
+    and (not sides.has(incoming) or sides.get(incoming) == party.side)
+    and (handover.outgoing is not none or not party.lawyers.has(incoming))
+}
+
 pub fn Roster.hand_over(edit self, party_id: Int, handover: Handover) {
   // A lawyer who leaves one party still represents the others.
   claim every other: Int {
@@ -89,6 +101,9 @@ pub fn Roster.hand_over(edit self, party_id: Int, handover: Handover) {
       and @parties.get(party_id) is some(now)
       and is_handed_over(was, now, handover)
   }
+
+  claim succeeds
+    == ((old @parties).get(party_id) is some(was) and is_allowed(was, handover, old @sides))
 
   // A party's lawyer can always withdraw, or be replaced by one who is new to the case.
   claim if (old @parties).get(party_id) is some(was) and handover.outgoing is some(outgoing) {
@@ -109,40 +124,111 @@ spec fn is_selected(party: Party, handover: Handover, selected: List<Int>?) -> B
   handover.outgoing is some(lawyer) and party.lawyers.has(lawyer)
 }
 
-spec fn is_handed_over(was: Party, now: Party, handover: Handover) -> Bool {
-  every lawyer: Int {
-    now.lawyers.has(lawyer)
-      == (handover.incoming == lawyer or (was.lawyers.has(lawyer) and handover.outgoing != lawyer))
+// Whether the selection names at least one party, and none that the roster lacks.
+spec fn is_found(roster: Roster, handover: Handover, selected: List<Int>?) -> Bool {
+  if selected is some(ids) {
+    return every id in ids { roster.parties.has(id) }
+  }
+
+  any _, party in roster.parties { is_selected(party, handover, selected) }
+}
+
+spec fn is_one_sided(roster: Roster, handover: Handover, selected: List<Int>?) -> Bool {
+  every _, a in roster.parties {
+    every _, b in roster.parties {
+      if is_selected(a, handover, selected) and is_selected(b, handover, selected) {
+        a.side == b.side
+      }
+    }
+  }
+}
+
+// Whether the court's rules allow the whole substitution.
+spec fn is_valid(roster: Roster, handover: Handover, selected: List<Int>?) -> Bool {
+  is_found(roster, handover, selected)
+    and (handover.incoming is none or is_one_sided(roster, handover, selected))
+    and every _, party in roster.parties {
+      if is_selected(party, handover, selected) { is_allowed(party, handover, roster.sides) }
+    }
+}
+
+// Whether a lawyer is leaving some or all of their own clients, to nobody or to someone who is new
+// to the case.
+spec fn is_plain_departure(roster: Roster, handover: Handover, selected: List<Int>?) -> Bool {
+  outgoing = handover.outgoing else return false
+  if handover.incoming is some(lawyer) and roster.sides.has(lawyer) { return false }
+  is_found(roster, handover, selected) and every _, party in roster.parties {
+    if is_selected(party, handover, selected) { party.lawyers.has(outgoing) }
   }
 }
 
 // Hands over each selected party, or with no selection, each of the outgoing lawyer's clients. If
 // it fails, it may have handed some of them over, so the roster mustn't be saved.
-pub fn Roster.substitute(edit self, handover: Handover, selected: List<Int>?) {
+pub fn Roster.substitute(edit self, handover: Handover, selected: parties.Ids?) {
+  require selected is not none or handover.outgoing is not none
+  claim never panics
+
   // No other party is touched.
   claim every id, party in old @parties {
     if not is_selected(party, handover, selected) { @parties.get(id) == party }
   }
 
-  // Each selected party loses the outgoing lawyer, gains the incoming one, and keeps the rest.
+  claim every id, _ in @parties { (old @parties).has(id) }
+
+  // Each selected party has its new lawyers, and the right one of them receives its notices.
   claim every id, party in old @parties {
     if succeeds and is_selected(party, handover, selected) {
       @parties.get(id) is some(now) and is_handed_over(party, now, handover)
     }
   }
 
-  party_ids = selected else @clients_of(handover.outgoing else panic("no party was selected"))
+  // It's refused just where the rules say so, and they never trap a lawyer in a case.
+  claim succeeds == is_valid(old self, handover, selected)
+  claim if is_plain_departure(old self, handover, selected) { succeeds }
+
+  prove if is_plain_departure(self, handover, selected) { is_valid(self, handover, selected) }
+  party_ids: List<Int> =
+    selected else @clients_of(handover.outgoing else panic("no party was selected"))
   if party_ids.is_empty() { fail Refusal.not_counsel }
+  prove party_ids.all_distinct(id => id)
+  prove every id, party in @parties { party_ids.has(id) == is_selected(party, handover, selected) }
   for at, party_id in party_ids {
     invariant every id, party in old @parties {
       if party_ids[..at].has(id) {
-        @parties.get(id) is some(now) and is_handed_over(party, now, handover)
+        @parties.get(id) is some(now)
+          and is_handed_over(party, now, handover)
+          and is_allowed(party, handover, old @sides)
       } else {
         @parties.get(id) == party
       }
     }
 
+    invariant every id, _ in @parties { (old @parties).has(id) }
+    invariant every id in party_ids[..at] { (old @parties).has(id) }
     invariant every person, side in old @sides { @sides.get(person) == side }
+    invariant every id, party in old @parties {
+      if party_ids[..at].has(id) and handover.incoming is some(lawyer) {
+        @sides.get(lawyer) == party.side
+      }
+    }
+
+    invariant if at == 0 { identical(@sides, old @sides) }
+
+    prove not party_ids[..at].has(party_id)
+    prove @parties.get(party_id) == (old @parties).get(party_id)
+    prove if is_found(old self, handover, selected) { (old @parties).has(party_id) }
+    prove if (old @parties).get(party_id) is some(party) { is_selected(party, handover, selected) }
+    prove if at > 0 and handover.incoming is some(lawyer) {
+      (old @parties).get(party_ids[0]) is some(first)
+        and is_selected(first, handover, selected)
+        and @sides.get(lawyer) == first.side
+    }
+
+    prove if @parties.get(party_id) is some(party)
+        and is_one_sided(old self, handover, selected)
+        and is_allowed(party, handover, old @sides) {
+      is_allowed(party, handover, @sides)
+    }
 
     @hand_over(party_id, handover)
   }
