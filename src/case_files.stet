@@ -31,7 +31,7 @@ pub fn load(edit tx: Tx, clerk: Staff<Text>, case_id: Int) -> Roster {
 
   sides = Map.of(members, member => (member.account_id, member.side))
   Roster.restore(sides, Map.of(stored, party => (party.id, party)))
-    else fail error.other("case {case_id} has someone on the wrong side")
+    else fail error.other("case {case_id} has someone on the wrong side, or as two parties")
 }
 
 // What a change did to one case. It only lists what's different.
@@ -111,12 +111,12 @@ pub fn set_invitations(
     tx.all<Invitation>("select * from {rows} where hearing_id = {hearing_id} order by person_id")
   repair = invitations.repair(hearing_id, stored, wanted)
 
-  stale = (repair.revoked + repair.updated).map(invitation => invitation.person_id)
+  stale = repair.stale_ids()
   if not stale.is_empty() {
     tx.execute("delete from {rows} where hearing_id = {hearing_id} and person_id = any({stale})")
   }
 
-  for invitation in repair.issued + repair.updated {
+  for invitation in repair.fresh() {
     tx.insert(rows, InvitationRow { case_id, hearing_id, invitation })
   }
 

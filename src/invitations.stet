@@ -12,10 +12,39 @@ pub data Invitation is Json, Row {
   counsel_for: List<Int>,  // The ids of the parties that they represent in this hearing.
 }
 
+spec fn has_one_each(invitations: [Invitation]) -> Bool {
+  invitations.all_distinct(invitation => invitation.person_id)
+}
+
+spec fn is_called(party: Party, called: List<Int>?) -> Bool {
+  party.is_active and (called is none or (called is some(ids) and ids.has(party.id)))
+}
+
 spec fn appears_for(person: Int, party: Party, called: List<Int>?) -> Bool {
-  party.is_active
-    and (called is none or (called is some(ids) and ids.has(party.id)))
-    and (party.person == person or party.lawyers.has(person))
+  is_called(party, called) and (party.person == person or party.lawyers.has(person))
+}
+
+// `counsel_for` has that person's clients in this hearing, each once, and no others.
+spec fn lists_clients(invitation: Invitation, roster: Roster, called: List<Int>?) -> Bool {
+  invitation.counsel_for.all_distinct(id => id) and every id: Int {
+    invitation.counsel_for.has(id)
+      == (roster.parties.get(id) is some(party)
+        and is_called(party, called)
+        and party.lawyers.has(invitation.person_id))
+  }
+}
+
+// `as_party` is set just for the hearing's own parties, and says whether they have a lawyer.
+spec fn gives_standing(invitation: Invitation, roster: Roster, called: List<Int>?) -> Bool {
+  (invitation.as_party is none or any _, party in roster.parties {
+    is_called(party, called) and party.person == invitation.person_id
+  })
+    and every _, party in roster.parties {
+      if is_called(party, called) and party.person == invitation.person_id {
+        invitation.as_party
+          == if party.lawyers.is_empty() { :self_represented } else { :represented }
+      }
+    }
 }
 
 // `called` has the ids of the hearing's parties, or is none if it's for the whole case.
@@ -47,6 +76,13 @@ pub fn for_hearing(roster: Roster, called: List<Int>?) -> List<Invitation> {
     }
   }
 
+  // Nobody is invited twice.
+  claim has_one_each(result)
+
+  // Each invitation says in what capacity that person appears.
+  claim every invitation in result { lists_clients(invitation, roster, called) }
+  claim every invitation in result { gives_standing(invitation, roster, called) }
+
   appearing = roster.parties.values().filter(party => appears(party, called))
   prove every _, party in roster.parties {
     if appears(party, called) { appearing.has(party) }
@@ -62,7 +98,71 @@ pub fn for_hearing(roster: Roster, called: List<Int>?) -> List<Invitation> {
     }
   }
 
-  invite(roster.sides, appearing)
+  prove appearing.all_distinct(party => party.id)
+  invited = invite(roster.sides, appearing)
+  prove every invitation in invited {
+    lists_clients(invitation, roster, called) and gives_standing(invitation, roster, called)
+  } by {
+    describes_roster(invitation, appearing, roster, called)
+  }
+
+  invited
+}
+
+proof fn describes_roster(
+  invitation: Invitation,
+  appearing: [Party],
+  roster: Roster,
+  called: List<Int>?,
+) {
+  require describes(invitation, appearing), appearing.all_distinct(party => party.id)
+  require every party in appearing {
+    roster.parties.get(party.id) == party and is_called(party, called)
+  }
+
+  require every _, party in roster.parties {
+    if is_called(party, called) { appearing.has(party) }
+  }
+
+  claim lists_clients(invitation, roster, called)
+  claim gives_standing(invitation, roster, called)
+
+  prove every id in invitation.counsel_for {
+    roster.parties.get(id) is some(party)
+      and is_called(party, called)
+      and party.lawyers.has(invitation.person_id)
+  }
+
+  prove every id, party in roster.parties {
+    if is_called(party, called) and party.lawyers.has(invitation.person_id) {
+      invitation.counsel_for.has(id)
+    }
+  }
+
+  prove every a in appearing {
+    every _, b in roster.parties {
+      if b.is_active and a.person == b.person { a == b }
+    }
+  }
+}
+
+spec fn describes(invitation: Invitation, appearing: [Party]) -> Bool {
+  person = invitation.person_id
+  (if appearing.all_distinct(party => party.id) { invitation.counsel_for.all_distinct(id => id) })
+    and (every id in invitation.counsel_for {
+      any party in appearing { party.id == id and party.lawyers.has(person) }
+    })
+    and (every party in appearing {
+      if party.lawyers.has(person) { invitation.counsel_for.has(party.id) }
+    })
+    and if invitation.as_party is some(standing) {
+      any party in appearing {
+        party.person == person
+          and standing == if party.lawyers.is_empty() { :self_represented } else { :represented }
+      }
+    } else {
+      every party in appearing { party.person != person }
+    }
 }
 
 fn invite(sides: Map<Int, Side>, appearing: [Party]) -> List<Invitation> {
@@ -70,6 +170,10 @@ fn invite(sides: Map<Int, Side>, appearing: [Party]) -> List<Invitation> {
     if appearing.any(party => party.person == person or party.lawyers.has(person)) {
       any invitation in result { invitation.person_id == person and invitation.room == side }
     }
+  }
+
+  claim if appearing.all(party => party.is_active) {
+    every invitation in result { describes(invitation, appearing) }
   }
 
   sides.filter_map((person, side) => invitation_for(person, side, appearing))
@@ -83,6 +187,9 @@ fn invitation_for(person: Int, side: Side, appearing: [Party]) -> Invitation? {
   claim (result is not none)
     == any party in appearing { party.person == person or party.lawyers.has(person) }
   claim if result is some(invitation) { invitation.person_id == person and invitation.room == side }
+  claim if result is some(invitation) and appearing.all(party => party.is_active) {
+    describes(invitation, appearing)
+  }
 
   as_party = appearing.first_where(party => party.person == person)?.standing()
   counsel_for =
@@ -99,10 +206,50 @@ pub data Repair is Json {
   revoked: List<Invitation>,
 }
 
+spec fn invites(invitations: [Invitation], person: Int) -> Bool {
+  any invitation in invitations { invitation.person_id == person }
+}
+
 pub fn repair(hearing_id: Int, stored: [Invitation], wanted: [Invitation]) -> Repair {
+  claim result.hearing_id == hearing_id
+
+  // Deleting `stale_ids` and then adding `fresh` leaves exactly the invitations that are wanted.
+  claim if has_one_each(stored) and has_one_each(wanted) {
+    every invitation: Invitation {
+      wanted.has(invitation)
+        == (result.fresh().has(invitation)
+          or (stored.has(invitation) and not result.stale_ids().has(invitation.person_id)))
+    }
+  }
+
+  // Nobody is given a second one.
+  claim every new in result.fresh() {
+    if invites(stored, new.person_id) { result.stale_ids().has(new.person_id) }
+  }
+
+  // Each change is reported under the right heading, and nothing else is.
+  claim every invitation: Invitation {
+    result.issued.has(invitation)
+      == (wanted.has(invitation) and not invites(stored, invitation.person_id))
+  }
+
+  claim every invitation: Invitation {
+    result.revoked.has(invitation)
+      == (stored.has(invitation) and not invites(wanted, invitation.person_id))
+  }
+
+  claim if has_one_each(stored) {
+    every invitation: Invitation {
+      result.updated.has(invitation)
+        == (wanted.has(invitation)
+          and invites(stored, invitation.person_id)
+          and not stored.has(invitation))
+    }
+  }
+
   had = Map.of(stored, invitation => (invitation.person_id, invitation))
   staying = Set.of(wanted.map(invitation => invitation.person_id))
-  Repair {
+  needed = Repair {
     hearing_id,
     issued: wanted.filter(invitation => not had.has(invitation.person_id)),
     updated: wanted.filter(
@@ -110,7 +257,35 @@ pub fn repair(hearing_id: Int, stored: [Invitation], wanted: [Invitation]) -> Re
     ),
     revoked: stored.filter(invitation => not staying.has(invitation.person_id)),
   }
+
+  prove if has_one_each(stored) {
+    every was in stored { had.get(was.person_id) == was }
+  }
+
+  prove every gone in needed.revoked { needed.stale_ids().has(gone.person_id) }
+  prove every new in needed.updated { needed.stale_ids().has(new.person_id) }
+  prove if has_one_each(stored) {
+    every was in stored {
+      every new in wanted {
+        if new.person_id == was.person_id and new != was { needed.updated.has(new) }
+      }
+    }
+  }
+
+  prove if has_one_each(stored) {
+    every was in stored { wanted.has(was) or needed.stale_ids().has(was.person_id) }
+  }
+
+  needed
 }
+
+// The people whose stored invitations have to be deleted.
+pub fn Repair.stale_ids(self) -> List<Int> {
+  (@revoked + @updated).map(invitation => invitation.person_id)
+}
+
+// The invitations that have to be added after that.
+pub fn Repair.fresh(self) -> List<Invitation> { @issued + @updated }
 
 pub fn Repair.is_empty(self) -> Bool {
   @issued.is_empty() and @updated.is_empty() and @revoked.is_empty()

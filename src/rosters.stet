@@ -21,6 +21,13 @@ pub type Roster {
 }
   claim every id, party in @parties { party.id == id and is_on_its_side(party, @sides) }
 
+  // Nobody is two active parties at once.
+  claim every _, a in @parties {
+    every _, b in @parties {
+      if a.is_active and b.is_active and a.person == b.person { a.id == b.id }
+    }
+  }
+
   // Nobody ever changes sides.
   claim every method {
     every person, side in old @sides { @sides.get(person) == side }
@@ -34,6 +41,14 @@ fn is_on_its_side(party: Party, sides: Map<Int, Side>) -> Bool {
 // Returns none if what was stored breaks the roster's rules.
 pub fn Roster.restore(sides: Map<Int, Side>, parties: Map<Int, Party>) -> Roster? {
   if not parties.all((id, party) => party.id == id and is_on_its_side(party, sides)) { return none }
+
+  active =
+    parties.filter_map((id, party) => if party.is_active { (party.person, id) } else { none })
+  party_of = Map.of_pairs(active)
+  if parties.any((id, party) => party.is_active and party_of.get(party.person) != id) {
+    return none
+  }
+
   Roster { sides, parties }
 }
 

@@ -57,3 +57,13 @@ test "a case holds 1,000 parties" {
   for id in 0..1000 { roster.add_party(id, id, :defendant) }
   expect roster.add_party(1000, 1000, :defendant) fails :too_many_parties
 }
+
+test "stored rows aren't restored if someone is on the wrong side, or is two active parties" {
+  sides = Map.of_pairs([(ann, Side.plaintiff)])
+  expect Roster.restore(sides, Map.of_pairs([(1, Party(1, ann, :defendant))])) is none
+
+  var twice = Map.of_pairs([(1, Party(1, ann, :plaintiff)), (2, Party(2, ann, :plaintiff))])
+  expect Roster.restore(sides, twice) is none
+  twice[1].dismiss()
+  expect Roster.restore(sides, twice) is not none
+}
