@@ -1,4 +1,6 @@
 // Who is invited to a hearing, and to which side's private room. It all follows from the roster.
+part proofs/invitations
+
 import json { Json }
 import sql { Row }
 import ./parties { Party, Side, Standing }
@@ -107,62 +109,6 @@ pub fn for_hearing(roster: Roster, called: List<Int>?) -> List<Invitation> {
   }
 
   invited
-}
-
-proof fn describes_roster(
-  invitation: Invitation,
-  appearing: [Party],
-  roster: Roster,
-  called: List<Int>?,
-) {
-  require describes(invitation, appearing), appearing.all_distinct(party => party.id)
-  require every party in appearing {
-    roster.parties.get(party.id) == party and is_called(party, called)
-  }
-
-  require every _, party in roster.parties {
-    if is_called(party, called) { appearing.has(party) }
-  }
-
-  claim lists_clients(invitation, roster, called)
-  claim gives_standing(invitation, roster, called)
-
-  prove every id in invitation.counsel_for {
-    roster.parties.get(id) is some(party)
-      and is_called(party, called)
-      and party.lawyers.has(invitation.person_id)
-  }
-
-  prove every id, party in roster.parties {
-    if is_called(party, called) and party.lawyers.has(invitation.person_id) {
-      invitation.counsel_for.has(id)
-    }
-  }
-
-  prove every a in appearing {
-    every _, b in roster.parties {
-      if b.is_active and a.person == b.person { a == b }
-    }
-  }
-}
-
-spec fn describes(invitation: Invitation, appearing: [Party]) -> Bool {
-  person = invitation.person_id
-  (if appearing.all_distinct(party => party.id) { invitation.counsel_for.all_distinct(id => id) })
-    and (every id in invitation.counsel_for {
-      any party in appearing { party.id == id and party.lawyers.has(person) }
-    })
-    and (every party in appearing {
-      if party.lawyers.has(person) { invitation.counsel_for.has(party.id) }
-    })
-    and if invitation.as_party is some(standing) {
-      any party in appearing {
-        party.person == person
-          and standing == if party.lawyers.is_empty() { :self_represented } else { :represented }
-      }
-    } else {
-      every party in appearing { party.person != person }
-    }
 }
 
 fn invite(sides: Map<Int, Side>, appearing: [Party]) -> List<Invitation> {

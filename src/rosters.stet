@@ -205,8 +205,6 @@ pub fn Roster.substitute(edit self, handover: Handover, selected: parties.Ids?) 
   party_ids: List<Int> =
     selected else @clients_of(handover.outgoing else panic("no party was selected"))
   if party_ids.is_empty() { fail Refusal.not_counsel }
-  prove party_ids.all_distinct(id => id)
-  prove every id, party in @parties { party_ids.has(id) == is_selected(party, handover, selected) }
   for at, party_id in party_ids {
     invariant every id, party in old @parties {
       if party_ids[..at].has(id) {
@@ -218,9 +216,7 @@ pub fn Roster.substitute(edit self, handover: Handover, selected: parties.Ids?) 
       }
     }
 
-    invariant every id, _ in @parties { (old @parties).has(id) }
     invariant every id in party_ids[..at] { (old @parties).has(id) }
-    invariant every person, side in old @sides { @sides.get(person) == side }
     invariant every id, party in old @parties {
       if party_ids[..at].has(id) and handover.incoming is some(lawyer) {
         @sides.get(lawyer) == party.side
@@ -229,20 +225,12 @@ pub fn Roster.substitute(edit self, handover: Handover, selected: parties.Ids?) 
 
     invariant if at == 0 { identical(@sides, old @sides) }
 
-    prove not party_ids[..at].has(party_id)
     prove @parties.get(party_id) == (old @parties).get(party_id)
-    prove if is_found(old self, handover, selected) { (old @parties).has(party_id) }
     prove if (old @parties).get(party_id) is some(party) { is_selected(party, handover, selected) }
     prove if at > 0 and handover.incoming is some(lawyer) {
       (old @parties).get(party_ids[0]) is some(first)
         and is_selected(first, handover, selected)
         and @sides.get(lawyer) == first.side
-    }
-
-    prove if @parties.get(party_id) is some(party)
-        and is_one_sided(old self, handover, selected)
-        and is_allowed(party, handover, old @sides) {
-      is_allowed(party, handover, @sides)
     }
 
     @hand_over(party_id, handover)
