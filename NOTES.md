@@ -33,6 +33,7 @@
 - A hearing for the whole case also invites parties who are added later.
 - A hearing that's under way is rebuilt like any other. One that has ended keeps its invitations as
   a record, drops off lists of appearances, and can't be canceled.
+- The database's clock says which hearings are rebuilt, and which are listed as appearances.
 - A hearing has to end in the future. To move one, cancel it and schedule another. Canceling revokes
   its invitations, so only clerks see it afterward. Neither issues a notice by itself.
 - A clash never refuses anything. All of the incoming lawyer's are reported, in any case, even those

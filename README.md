@@ -15,7 +15,8 @@ Postgres 14 or later has to be installed.
 
 That serves http://127.0.0.1:8080 on a development database. For one of your own, set
 `DATABASE_URL` and run the program by itself. `HOST` and `PORT` say where it listens, and `HOSTS`
-lists the names that it answers to. Any number of copies can share a database.
+lists the names that it answers to. Any number of copies can share a database. Stop any that are
+older than the migration `add_hearing_is_closed` before you run it, since they don't close hearings.
 
 Here Lee represents Ann and Bo, and Noor takes over for Ann alone:
 

@@ -47,7 +47,7 @@ fn list_appearances(
     from {access.invitations_of(user, id)}
       join {access.visible_hearings(user)} on hearing.id = hearing_id
       join {access.visible_cases(user)} on court_case.id = hearing.case_id
-    where ends_at > {Clock.now()}
+    where ends_at > now()
     """
   tx.page<Appearance>(rows, "starts_at, hearing_id", paging.page())
 }
@@ -70,6 +70,6 @@ pub fn clashes_in(
   clashes.among(tx.all<Booking>("""
     select hearing_id, hearing.case_id, starts_at, ends_at
     from {invitations} join {hearings} on hearing.id = hearing_id
-    where ends_at > {Clock.now()}
+    where ends_at > now()
     """))
 }

@@ -14,7 +14,7 @@ import ./rosters { Refusal, Roster }
 data MemberRow is Row { case_id: Int, account_id: Int, side: Side }
 data PartyRow is Row { case_id: Int, party: Party }
 data InvitationRow is Row { case_id: Int, hearing_id: Int, invitation: Invitation }
-data OpenHearing is Row { id: Int, party_ids: List<Int>? }
+data OpenHearing is Row { id: Int, party_ids: List<Int>?, has_ended: Bool }
 
 pub fn check_exists(edit tx: Tx, clerk: Staff<Text>, case_id: Int) {
   _ = tx.one<Int>("select id from {access.cases(clerk)} where id = {case_id}")
@@ -77,20 +77,27 @@ pub fn change(
   }
 }
 
-// A hearing that has ended keeps its invitations, as the record of who was invited.
+// A hearing that has ended is closed, and keeps its invitations as the record of who was invited.
+// That goes by the database's clock, as the rule `closed_hearing_has_ended` does.
 fn rebuild_invitations(
   edit tx: Tx,
   clerk: Staff<Text>,
   case_id: Int,
   roster: Roster,
 ) -> List<Repair> {
+  hearings = access.hearings(clerk)
   open = tx.all<OpenHearing>("""
-    select * from {access.hearings(clerk)}
-    where case_id = {case_id} and not is_canceled and ends_at > {Clock.now()} order by starts_at, id
+    select id, party_ids, ends_at <= now() as has_ended from {hearings}
+    where case_id = {case_id} and not is_canceled and not is_closed order by starts_at, id
     """)
 
   var repairs = List<Repair>()
   for hearing in open {
+    if hearing.has_ended {
+      tx.must_change("update {hearings} set is_closed = true where id = {hearing.id}")
+      continue
+    }
+
     wanted = invitations.for_hearing(roster, hearing.party_ids)
     repair = set_invitations(edit tx, clerk, case_id, hearing.id, wanted)
     if not repair.is_empty() { repairs.push(repair) }

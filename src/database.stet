@@ -134,5 +134,55 @@ pub Migrations is db.Schema {
         create index invitation_by_person on invitation (person_id, hearing_id)
         """,
     ),
+    db.step(
+      "one_active_party_each",
+      """
+        create unique index concurrently if not exists one_active_party_each
+          on party (case_id, person_id) where is_active
+        """,
+    ),
+
+    // A rule about every row can't read the clock. So a hearing that has ended is closed at its
+    // roster's next change, and only then may the two differ. An older build doesn't close any.
+    db.step(
+      "add_hearing_is_closed",
+      """
+        alter table hearing add column is_closed boolean not null default false;
+        update hearing set is_closed = true where ends_at <= now()
+        """,
+    ).block_rollback(),
+    db_rules.on_insert("hearing_begins_open", "hearing", "not new.is_closed"),
+    db_rules.on_update(
+      "closed_hearing_has_ended",
+      "hearing",
+      "not new.is_closed or new.ends_at <= now()",
+    ),
+
+    // Each array has a line for every capacity in which someone appears: their standing as a party,
+    // or the id of a client. The first is what's saved, and the second what the roster calls for.
+    db_rules.always(
+      "invitations_follow_roster",
+      "hearing",
+      """
+        hearing.is_closed or array(
+          select concat_ws(' ', invitation.person_id, invitation.room, seat.capacity)
+          from invitation
+            left join unnest(array_remove(invitation.counsel_for::text[] || invitation.as_party, null))
+              as seat (capacity) on true
+          where invitation.hearing_id = hearing.id
+          order by 1
+        ) = array(
+          select concat_ws(' ', seat.person_id, party.side, case
+            when seat.place > 1 then party.id::text
+            when cardinality(party.lawyer_ids) > 0 then 'represented'
+            else 'self_represented' end)
+          from party, unnest(party.person_id || party.lawyer_ids) with ordinality as seat (person_id, place)
+          where party.case_id = hearing.case_id
+            and party.is_active
+            and not hearing.is_canceled
+            and (hearing.party_ids is null or party.id = any(hearing.party_ids))
+          order by 1)
+        """,
+    ),
   ]
 }

@@ -2,8 +2,8 @@
 import keys
 import sql
 import server/access_test { Customer }
-import server/db
-import server/scenarios
+import server/db { Schema }
+import server/scenarios { wait }
 import server/test_db
 import ./court { cast, clerk, new_hearing, new_lawsuit, new_notice, substitute, with_server }
 
@@ -77,6 +77,108 @@ test "the database refuses a write that breaks a rule" {
       "side_is_kept",
       "delete from case_member where case_id = {unheard} and account_id = {lee}",
     )
+  })
+}
+
+test "the database refuses invitations that differ from the roster" {
+  with_server(() => {
+    people = cast()
+    (ann, lee, noor) = (people.ann.id, people.lee.id, people.noor.id)
+    suit = new_lawsuit(people, "1")
+    hearing = new_hearing(suit.id, 10, 11, [suit.ann, suit.cy])
+    _ = substitute(lee, noor, [suit.only(suit.ann)])
+    rule = "invitations_follow_roster"
+
+    // Lee has left Ann, and Bo isn't called.
+    expect breaks(
+      rule,
+      "insert into invitation values ({hearing}, {lee}, {suit.id}, 'plaintiff', null, array[{suit.ann}::bigint])",
+    )
+    expect breaks(
+      rule,
+      "insert into invitation values ({hearing}, {lee}, {suit.id}, 'plaintiff', null, '\{}')",
+    )
+    expect breaks(rule, "delete from invitation where person_id = {noor}")
+    expect breaks(rule, "delete from invitation where person_id = {ann}")
+    expect breaks(
+      rule,
+      "update invitation set as_party = 'self_represented' where person_id = {ann}",
+    )
+    expect breaks(
+      rule,
+      "update invitation set counsel_for = counsel_for || {suit.bo}::bigint where person_id = {noor}",
+    )
+
+    // These change what the invitations follow from, and leave them as they were.
+    expect breaks(
+      rule,
+      "update party set lawyer_ids = array[{lee}::bigint], recipient_id = {lee} where id = {suit.ann}",
+    )
+    expect breaks(rule, "update party set is_active = false where id = {suit.cy}")
+    expect breaks(rule, "update hearing set party_ids = null")
+    expect breaks(rule, "update hearing set is_canceled = true")
+    expect breaks(
+      rule,
+      "insert into hearing (case_id, starts_at, ends_at) select case_id, starts_at, ends_at from hearing",
+    )
+
+    expect breaks(
+      "one_active_party_each",
+      "update party set person_id = {ann} where id = {suit.bo}",
+    )
+  })
+}
+
+test "only a hearing that has ended is closed, and so let off following the roster" {
+  with_server(() => {
+    people = cast()
+    suit = new_lawsuit(people, "1")
+    (ended, later) = (new_hearing(suit.id, 9, 10), new_hearing(suit.id, 10, 11))
+    wait(1h)
+    expect substitute(people.lee.id, people.noor.id, [suit.whole()]).status() == 201
+    expect closed_hearings() == ["{ended}"]
+
+    expect breaks(
+      "closed_hearing_has_ended",
+      "update hearing set is_closed = true where id = {later}",
+    )
+    expect breaks(
+      "closed_hearing_has_ended",
+      "update hearing set ends_at = now() + interval '1 hour' where id = {ended}",
+    )
+    expect breaks("invitations_follow_roster", "update hearing set is_closed = false")
+    expect breaks(
+      "hearing_begins_open",
+      """
+        insert into hearing (case_id, starts_at, ends_at, is_closed)
+        select case_id, starts_at, ends_at, true from hearing
+        """,
+    )
+  })
+}
+
+fn closed_hearings() -> List<Text> {
+  test_db.rows("select id from hearing where is_closed order by id").filter_map(row => row[0])
+}
+
+// Ann has no lawyer now, but Lee represented her at a hearing that has ended.
+const rows_before_closing: Sql = """
+  insert into account (name, role) values ('ann', 'litigant'), ('lee', 'lawyer');
+  insert into court_case (number, title) values ('1', 'In re Ann');
+  insert into case_member values (1, 2, 'plaintiff'), (1, 3, 'plaintiff');
+  insert into party values (1, 1, 2, 'plaintiff', true, '\{}', 2);
+  insert into hearing (case_id, starts_at, ends_at)
+  values (1, '2027-02-01 10:00Z', '2027-02-01 11:00Z'), (1, '2027-04-01 10:00Z', '2027-04-01 11:00Z');
+  insert into invitation values
+    (1, 2, 1, 'plaintiff', 'represented', '\{}'),
+    (1, 3, 1, 'plaintiff', null, '\{1}'),
+    (2, 2, 1, 'plaintiff', 'self_represented', '\{}')
+  """
+
+test "an upgrade closes the hearings that have ended, and keeps their invitations" {
+  test_db.run(main, database.Migrations.steps[..12], inserts: [rows_before_closing], () => {
+    expect closed_hearings() == ["1"]
+    expect court.rooms(1) == ([2, 3], []) and court.rooms(2) == ([2], [])
   })
 }
 
