@@ -1,0 +1,40 @@
+// The server's replies as a client reads them. These share no types with the server, and a reply
+// that has any other field isn't read, so a test notices if one begins to show more.
+import json { Json }
+import server/scenarios { Reply }
+
+pub fn decoded<T: Json + Owned>(reply: Reply) -> T { json.decode_strict<T>(reply.body) }
+
+pub type Side = plaintiff | defendant
+pub Side is Json
+
+pub data PartyView is Json {
+  id: Int,
+  person_id: Int,
+  side: Side,
+  standing: Text,
+  lawyer_ids: List<Int>,
+  recipient_id: Int,
+}
+
+pub data Invitation is Json { person_id: Int, room: Side, as_party: Text?, counsel_for: List<Int> }
+
+pub data Repair is Json {
+  hearing_id: Int,
+  issued: List<Invitation>,
+  updated: List<Invitation>,
+  revoked: List<Invitation>,
+}
+
+pub data Redirected is Json { notice_id: Int, recipient_id: Int }
+
+pub data Report is Json {
+  case_id: Int,
+  parties: List<PartyView>,
+  redirected_notices: List<Redirected>,
+  invitations: List<Repair>,
+}
+
+pub data Booking is Json { hearing_id: Int, case_id: Int, starts_at: Moment, ends_at: Moment }
+pub data Clash is Json { hearings: List<Booking> }
+pub data Recorded is Json { id: Int, cases: List<Report>, clashes: List<Clash> }
