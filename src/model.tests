@@ -1,11 +1,13 @@
 // Runs generated steps on the server and on a plain model of SPEC.md, and compares them after each.
 // The model calls none of the server's code.
+import json { Json }
 import keys
 import time
-import server/scenarios { Reply, kill, start, wait }
-import ./court { Person, Selected, clerk, ids_at, with_server }
+import server/scenarios { kill, start, wait }
+import ./court { Person, Selected, clerk, with_server }
 import ./replies {
-  Booking, Clash, Invitation, PartyView, Recorded, Redirected, Repair, Report, Side, decoded,
+  Appearance, Booking, Case, CaseView, Clash, Clashes, Entry, HearingView, Invitation, Named,
+  NoticeView, Page, PartyView, Recorded, Redirected, Repair, Report, Room, Scheduled, Side, decoded,
 }
 
 with scenarios
@@ -30,6 +32,7 @@ type Step =
   | dismiss(Slot)
   | notify(Slot)
   | deliver(Slot)
+  | acknowledge(Slot, Anyone)  // They try to record a delivery, whoever it's addressed to.
   | schedule(Slot, Delay, Hours)
   | schedule_whole_case(Suit, Delay, Hours)
   | cancel(Slot)
@@ -62,12 +65,23 @@ data Hearing {
   record: List<Invitation>? = none,
 }
 
+data Substituted {
+  id: Int,
+  case_id: Int,
+  outgoing: Int?,
+  incoming: Int?,
+  party_ids: List<Int>,
+  clerk: Int,
+}
+
 data Model {
-  people: List<Int>,
+  people: List<Person>,
+  second_clerk: Person,
   case_ids: List<Int> = [],
   parties: List<Party> = [],
   notices: List<Notice> = [],
   hearings: List<Hearing> = [],
+  history: List<Substituted> = [],
   hour: Int = 9,
 }
 
@@ -75,7 +89,7 @@ fn set_up() -> Model {
   cast = court.cast()
   (omar, dee) = (court.add_lawyer("omar"), court.add_litigant("dee"))
   people = [cast.lee, cast.mia, cast.noor, omar, cast.ann, cast.bo, cast.cy, dee]
-  var model = Model { people: people.map(person => person.id) }
+  var model = Model { people, second_clerk: court.add_clerk("kim") }
   for number in ["1", "2"] {
     (case_id, first) = (court.new_case(number), model.parties.size)
     model.case_ids.push(case_id)
@@ -108,11 +122,12 @@ fn Model.take_step(edit self, step: Step) {
     :hand_over_two(a, b, outgoing, incoming) => {
       @substitute(Set.of([a % count, b % count]).keys(), @lawyer(outgoing), @lawyer(incoming))
     }
-    :add_party(suit, person, side) => @add_party(@case_ids[suit], @people[person], side)
-    :designate(slot, lawyer) => @designate(slot % count, @people[lawyer])
+    :add_party(suit, person, side) => @add_party(@case_ids[suit], @people[person].id, side)
+    :designate(slot, lawyer) => @designate(slot % count, @people[lawyer].id)
     :dismiss(slot) => @dismiss(slot % count)
     :notify(slot) => @notify(slot % count)
-    :deliver(slot) => @deliver(slot % @notices.size)
+    :deliver(slot) => @deliver(slot % @notices.size, @clerk_on_duty())
+    :acknowledge(slot, person) => @deliver(slot % @notices.size, @people[person])
     :schedule(slot, delay, length) => {
       party = @parties[slot % count]
       @schedule(party.case_id, [party.id], @hour + delay, @hour + delay + length)
@@ -135,7 +150,14 @@ fn Model.take_step(edit self, step: Step) {
   }
 }
 
-fn Model.lawyer(self, at: Lawyer?) -> Int? { @people[try at] }
+fn Model.lawyer(self, at: Lawyer?) -> Int? { @people[try at].id }
+
+// The two clerks take turns.
+fn Model.clerk_on_duty(self) -> Person {
+  if @history.size % 2 == 0 { Person { id: 1, client: clerk() } } else { @second_clerk }
+}
+
+fn Model.is_clerk(self, person: Person) -> Bool { person.id == 1 or person.id == @second_clerk.id }
 
 fn Model.has_opposed(self, person: Int, case_id: Int, side: Side) -> Bool {
   @parties.any(other => {
@@ -192,11 +214,13 @@ fn Model.substitute(
 ) {
   selected = slots.map(slot => copy @parties[slot])
   case_ids = Set.of(selected.map(party => party.case_id)).keys()
-  reply = court.substitute(outgoing, incoming, case_ids.map(case_id => {
+  body = court.substitution(outgoing, incoming, case_ids.map(case_id => {
     ids = selected.filter(party => party.case_id == case_id).map(party => party.id)
     Selected { case_id, party_ids: if names_parties { ids } else { none } }
   }))
 
+  by = @clerk_on_duty()
+  reply = by.client.post("/substitutions", body)
   var after = copy self, is_allowed = true
   for slot in slots {
     if not after.hand_over(slot, outgoing, incoming) { is_allowed = false }
@@ -208,6 +232,18 @@ fn Model.substitute(
   recorded = decoded<Recorded>(reply)
   expect recorded.cases == case_ids.sorted().map(case_id => report(self, after, case_id))
   expect recorded.clashes == (incoming.map(lawyer => after.clashes(lawyer)) else [])
+  for case_id in case_ids {
+    party_ids = selected.filter(party => party.case_id == case_id).map(party => party.id).sorted()
+    after.history.push(Substituted {
+      id: recorded.id,
+      case_id,
+      outgoing,
+      incoming,
+      party_ids,
+      clerk: by.id,
+    })
+  }
+
   self = after
 }
 
@@ -237,10 +273,11 @@ fn Model.notify(edit self, slot: Int) {
   @notices.push(Notice { id: court.new_notice(@parties[slot].case_id, @parties[slot].id), slot })
 }
 
-fn Model.deliver(edit self, at: Int) {
+fn Model.deliver(edit self, at: Int, by: Person) {
   recipient = @recipient(@notices[at])
-  expect court.deliver(clerk(), @notices[at].id, recipient).status() == 200
-  @notices[at].delivered_to = recipient
+  status = court.deliver(by.client, @notices[at].id, recipient).status()
+  expect status == if @is_clerk(by) or by.id == recipient { 200 } else { 404 }
+  if status == 200 { @notices[at].delivered_to = recipient }
 }
 
 fn Model.schedule(edit self, case_id: Int, party_ids: List<Int>?, from: Int, to: Int) {
@@ -373,32 +410,158 @@ fn report(before: Model, after: Model, case_id: Int) -> Report {
   changes
 }
 
-// ## Comparing
+// ## What each person is shown
 
-fn column(reply: Reply, list: Str, field: Str) -> List<Int> {
-  List.filled_by(reply.int_at("{list}.size"), at => reply.int_at("{list}.{at}.{field}"))
+// Returns none if they're told that there's no such thing.
+fn shown<T: Json + Owned>(viewer: Person, path: Str) -> T? {
+  reply = viewer.client.get(path)
+  if reply.status() == 404 { return none }
+  expect reply.status() == 200
+  decoded<T>(reply)
 }
 
-fn Model.compare(self) {
+fn listed<T: Json + Owned>(viewer: Person, path: Str) -> List<T>? {
+  shown<Page<T>>(viewer, path)?.items
+}
+
+fn Model.case(self, id: Int) -> Case {
+  number = if id == @case_ids[0] { "1" } else { "2" }
+  Case { id, number, title: "Case {number}" }
+}
+
+fn Hearing.view(self) -> Scheduled {
+  Scheduled {
+    id: @id,
+    case_id: @case_id,
+    starts_at: moment(@from),
+    ends_at: moment(@to),
+    party_ids: @party_ids,
+    is_canceled: @is_canceled,
+  }
+}
+
+fn Model.sees_case(self, viewer: Person, case_id: Int) -> Bool {
+  @is_clerk(viewer)
+    or @parties.any(
+      party => party.case_id == case_id
+        and (party.person == viewer.id or party.lawyers.has(viewer.id))
+    )
+}
+
+fn Model.sees_hearing(self, viewer: Person, hearing: Hearing) -> Bool {
+  @is_clerk(viewer) or invites(@invitations(hearing), viewer.id)
+}
+
+fn Model.compare_cases(self, viewer: Person) {
+  seen = @case_ids.filter(id => @sees_case(viewer, id))
+  expect listed<Case>(viewer, "/cases") == seen.map(id => @case(id))
+  for id in @case_ids {
+    Case { number, title, .. } = @case(id)
+    parties = @parties.filter(party => party.case_id == id)
+    people = @people
+      .filter(
+        person => parties.any(party => party.person == person.id or party.ever_acted.has(person.id))
+      )
+      .sorted_by(person => person.id)
+      .map(person => Named { id: person.id, name: person.client.name })
+    view = CaseView { id, number, title, parties: parties.map(party => party.view()), people }
+    expect shown<CaseView>(viewer, "/cases/{id}") == if seen.has(id) { view } else { none }
+
+    hearings =
+      @calendar().filter(hearing => hearing.case_id == id and @sees_hearing(viewer, hearing))
+    expect listed<Scheduled>(viewer, "/cases/{id}/hearings")
+      == if seen.has(id) { hearings.map(hearing => hearing.view()) } else { none }
+  }
+}
+
+fn Model.compare_history(self, viewer: Person) {
   for case_id in @case_ids {
-    shown = clerk().get("/cases/{case_id}")
-    for at, party in @parties.filter(party => party.case_id == case_id) {
-      expect ids_at(shown, "parties.{at}.lawyer_ids") == party.lawyers
-      expect shown.int_at("parties.{at}.recipient_id") == party.recipient
-    }
-  }
+    reply = viewer.client.get("/cases/{case_id}/substitutions")
+    expect reply.status() == if @is_clerk(viewer) { 200 } else { 403 }
+    if reply.status() != 200 { continue }
 
-  expect column(clerk().get("/notices"), "items", "recipient_id")
-    == @notices.map(notice => @recipient(notice))
+    history = decoded<Page<Entry>>(reply).items.map(entry => Substituted {
+      id: entry.id,
+      case_id,
+      outgoing: entry.outgoing_id,
+      incoming: entry.incoming_id,
+      party_ids: entry.party_ids,
+      clerk: entry.clerk_id,
+    })
+
+    expect history == @history.filter(entry => entry.case_id == case_id)
+  }
+}
+
+fn Model.compare_hearings(self, viewer: Person) {
   for hearing in @hearings {
-    invited = @invitations(hearing)
-    expect court.rooms(hearing.id) == (room(invited, :plaintiff), room(invited, :defendant))
+    invitations = @invitations(hearing)
+    rooms = Side.all
+      .map(side => Room { side, member_ids: room(invitations, side) })
+      .filter(each => @is_clerk(viewer) or each.member_ids.has(viewer.id))
+    view = HearingView { hearing: hearing.view(), invitations, rooms }
+    expect shown<HearingView>(viewer, "/hearings/{hearing.id}")
+      == if @sees_hearing(viewer, hearing) { view } else { none }
   }
+}
 
-  for lawyer in @people[..4] {
-    expect column(clerk().get("/accounts/{lawyer}/appearances"), "items", "hearing_id")
-      == @due(lawyer).map(hearing => hearing.id)
-  }
+fn Model.compare_notices(self, viewer: Person) {
+  theirs = @notices.filter(notice => @is_clerk(viewer) or @recipient(notice) == viewer.id)
+  found = decoded<Page<NoticeView>>(viewer.client.get("/notices")).items
+  expect found.map(
+    notice => (notice.id, notice.party_id, notice.recipient_id, notice.status == "delivered")
+  )
+    == theirs.map(
+      notice => (
+        notice.id,
+        @parties[notice.slot].id,
+        @recipient(notice),
+        notice.delivered_to is not none,
+      )
+    )
+  expect listed<NoticeView>(viewer, "/notices?status=pending&case_id={@case_ids[1]}")
+    == found.filter(notice => notice.status == "pending" and notice.case_id == @case_ids[1])
+}
+
+fn Model.appearances(self, person: Int) -> List<Appearance> {
+  @due(person).filter_map(hearing => {
+    invitations = @invitations(hearing)
+    theirs = try invitations.first_where(invitation => invitation.person_id == person)
+    Appearance {
+      hearing_id: hearing.id,
+      case_id: hearing.case_id,
+      case_number: @case(hearing.case_id).number,
+      case_title: @case(hearing.case_id).title,
+      starts_at: moment(hearing.from),
+      ends_at: moment(hearing.to),
+      room: theirs.room,
+      as_party: theirs.as_party,
+      counsel_for: theirs.counsel_for,
+    }
+  })
+}
+
+fn Model.compare_calendar(self, viewer: Person, person: Int) {
+  may_see = @is_clerk(viewer) or viewer.id == person
+  expect listed<Appearance>(viewer, "/accounts/{person}/appearances")
+    == if may_see { @appearances(person) } else { none }
+  expect shown<Clashes>(viewer, "/accounts/{person}/clashes")?.clashes
+    == if may_see { @clashes(person) } else { none }
+}
+
+// Compares all that this person is shown, and what they get by asking about each of `asks_about`.
+fn Model.compare(self, viewer: Person, asks_about: [Person]) {
+  @compare_cases(viewer)
+  @compare_history(viewer)
+  @compare_hearings(viewer)
+  @compare_notices(viewer)
+  for person in asks_about { @compare_calendar(viewer, person.id) }
+}
+
+// Each person asks about themselves, and about one other: each lawyer is paired with a litigant,
+// who may be a client, an opponent or a stranger.
+fn Model.compare_everyone(self) {
+  for at, person in @people { @compare(person, [person, @people[(at + 4) % @people.size]]) }
 }
 
 test "the server agrees with a plain model" (steps: Steps) {
@@ -407,7 +570,79 @@ test "the server agrees with a plain model" (steps: Steps) {
     var model = set_up()
     for step in steps {
       model.take_step(step)
-      model.compare()
+      model.compare(model.clerk_on_duty(), model.people[..4])
+    }
+
+    model.compare_everyone()
+  })
+}
+
+// In the first case, Ann, Bo and Cy have slots 0 to 2. Lee, Mia, Noor and Omar are lawyers 0 to 3.
+const stories: List<List<Step>> = [
+  // Lee leaves Ann and then Bo, after one of Ann's notices was delivered and one hearing has ended.
+  [
+    :acknowledge(0, 4),
+    :acknowledge(0, 0),
+    :notify(0),
+    :pass_an_hour,
+    :pass_an_hour,
+    :replace(0, 2),
+    :acknowledge(2, 0),
+    :replace(1, none),
+  ],
+  // Noor is Ann's co-counsel and Omar is Bo's. Noor then takes over all of Lee's clients.
+  [
+    :join(0, 2),
+    :join(1, 3),
+    :designate(0, 2),
+    :notify(1),
+    :designate(1, 3),
+    :replace_all(0, 2),
+    :hand_over_two(0, 1, 2, none),
+  ],
+  // Noor is a defendant who also represents Cy, who is dismissed and added again.
+  [
+    :add_party(0, 2, :defendant),
+    :replace(2, 2),
+    :join(6, 2),
+    :notify(2),
+    :dismiss(2),
+    :schedule(2, 1, 1),
+    :add_party(0, 6, :defendant),
+    :dismiss(6),
+  ],
+  // Nobody crosses sides, even by joining both at once, or after leaving.
+  [
+    :hand_over_two(0, 2, none, 2),
+    :replace_all(2, none),
+    :join(0, 1),
+    :add_party(0, 1, :plaintiff),
+    :hand_over_two(5, 0, none, 3),
+  ],
+  // Hearings are scheduled, canceled and outlived while Dee is added and Noor's clashes change.
+  [
+    :schedule_whole_case(1, 3, 3),
+    :cancel(2),
+    :add_party(1, 7, :defendant),
+    :replace_all(2, 2),
+    :pass_an_hour,
+    :pass_an_hour,
+    :cancel(0),
+    :cancel(2),
+    :replace_all(2, 3),
+  ],
+]
+
+// Generated steps seldom get this far, and are only compared for everyone at their end.
+test "everyone is shown what the model says, after each step of a story" {
+  set_time_limit(5m)
+  steps = stories[each(0..stories.size)]
+  with_server(() => {
+    var model = set_up()
+    for step in steps {
+      model.take_step(step)
+      model.compare(model.clerk_on_duty(), model.people)
+      model.compare_everyone()
     }
   })
 }

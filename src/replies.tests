@@ -38,3 +38,71 @@ pub data Report is Json {
 pub data Booking is Json { hearing_id: Int, case_id: Int, starts_at: Moment, ends_at: Moment }
 pub data Clash is Json { hearings: List<Booking> }
 pub data Recorded is Json { id: Int, cases: List<Report>, clashes: List<Clash> }
+
+// None of the tests that read one has more than a page.
+pub data Page<T> { items: List<T> }
+
+pub Page<T: Json> is Json
+
+pub data Case is Json { id: Int, number: Text, title: Text }
+pub data Named is Json { id: Int, name: Text }
+
+pub data CaseView is Json {
+  id: Int,
+  number: Text,
+  title: Text,
+  parties: List<PartyView>,
+  people: List<Named>,
+}
+
+pub data Entry is Json {
+  id: Int,
+  outgoing_id: Int?,
+  incoming_id: Int?,
+  party_ids: List<Int>,
+  clerk_id: Int,
+  recorded_at: Moment,
+}
+
+pub data Scheduled is Json {
+  id: Int,
+  case_id: Int,
+  starts_at: Moment,
+  ends_at: Moment,
+  party_ids: List<Int>?,
+  is_canceled: Bool,
+}
+
+pub data Room is Json { side: Side, member_ids: List<Int> }
+
+pub data HearingView is Json {
+  hearing: Scheduled,
+  invitations: List<Invitation>,
+  rooms: List<Room>,
+}
+
+pub data NoticeView is Json {
+  id: Int,
+  case_id: Int,
+  party_id: Int,
+  recipient_id: Int,
+  subject: Text,
+  body: Text,
+  status: Text,
+  issued_at: Moment,
+  delivered_at: Moment?,
+}
+
+pub data Appearance is Json {
+  hearing_id: Int,
+  case_id: Int,
+  case_number: Text,
+  case_title: Text,
+  starts_at: Moment,
+  ends_at: Moment,
+  room: Side,
+  as_party: Text?,
+  counsel_for: List<Int>,
+}
+
+pub data Clashes is Json { clashes: List<Clash> }
