@@ -9,9 +9,71 @@ pub data Booking is Json, Row { hearing_id: Int, case_id: Int, starts_at: Moment
 pub data Clash is Json { hearings: List<Booking> }
 
 // A hearing that starts just as another ends doesn't clash with it.
+spec fn overlap(a: Booking, b: Booking) -> Bool {
+  a.starts_at < b.ends_at and b.starts_at < a.ends_at
+}
+
+spec fn are_together(a: Booking, b: Booking, clashes: [Clash]) -> Bool {
+  any clash in clashes { clash.hearings.has(a) and clash.hearings.has(b) }
+}
+
+spec fn is_chain(hearings: [Booking]) -> Bool {
+  every at in 1..hearings.size {
+    any earlier in hearings[..at] { overlap(earlier, hearings[at]) }
+  }
+}
+
+spec fn take_time(bookings: [Booking]) -> Bool {
+  every booking in bookings { booking.starts_at < booking.ends_at }
+}
+
 pub fn among(bookings: [Booking]) -> List<Clash> {
+  // No clash is missed.
+  claim every a in bookings {
+    every b in bookings {
+      if a != b and overlap(a, b) { are_together(a, b, result) }
+    }
+  }
+
+  // None is made up.
+  claim every clash in result {
+    clash.hearings.size > 1 and clash.hearings.all(booking => bookings.has(booking))
+  }
+
+  claim if take_time(bookings) {
+    every clash in result { is_chain(clash.hearings) }
+  }
+
   var runs = List<Clash>(), busy_until = Moment.epoch()
-  for booking in bookings.sorted_by(booking => (booking.starts_at, booking.hearing_id)) {
+  sorted = bookings.sorted_by(booking => (booking.starts_at, booking.hearing_id))
+  for at, booking in sorted {
+    invariant runs.is_empty() == (at == 0)
+    invariant every run in runs {
+      every b in run.hearings { sorted[..at].has(b) }
+    }
+
+    invariant every a in sorted[..at] {
+      every b in sorted[..at] {
+        if overlap(a, b) { are_together(a, b, runs) }
+      }
+    }
+
+    invariant if at > 0 {
+      every b in runs[runs.size - 1].hearings { b.ends_at <= busy_until }
+    }
+
+    invariant if at > 0 {
+      any b in runs[runs.size - 1].hearings { b.ends_at == busy_until }
+    }
+
+    invariant every a in sorted[..at] {
+      runs[runs.size - 1].hearings.has(a) or every b in sorted[at..] { a.ends_at <= b.starts_at }
+    }
+
+    invariant if take_time(bookings) {
+      every run in runs { is_chain(run.hearings) }
+    }
+
     if runs.is_empty() or booking.starts_at >= busy_until {
       runs.push(Clash { hearings: [booking] })
       busy_until = booking.ends_at

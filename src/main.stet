@@ -18,6 +18,11 @@ import ./notices
 import ./substitutions
 
 fn add_routes(edit router: http.Router<Text>) {
+  // Only clerks may use a route that writes, apart from a recipient who acknowledges a notice.
+  claim before http.Router.adds(_, route, _) {
+    route.entry is :staff or not route.writes or route.text == "POST /notices/:id/delivery"
+  }
+
   accounts.add_routes(edit router)
   cases.add_routes(edit router)
   substitutions.add_routes(edit router)
