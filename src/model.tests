@@ -590,6 +590,9 @@ const stories: List<List<Step>> = [
     :acknowledge(2, 0),
     :replace(1, none),
   ],
+  // Lee withdraws from Ann alone, so the whole case's hearing has the same people in new
+  // capacities.
+  [:replace(0, none), :join(0, 0)],
   // Noor is Ann's co-counsel and Omar is Bo's. Noor then takes over all of Lee's clients.
   [
     :join(0, 2),
