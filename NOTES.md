@@ -9,6 +9,10 @@
   nothing. A notice waits until its recipient acknowledges it, or a clerk records its delivery.
 - **Are two sides enough?** A case has plaintiffs and defendants, with one room for each in every
   hearing. Co-defendants whose interests differ share a room.
+- **May those at a hearing see who else is invited?** They can, on both sides, and so can tell who
+  is in the other side's room. We read rule 7 as being about a person's own list of appearances,
+  since the case already shows its participants every party's side and lawyers. Should a hearing
+  show only the caller's side?
 
 ## Rules that must always hold
 1. Every active party has someone to receive its notices: one of its own lawyers, or the party
@@ -31,6 +35,7 @@
   the cases in order of id.
 - A represented party is invited along with its lawyers, and sits in the same room.
 - A hearing for the whole case also invites parties who are added later.
+- A departed lawyer still sees the hearings that ended while they were invited, and not the case.
 - A hearing that's under way is rebuilt like any other. One that has ended keeps its invitations as
   a record, drops off lists of appearances, and can't be canceled.
 - The database's clock says which hearings are rebuilt, and which are listed as appearances.

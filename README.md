@@ -53,7 +53,7 @@ Every route but `GET /healthz` takes a bearer token. Clerks may use them all, on
 | `GET /cases/:id/substitutions` | | |
 | `POST /cases/:id/hearings` | `starts_at`, `ends_at`, and `party_ids` unless it's for the whole case | |
 | `GET /cases/:id/hearings` | | Those who see the case, for hearings they're invited to |
-| `GET /hearings/:id` | | Those invited. They're shown only their own side's room |
+| `GET /hearings/:id` | | Those invited. They see every invitation, with its side, and `rooms` has only their own |
 | `POST /hearings/:id/cancellation` | | |
 | `POST /cases/:id/notices` | `party_id`, `subject`, and an optional `body` | |
 | `GET /notices` | Optional `case_id`, `status` (`pending` or `delivered`) | Anyone, to see those addressed to them |
@@ -71,16 +71,42 @@ again with the same `Idempotency-Key` header is done once, apart from a new toke
 - A party's notice recipient is one of its own lawyers, or the party itself if it has none.
 - In a substitution, each selected party loses the outgoing lawyer, gains the incoming one and keeps
   its other lawyers. No other party changes.
-- A party's lawyer can always withdraw, or be replaced by one who is new to the case.
-- The invitations worked out for a hearing go to its active parties and their lawyers, and to nobody
-  else. So a departing lawyer is among them only while appearing for another party in that hearing.
+- Its notices stay with a lawyer who stays. Otherwise they go to the incoming lawyer, or to the
+  longest serving who is left, or to the party itself.
+- A roster accepts a substitution exactly when the selected parties are in the case and active, any
+  outgoing lawyer represents them all, and any incoming one wouldn't be on both sides, be their own
+  counsel, or join a party twice. So it always lets a lawyer withdraw from any of their clients, or
+  be replaced by one who is new to the case.
+- The invitations worked out for a hearing go to its active parties and their lawyers, one each, and
+  to nobody else. So a departing lawyer is among them only while appearing for another party in that
+  hearing. Each lists just that person's clients there, and says whether a party represents itself.
 - Each of those invitations is to the room of that person's own side, and nobody ever changes sides.
+- The deletions and additions worked out for a hearing turn its stored invitations into exactly the
+  ones that are wanted, and each is listed rightly as issued, updated or revoked.
 
-**Checked by the database on every write,** and tested by sending it bad ones: every party has such a
-recipient, a waiting notice is addressed to that recipient, a delivered notice never changes, and
-each person's rooms in a case are all on one side.
+**Also proved:**
+- Among the hearings that are found for a person, every two that overlap are in one clash, and each
+  hearing in a clash, after its first, overlaps an earlier one of them.
+- Every route that writes is declared for clerks only, apart from recording a delivery.
 
-**Only tested:** loading and saving a case, choosing which hearings to rebuild, the substitution's
-report, clashes, lists of appearances, who may see and do what, and that a substitution is all or
-nothing through crashes, retries and races. The server is compared with a plain model over generated
-steps, and two built copies are run with racing clerks, 1,000 cases and 1,000 parties.
+The proofs stop at SQL and HTTP. They don't cover what's loaded, what's saved or what's sent, nor the
+route's own checks of a substitution, such as that both accounts are lawyers'.
+
+**Checked by the database on every write,** and tested by sending it bad ones:
+- Every party has such a recipient, and a waiting notice is addressed to that recipient.
+- A delivered notice never changes.
+- A hearing's saved invitations are exactly those that the saved parties call for, with the right
+  rooms, standings and clients, and a canceled one has none. That holds until the hearing is marked
+  closed, which it can only be once it has ended.
+- Each person's rooms in a case are all on one side, and nobody is two active parties to it.
+
+**Only tested:**
+- Loading and saving a case, putting the report together, the history, finding a person's hearings,
+  and that a hearing which has ended keeps its invitations. The server is compared with a plain model
+  over generated steps, in its reports and in what clerks, parties and lawyers are shown.
+- Signing in, and who may see what. Every route is tried from another case. Within one case, scenes
+  are played with and without a notice, a hearing or a later change, and the other side, a
+  represented party or a departed lawyer has to be sent the same replies. Ids are counters, so gaps
+  in them do show how many notices or hearings the court has, and timing isn't tested.
+- That a substitution is all or nothing through crashes, retries and races. Two built copies are run
+  with racing clerks, 1,000 cases and 1,000 parties.
