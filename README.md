@@ -73,10 +73,10 @@ again with the same `Idempotency-Key` header is done once, apart from a new toke
   its other lawyers. No other party changes.
 - Its notices stay with a lawyer who stays. Otherwise they go to the incoming lawyer, or to the
   longest serving who is left, or to the party itself.
-- A roster accepts a substitution exactly when the selected parties are in the case and active, any
-  outgoing lawyer represents them all, and any incoming one wouldn't be on both sides, be their own
-  counsel, or join a party twice. So it always lets a lawyer withdraw from any of their clients, or
-  be replaced by one who is new to the case.
+- A roster accepts a substitution exactly when it selects one or more parties, all active in that
+  case, any outgoing lawyer represents them all, and any incoming one wouldn't be on both sides, be
+  their own counsel, or join a party that they already represent while replacing nobody. So it always
+  lets a lawyer withdraw from any of their clients, or be replaced by one who is new to the case.
 - The invitations worked out for a hearing go to its active parties and their lawyers, one each, and
   to nobody else. So a departing lawyer is among them only while appearing for another party in that
   hearing. Each lists just that person's clients there, and says whether a party represents itself.
