@@ -1,5 +1,5 @@
 #!/usr/bin/env python3
-"""Runs two copies of the built server on one database, with racing clerks and the largest inputs."""
+"""Runs three copies of the built server on one database, with racing clerks and the largest inputs."""
 import collections
 import contextlib
 import datetime
@@ -7,13 +7,16 @@ import http.client
 import itertools
 import json
 import os
+import socket
 import subprocess
 import threading
 import time
+import urllib.parse
 from concurrent.futures import ThreadPoolExecutor
 
 TOKEN = "a token that's only for this script"
-PORTS = [int(os.environ["PORT"]), int(os.environ["PORT"]) + 1]
+PORTS = [int(os.environ["PORT"]) + copy for copy in range(3)]
+DISTANT = 2  # This copy's database is 2 ms away, as it would be across a network.
 HEARING_DAY = datetime.date.today() + datetime.timedelta(days=2)
 
 
@@ -29,8 +32,8 @@ def call(method, path, body=None, copy=0):
         connection.close()
 
 
-def ok(method, path, body=None):
-    status, reply = call(method, path, body)
+def ok(method, path, body=None, copy=0):
+    status, reply = call(method, path, body, copy)
     assert status in (200, 201), (method, path, status, reply)
     return reply
 
@@ -39,9 +42,9 @@ def add(path, **body):
     return ok("POST", path, body)["id"]
 
 
-def timed(label, method, path, body=None):
+def timed(label, method, path, body=None, copy=0):
     began = time.monotonic()
-    reply = ok(method, path, body)
+    reply = ok(method, path, body, copy)
     print(f"{label}: {time.monotonic() - began:.2f} s")
     return reply
 
@@ -63,15 +66,23 @@ def small_case(number, litigant):
     return {"case_id": case, "party_ids": [party]}
 
 
+def give_away_a_case(litigant, number):
+    add("/substitutions", incoming_id=account("lawyer"), cases=[small_case(f"other-{number}", litigant)])
+
+
+def issue_a_notice(cases, number):
+    case = cases[number % len(cases)]
+    add(f"/cases/{case['case_id']}/notices", party_id=case["party_ids"][0], subject="Order")
+
+
 @contextlib.contextmanager
-def other_clerks_at_work(litigant):
-    """Meanwhile, three clerks open other cases and give them to a lawyer. None may be refused."""
+def other_clerks_at_work(job):
+    """Meanwhile, three clerks keep doing a job, with a new number each time. None may be refused."""
     is_done = threading.Event()
 
     def work(clerk):
-        lawyer = account("lawyer")
-        for n in itertools.count():
-            add("/substitutions", incoming_id=lawyer, cases=[small_case(f"other-{clerk}-{n}", litigant)])
+        for number in itertools.count(clerk, 3):
+            job(number)
             if is_done.wait(0.02):
                 return
 
@@ -91,12 +102,18 @@ def most_cases():
     add("/substitutions", incoming_id=lee, cases=cases)
 
     body = {"outgoing_id": lee, "incoming_id": noor, "cases": cases}
-    with other_clerks_at_work(litigant):
+    with other_clerks_at_work(lambda number: give_away_a_case(litigant, number)):
         report = timed("a substitution in 1,000 cases", "POST", "/substitutions", body)
     assert [len(case["redirected_notices"]) for case in report["cases"]] == [1] * 1000
     assert [len(clash["hearings"]) for clash in report["clashes"]] == [1000]
     assert ok("GET", f"/accounts/{lee}/appearances")["items"] == []
     assert len(timed("a page of appearances", "GET", f"/accounts/{noor}/appearances")["items"]) == 100
+
+    body = {"outgoing_id": noor, "incoming_id": lee, "cases": cases}
+    with other_clerks_at_work(lambda number: issue_a_notice(cases, number)):
+        report = timed("and back, far from the database", "POST", "/substitutions", body, DISTANT)
+    assert [case["case_id"] for case in report["cases"]] == [case["case_id"] for case in cases]
+    assert ok("GET", f"/accounts/{noor}/appearances")["items"] == []
 
     body["cases"] = cases + [{"case_id": 0}]
     assert call("POST", "/substitutions", body)[0] == 400
@@ -145,6 +162,38 @@ def racing_clerks():
         assert ok("GET", f"/notices?case_id={case['case_id']}")["items"][0]["recipient_id"] == winner
 
 
+def relay(source, sink, delay):
+    sink.setsockopt(socket.IPPROTO_TCP, socket.TCP_NODELAY, 1)
+    with contextlib.suppress(OSError):
+        while sent := source.recv(1 << 20):
+            time.sleep(delay)
+            sink.sendall(sent)
+        sink.shutdown(socket.SHUT_WR)
+
+
+def distant_database():
+    """Returns another address for the database, through which each round trip takes 2 ms more."""
+    url = urllib.parse.urlsplit(os.environ["DATABASE_URL"])
+    listener = socket.create_server(("127.0.0.1", 0))
+
+    def accept():
+        while True:
+            server, database = listener.accept()[0], socket.create_connection((url.hostname, url.port))
+            for args in [(server, database, 0.002), (database, server, 0)]:
+                threading.Thread(target=relay, args=args, daemon=True).start()
+
+    threading.Thread(target=accept, daemon=True).start()
+    user, at, _ = url.netloc.rpartition("@")
+    return url._replace(netloc=f"{user}{at}127.0.0.1:{listener.getsockname()[1]}").geturl()
+
+
+def start(copy, log):
+    settings = {**os.environ, "PORT": str(PORTS[copy]), "ADMIN_TOKEN": TOKEN}
+    if copy == DISTANT:
+        settings["DATABASE_URL"] = distant_database()
+    return subprocess.Popen([os.environ["PROGRAM"]], env=settings, stderr=log)
+
+
 def wait_until_up(copy):
     for _ in range(300):
         try:
@@ -157,10 +206,7 @@ def wait_until_up(copy):
 
 
 with open("server.log", "w") as log:
-    servers = [
-        subprocess.Popen([os.environ["PROGRAM"]], env={**os.environ, "PORT": str(port), "ADMIN_TOKEN": TOKEN}, stderr=log)
-        for port in PORTS
-    ]
+    servers = [start(copy, log) for copy in range(len(PORTS))]
 try:
     for copy in range(len(PORTS)):
         wait_until_up(copy)
