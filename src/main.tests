@@ -3,9 +3,9 @@ import keys
 import sql
 import server/access_test { Customer }
 import server/db { Schema }
-import server/scenarios { wait }
+import server/scenarios { Reply, set_peer, wait }
 import server/test_db
-import ./court { cast, clerk, new_hearing, new_lawsuit, new_notice, substitute, with_server }
+import ./court { Cast, cast, clerk, new_hearing, new_lawsuit, new_notice, substitute, with_server }
 
 with scenarios
 with Keys, keys.KeyChecks = court.test_keys()
@@ -220,4 +220,41 @@ fn set_up_customer(name: Str) -> Customer {
 test "each route keeps one case's people from another's" {
   set_time_limit(5m)
   access_test.run(with_server, set_up_customer)
+}
+
+// The database is 100 ms away here, so a wait for each case, client or hearing would add 4 s.
+test "no write waits for the database once for each case, party or hearing" {
+  (case_count, client_count, hearing_count) = each((40, 1, 1), (1, 40, 1), (1, 1, 40))
+  with_server(() => {
+    Cast { cy, lee, mia, noor, .. } = cast()
+    clients = List.filled_by(client_count, at => court.add_litigant("client {at}"))
+    cases = List.filled_by(case_count, at => {
+      id = court.new_case("{at}")
+      party_ids = clients.map(client => court.new_party(id, client, "plaintiff"))
+      for party_id in party_ids { _ = new_notice(id, party_id) }
+      for _ in 0..hearing_count { _ = new_hearing(id, 10, 11) }
+      court.select(id, party_ids)
+    })
+
+    set_peer("sql", :slow(100ms))
+    _ = promptly(() => substitute(none, lee.id, cases))
+    _ = promptly(() => substitute(lee.id, noor.id, cases))
+    _ = promptly(() => substitute(noor.id, none, cases))
+
+    case_id = cases[0].case_id
+    party_id = promptly(() => court.post_party(case_id, cy.id, "defendant")).int_at("id")
+    _ = promptly(() => substitute(none, mia.id, [court.select(case_id, [party_id])]))
+    _ = promptly(() => court.put_recipient(case_id, party_id, mia.id))
+    hearing_id = promptly(() => court.post_hearing(case_id, 11, 12)).int_at("id")
+    _ = promptly(() => clerk().post("/hearings/{hearing_id}/cancellation", ""))
+    _ = promptly(() => court.post_dismissal(case_id, party_id))
+  })
+}
+
+fn promptly(write: fn() -> Reply) -> Reply {
+  began = Clock.monotonic()
+  reply = write()
+  expect reply.status() is 200 | 201
+  expect Clock.monotonic() - began < 4s
+  reply
 }
