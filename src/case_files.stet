@@ -1,5 +1,5 @@
-// Loads a case's roster, and saves it. Every change to a roster goes through `change`, which keeps
-// the case's notices and invitations in step with it.
+// Loads a case's roster, and saves it. Every change to a roster goes through `change_all`, which
+// keeps the case's notices and invitations in step with it.
 import error
 import json { Json }
 import sql { Row }
@@ -11,27 +11,54 @@ import ./notices { Redirected }
 import ./parties { Party, PartyView, Side }
 import ./rosters { Refusal, Roster }
 
+// Each read is a round trip to the database, while writes are sent along with the next read. So one
+// read covers many cases or hearings, but not so many that the largest would fill memory.
+const batch_size = 50
+
 data MemberRow is Row { case_id: Int, account_id: Int, side: Side }
 data PartyRow is Row { case_id: Int, party: Party }
 data InvitationRow is Row { case_id: Int, hearing_id: Int, invitation: Invitation }
-data OpenHearing is Row { id: Int, party_ids: List<Int>?, has_ended: Bool }
+data OpenHearing is Row { id: Int, case_id: Int, party_ids: List<Int>?, has_ended: Bool }
+
+fn no_such_case(case_id: Int) -> error.Error { error.not_found("there's no case {case_id}") }
 
 pub fn check_exists(edit tx: Tx, clerk: Staff<Text>, case_id: Int) {
   _ = tx.one<Int>("select id from {access.cases(clerk)} where id = {case_id}")
-    else fail error.not_found("there's no case {case_id}")
+    else fail no_such_case(case_id)
+}
+
+// The rows of some cases' rosters, by the ids of those cases.
+data Stored {
+  case_ids: List<Int>,
+  members: Map<Int, List<MemberRow>>,
+  parties: Map<Int, List<PartyRow>>,
+}
+
+fn read_stored(edit tx: Tx, clerk: Staff<Text>, case_ids: [Int]) -> Stored {
+  found = tx.all<Int>("select id from {access.cases(clerk)} where id in ({case_ids})")
+  members = tx.all<MemberRow>(
+    "select * from {access.members(clerk)} where case_id in ({case_ids}) order by account_id"
+  )
+  party_rows = tx.all<PartyRow>(
+    "select * from {access.parties(clerk)} where case_id in ({case_ids}) order by id"
+  )
+
+  Stored {
+    case_ids: found,
+    members: members.group_by(row => row.case_id),
+    parties: party_rows.group_by(row => row.case_id),
+  }
+}
+
+fn Stored.roster(self, case_id: Int) -> Roster {
+  if not @case_ids.has(case_id) { fail no_such_case(case_id) }
+  sides = Map.of(@members.get(case_id) else [], row => (row.account_id, row.side))
+  Roster.restore(sides, Map.of(@parties.get(case_id) else [], row => (row.party.id, row.party)))
+    else fail error.other("case {case_id} has someone on the wrong side, or as two parties")
 }
 
 pub fn load(edit tx: Tx, clerk: Staff<Text>, case_id: Int) -> Roster {
-  check_exists(edit tx, clerk, case_id)
-  members = tx.all<MemberRow>(
-    "select * from {access.members(clerk)} where case_id = {case_id} order by account_id"
-  )
-  stored =
-    tx.all<Party>("select * from {access.parties(clerk)} where case_id = {case_id} order by id")
-
-  sides = Map.of(members, member => (member.account_id, member.side))
-  Roster.restore(sides, Map.of(stored, party => (party.id, party)))
-    else fail error.other("case {case_id} has someone on the wrong side, or as two parties")
+  read_stored(edit tx, clerk, [case_id]).roster(case_id)
 }
 
 // What a change did to one case. It only lists what's different.
@@ -49,58 +76,99 @@ pub fn change(
   case_id: Int,
   apply: fn(edit Roster) fails Refusal,
 ) -> Report {
-  before = load(edit tx, clerk, case_id)
-  var after = copy before
-  apply(edit after) catch refusal { fail as_error(case_id, refusal) }
+  change_all(edit tx, clerk, [case_id], (_, roster) => apply(edit roster))[0]
+}
 
+// The same for several cases, in turn. `apply` is also given the case's id.
+pub fn change_all(
+  edit tx: Tx,
+  clerk: Staff<Text>,
+  case_ids: [Int],
+  apply: fn(Int, edit Roster) fails Refusal,
+) -> List<Report> {
+  require Set.of(case_ids).size == case_ids.size
+
+  var reports = List<Report>()
+  for batch in case_ids.chunks(batch_size) {
+    stored = read_stored(edit tx, clerk, batch)
+    var rosters = Map<Int, Roster>(), changed = Map<Int, List<Party>>()
+    for case_id in batch {
+      before = stored.roster(case_id)
+      var after = copy before
+      apply(case_id, edit after) catch refusal { fail as_error(case_id, refusal) }
+      changed[case_id] = save_roster(edit tx, clerk, case_id, before, after)
+      rosters[case_id] = after
+    }
+
+    party_ids = changed.values().flat_map(parties => parties.map(party => party.id))
+    redirected = notices.redirect(edit tx, clerk, party_ids)
+    repairs = rebuild_invitations(edit tx, clerk, rosters)
+    for case_id, parties in changed {
+      reports.push(Report {
+        case_id,
+        parties: parties.map(party => party.view()),
+        redirected_notices: parties.flat_map(party => redirected.get(party.id) else []),
+        invitations: repairs.get(case_id) else [],
+      })
+    }
+  }
+
+  reports
+}
+
+// Returns the parties that are new or different.
+fn save_roster(
+  edit tx: Tx,
+  clerk: Staff<Text>,
+  case_id: Int,
+  before: Roster,
+  after: Roster,
+) -> List<Party> {
   for account_id, side in after.sides {
     if before.sides.has(account_id) { continue }
     tx.insert(access.members(clerk), MemberRow { case_id, account_id, side })
   }
 
   changed = after.parties.values().filter(party => before.parties.get(party.id) != party)
-  var redirected_notices = List<Redirected>()
   for party in changed {
     if before.parties.get(party.id) is some(earlier) {
       tx.save(access.parties(clerk), earlier, party)
-      redirected_notices += notices.redirect(edit tx, clerk, party)
     } else {
       tx.insert(access.parties(clerk), PartyRow { case_id, party })
     }
   }
 
-  Report {
-    case_id,
-    parties: changed.map(party => party.view()),
-    redirected_notices,
-    invitations: rebuild_invitations(edit tx, clerk, case_id, after),
-  }
+  changed
 }
 
+// Takes rosters and returns repairs, both by the ids of their cases.
+//
 // A hearing that has ended is closed, and keeps its invitations as the record of who was invited.
 // That goes by the database's clock, as the rule `closed_hearing_has_ended` does.
 fn rebuild_invitations(
   edit tx: Tx,
   clerk: Staff<Text>,
-  case_id: Int,
-  roster: Roster,
-) -> List<Repair> {
+  rosters: Map<Int, Roster>,
+) -> Map<Int, List<Repair>> {
   hearings = access.hearings(clerk)
   open = tx.all<OpenHearing>("""
-    select id, party_ids, ends_at <= now() as has_ended from {hearings}
-    where case_id = {case_id} and not is_canceled and not is_closed order by starts_at, id
+    select id, case_id, party_ids, ends_at <= now() as has_ended from {hearings}
+    where case_id in ({rosters.keys()}) and not is_canceled and not is_closed order by starts_at, id
     """)
 
-  var repairs = List<Repair>()
-  for hearing in open {
-    if hearing.has_ended {
-      tx.must_change("update {hearings} set is_closed = true where id = {hearing.id}")
-      continue
-    }
+  for hearing in open.filter(hearing => hearing.has_ended) {
+    tx.must_change("update {hearings} set is_closed = true where id = {hearing.id}")
+  }
 
-    wanted = invitations.for_hearing(roster, hearing.party_ids)
-    repair = set_invitations(edit tx, clerk, case_id, hearing.id, wanted)
-    if not repair.is_empty() { repairs.push(repair) }
+  var repairs = Map<Int, List<Repair>>()
+  for batch in open.filter(hearing => not hearing.has_ended).chunks(batch_size) {
+    stored = read_invitations(edit tx, clerk, batch.map(hearing => hearing.id))
+    for OpenHearing { id, case_id, party_ids, .. } in batch {
+      wanted = invitations.for_hearing(rosters[case_id], party_ids)
+      repair = invitations.repair(id, stored.get(id) else [], wanted)
+      save_repair(edit tx, clerk, case_id, repair)
+      if not repair.is_empty() { repairs.get_or_insert(case_id, []).push(repair) }
+    }
   }
 
   repairs
@@ -112,13 +180,32 @@ pub fn set_invitations(
   case_id: Int,
   hearing_id: Int,
   wanted: [Invitation],
-) -> Repair {
-  rows = access.invitations(clerk)
-  stored =
-    tx.all<Invitation>("select * from {rows} where hearing_id = {hearing_id} order by person_id")
-  repair = invitations.repair(hearing_id, stored, wanted)
+) {
+  stored = read_invitations(edit tx, clerk, [hearing_id]).get(hearing_id) else []
+  save_repair(edit tx, clerk, case_id, invitations.repair(hearing_id, stored, wanted))
+}
 
-  stale = repair.stale_ids()
+// Returns them by the ids of their hearings.
+fn read_invitations(
+  edit tx: Tx,
+  clerk: Staff<Text>,
+  hearing_ids: [Int],
+) -> Map<Int, List<Invitation>> {
+  rows = tx.all<InvitationRow>("""
+    select * from {access.invitations(clerk)} where hearing_id in ({hearing_ids})
+    order by hearing_id, person_id
+    """)
+
+  var stored = Map<Int, List<Invitation>>()
+  for row in take rows {
+    stored.get_or_insert(row.hearing_id, []).push(row.invitation)
+  }
+
+  stored
+}
+
+fn save_repair(edit tx: Tx, clerk: Staff<Text>, case_id: Int, repair: Repair) {
+  (rows, hearing_id, stale) = (access.invitations(clerk), repair.hearing_id, repair.stale_ids())
   if not stale.is_empty() {
     tx.execute("delete from {rows} where hearing_id = {hearing_id} and person_id = any({stale})")
   }
@@ -126,8 +213,6 @@ pub fn set_invitations(
   for invitation in repair.fresh() {
     tx.insert(rows, InvitationRow { case_id, hearing_id, invitation })
   }
-
-  repair
 }
 
 pub fn as_error(case_id: Int, refusal: Refusal) -> error.Error {

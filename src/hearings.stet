@@ -55,7 +55,7 @@ fn schedule(clerk: Staff<Text>, edit tx: Tx, id: Int, new: NewHearing) -> Create
 
   tx.insert(access.hearings(clerk), hearing)
   wanted = invitations.for_hearing(roster, hearing.party_ids)
-  _ = case_files.set_invitations(edit tx, clerk, id, hearing.id, wanted)
+  case_files.set_invitations(edit tx, clerk, id, hearing.id, wanted)
   Created(hearing)
 }
 
@@ -68,7 +68,7 @@ fn cancel(clerk: Staff<Text>, edit tx: Tx, id: Int) -> Hearing {
 
   canceled = Hearing { ..hearing, is_canceled: true }
   tx.save(access.hearings(clerk), hearing, canceled)
-  _ = case_files.set_invitations(edit tx, clerk, hearing.case_id, id, [])
+  case_files.set_invitations(edit tx, clerk, hearing.case_id, id, [])
   canceled
 }
 

@@ -24,8 +24,13 @@ fn add_routes(edit router: http.Router<Text>) {
   }
 
   accounts.add_routes(edit router)
-  cases.add_routes(edit router)
-  substitutions.add_routes(edit router)
+
+  // Changing the largest rosters takes about 200 ms between one read and the next.
+  router.with(http.Options { cpu: 2s }, group => {
+    cases.add_routes(edit group)
+    substitutions.add_routes(edit group)
+  })
+
   notices.add_routes(edit router)
   hearings.add_routes(edit router)
   appearances.add_routes(edit router)

@@ -222,9 +222,10 @@ test "each route keeps one case's people from another's" {
   access_test.run(with_server, set_up_customer)
 }
 
-// The database is 100 ms away here, so a wait for each case, client or hearing would add 4 s.
+// The database is 100 ms away here, so a wait for each case, client or hearing would add 6 s. That
+// many cases or hearings also take more than one batch.
 test "no write waits for the database once for each case, party or hearing" {
-  (case_count, client_count, hearing_count) = each((40, 1, 1), (1, 40, 1), (1, 1, 40))
+  (case_count, client_count, hearing_count) = each((60, 1, 1), (1, 60, 1), (1, 1, 60))
   with_server(() => {
     Cast { cy, lee, mia, noor, .. } = cast()
     clients = List.filled_by(client_count, at => court.add_litigant("client {at}"))

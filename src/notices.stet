@@ -75,13 +75,24 @@ fn record_delivery(user: MaybeStaff<Text>, edit tx: Tx, id: Int, delivery: Deliv
 }
 
 pub data Redirected is Json, Row { notice_id: Int, recipient_id: Int }
+data RedirectedRow is Row { party_id: Int, notice: Redirected }
 
-// Addresses the party's waiting notices to its recipient, and returns those that have moved.
-pub fn redirect(edit tx: Tx, clerk: Staff<Text>, party: Party) -> List<Redirected> {
-  moved = tx.execute_all<Redirected>("""
-    update {access.notices(clerk)} set recipient_id = {party.recipient}
-    where party_id = {party.id} and status = 'pending' and recipient_id <> {party.recipient}
-    returning id as notice_id, recipient_id
+// Addresses these parties' waiting notices to the recipients that are saved for them. It returns
+// those that have moved, by the ids of their parties.
+pub fn redirect(edit tx: Tx, clerk: Staff<Text>, party_ids: [Int]) -> Map<Int, List<Redirected>> {
+  parties = access.parties(clerk)
+  moved = tx.execute_all<RedirectedRow>("""
+    update {access.notices(clerk)}
+    set recipient_id = (select party.recipient_id from {parties} where party.id = notice.party_id)
+    where party_id = any({party_ids}) and status = 'pending'
+      and recipient_id <> (select party.recipient_id from {parties} where party.id = notice.party_id)
+    returning party_id, id as notice_id, recipient_id
     """)
-  moved.sorted_by(notice => notice.notice_id)
+
+  var by_party = Map<Int, List<Redirected>>()
+  for row in moved.sorted_by(row => row.notice.notice_id) {
+    by_party.get_or_insert(row.party_id, []).push(row.notice)
+  }
+
+  by_party
 }

@@ -44,18 +44,17 @@ fn record(clerk: Staff<Text>, edit tx: Tx, new: NewSubstitution) -> Created<Reco
     """))
 
   // Two substitutions that took the same cases in different orders would deadlock.
-  var reports = List<Report>()
-  for Selection { case_id, party_ids } in new.cases.sorted_by(selection => selection.case_id) {
-    report =
-      case_files.change(edit tx, clerk, case_id, roster => roster.substitute(handover, party_ids))
-    changed = report.parties.map(party => party.id)
+  selected = Map.of(new.cases, selection => (selection.case_id, selection.party_ids))
+  reports = case_files.change_all(edit tx, clerk, selected.keys().sorted(), (case_id, roster) => {
+    roster.substitute(handover, selected[case_id])
+  })
+
+  for report in reports {
     tx.insert(access.substituted_cases(clerk), CaseRow {
       substitution_id: id,
-      case_id,
-      party_ids: changed,
+      case_id: report.case_id,
+      party_ids: report.parties.map(party => party.id),
     })
-
-    reports.push(report)
   }
 
   Created(Recorded { id, cases: reports, clashes: incoming_clashes(edit tx, clerk, handover) })
