@@ -1,6 +1,7 @@
 import keys
 import tasks
 import server/scenarios { wait }
+import server/test_db
 import ./court { cast, clerk, deliver, new_lawsuit, new_notice, substitute, with_server }
 
 with scenarios
@@ -91,5 +92,24 @@ test "a notice that's delivered or issued during a substitution ends up with the
     statuses = replies.map(reply => reply.status()).sorted()
     expect (statuses == [200, 201, 201] and recipients() == [lee, noor])
       or (statuses == [201, 201, 409] and recipients() == [noor, noor])
+  })
+}
+
+// It's the one write that's open to people other than clerks, as the claim in main.stet says.
+// The server library keeps replies in acted_once.
+test "acknowledging a notice again stores nothing, whatever idempotency key it has" {
+  with_server(() => {
+    people = cast()
+    (lee, suit) = (people.lee, new_lawsuit(people, "1"))
+    id = new_notice(suit.id, suit.ann)
+    first = deliver(lee.client.with_header("idempotency-key", "a"), id, lee.id)
+    kept = test_db.rows("select 1 from acted_once").size
+
+    for key in ["a", "b", "c"] {
+      again = deliver(lee.client.with_header("idempotency-key", key), id, lee.id)
+      expect again.status() == 200 and again.body == first.body
+    }
+
+    expect test_db.rows("select 1 from acted_once").size == kept
   })
 }
