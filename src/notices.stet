@@ -14,7 +14,10 @@ import ./parties { Party }
 pub fn add_routes(edit router: http.Router<Text>) {
   router.change("POST /cases/:id/notices", issue)
   router.read("GET /notices", list_notices)
-  router.change("POST /notices/:id/delivery", record_delivery)
+
+  // A repeat changes nothing anyway. Keeping a reply for each key would let a recipient fill the
+  // disk.
+  router.change("POST /notices/:id/delivery", record_delivery, key: :ignored)
 }
 
 type Status = pending | delivered
