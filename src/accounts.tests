@@ -35,3 +35,11 @@ test "a clerk who is added may do what the first does, until their token is repl
     expect kim.client.get("/accounts").status() == 401
   })
 }
+
+test "the first clerk's token is a setting, so a request to replace it is refused" {
+  with_server(() => {
+    reply = court.add_clerk("kim").client.post("/accounts/1/token", "")
+    expect clerk().get("/accounts").status() == 200
+    expect reply.status() == 409 and reply.text_at("code") == "token_is_a_setting"
+  })
+}
