@@ -184,5 +184,15 @@ pub Migrations is db.Schema {
           order by 1)
         """,
     ),
+
+    // No account has two tokens, and the first clerk's is the setting ADMIN_TOKEN.
+    db.step(
+      "admin_has_no_stored_token",
+      """
+        update account set token_hash = null where id = 1;
+        alter table account
+          add constraint admin_has_no_stored_token check (id <> 1 or token_hash is null)
+        """,
+    ),
   ]
 }

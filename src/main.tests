@@ -70,6 +70,7 @@ test "the database refuses a write that breaks a rule" {
       "update invitation set room = 'defendant' where person_id = {lee}",
     )
     expect breaks("side_is_final", "update case_member set side = side")
+    expect breaks("admin_has_no_stored_token", "update account set token_hash = 'x' where id = 1")
 
     // Nothing else refers to a lawyer in a case that has no hearings.
     unheard = new_lawsuit(people, "2").id
@@ -179,6 +180,17 @@ test "an upgrade closes the hearings that have ended, and keeps their invitation
   test_db.run(main, database.Migrations.steps[..12], inserts: [rows_before_closing], () => {
     expect closed_hearings() == ["1"]
     expect court.rooms(1) == ([2, 3], []) and court.rooms(2) == ([2], [])
+  })
+}
+
+const tokens_before_upgrade: Sql = """
+  update account set token_hash = 'a';
+  insert into account (name, role, token_hash) values ('kim', 'clerk', 'b')
+  """
+
+test "an upgrade ends a token that was stored for the first clerk, and keeps the others" {
+  test_db.run(main, database.Migrations.steps[..12], inserts: [tokens_before_upgrade], () => {
+    expect test_db.rows("select name from account where token_hash is not null") == [["kim"]]
   })
 }
 
