@@ -40,7 +40,7 @@ Every route but `GET /healthz` takes a bearer token. Clerks may use them all, on
 | Route | Body or query | Who else may use it |
 |-|-|-|
 | `POST /accounts` | `name`, `role` (`litigant`, `lawyer` or `clerk`) | |
-| `POST /accounts/:id/token` | Nothing. The account's last token stops working | |
+| `POST /accounts/:id/token` | Nothing. The account's last token stops working. For the first clerk, change `ADMIN_TOKEN` instead | |
 | `GET /accounts` | | Anyone, to see their own |
 | `GET /accounts/:id/appearances` | | That person |
 | `GET /accounts/:id/clashes` | | That person |

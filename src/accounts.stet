@@ -36,6 +36,10 @@ fn list_accounts(user: MaybeStaff<Text>, paging: owned.Wanted<100>) -> Page<Acco
 
 // The account's last token stops working.
 fn replace_token(clerk: Staff<Text>, edit tx: Tx, id: Int) -> http.Response {
+  if id == access.admin_id {
+    fail error.conflict("change ADMIN_TOKEN to replace that token", code: "token_is_a_setting")
+  }
+
   token = auth.new_token()
   tx.must_change("update {access.accounts(clerk)} set token_hash = {token.hash} where id = {id}")
   http.json_with_token(201, "token", token)
