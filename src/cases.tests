@@ -1,3 +1,4 @@
+import json
 import keys
 import server/scenarios
 import ./court {
@@ -15,6 +16,23 @@ test "only a clerk opens a case, and its number is its own" {
     expect clerk().post("/cases", body).status() == 201
     expect clerk().post("/cases", body).text_at("code") == "number_taken"
     expect clerk().post("/cases", `{"number":"27-CV-2","title":" "}`).status() == 400
+  })
+}
+
+test "a case number can't be blank, or be used again with something invisible beside it" {
+  with_server(() => {
+    _ = new_case("27-CV-1")
+
+    // A space, a no-break space, an em space, a zero-width space, a direction mark and a soft
+    // hyphen.
+    for unseen in [" ", "\u{a0}", "\u{2003}", "\u{200b}", "\u{200e}", "\u{ad}"] {
+      for number in [copy unseen, "{unseen}27-CV-1", "27-CV-1{unseen}"] {
+        body = json.object().put("number", number).put("title", "Ann v. Cy").finish()
+        expect clerk().post("/cases", body).text_at("field") == "number"
+      }
+    }
+
+    _ = new_case("27 CV 1 (Ñ)")
   })
 }
 
