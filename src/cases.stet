@@ -2,6 +2,7 @@
 import error
 import json { Json }
 import sql { Row }
+import unicode
 import server/db { Page, Tx }
 import server/db_group
 import server/http { Created, MaybeStaff, Staff }
@@ -22,7 +23,12 @@ pub fn add_routes(edit router: http.Router<Text>) {
   router.change("POST /cases/:id/parties/:party_id/dismissal", dismiss)
 }
 
-type CaseNumber = Text where 1 <= it.char_count() <= 100 and it == it.trim()
+// A space or an invisible character that was pasted with a number would make it a different one.
+type CaseNumber = Text
+  where 1 <= it.char_count() <= 100
+    and it == unicode.trim(it)
+    and not it.chars.any(unicode.is_default_ignorable)
+
 type Title = Text where it.char_count() <= 500 and not it.is_blank()
 
 data NewCase is Json { number: CaseNumber, title: Title }
