@@ -27,6 +27,10 @@ spec fn take_time(bookings: [Booking]) -> Bool {
   every booking in bookings { booking.starts_at < booking.ends_at }
 }
 
+spec fn has_each_once(bookings: [Booking]) -> Bool {
+  bookings.all_distinct(booking => booking.hearing_id)
+}
+
 pub fn among(bookings: [Booking]) -> List<Clash> {
   // No clash is missed.
   claim every a in bookings {
@@ -42,6 +46,11 @@ pub fn among(bookings: [Booking]) -> List<Clash> {
 
   claim if take_time(bookings) {
     every clash in result { is_chain(clash.hearings) }
+  }
+
+  // A hearing is never said to clash with itself.
+  claim if has_each_once(bookings) {
+    every clash in result { has_each_once(clash.hearings) }
   }
 
   var runs = List<Clash>(), busy_until = Moment.epoch()
@@ -72,6 +81,10 @@ pub fn among(bookings: [Booking]) -> List<Clash> {
 
     invariant if take_time(bookings) {
       every run in runs { is_chain(run.hearings) }
+    }
+
+    invariant if has_each_once(sorted) {
+      every run in runs { has_each_once(run.hearings) }
     }
 
     if runs.is_empty() or booking.starts_at >= busy_until {
