@@ -4,7 +4,15 @@
 - **May a lawyer who has left one side later act for the other?** The spec says that nobody is
   placed in opposing sides' private rooms, and not for how long. We take the safer reading: whoever
   has been on one side of a case can never join the other. So a clerk who enters someone on the
-  wrong side can remove them, but can't move them across. Should there be a way to correct that?
+  wrong side can remove them, but can't move them across, or open the case again under its number.
+  Should there be a way to correct that?
+- **Should a clerk be able to undo adding or dismissing a party?** Someone who was added by mistake
+  can only be dismissed, and then sees the case for good, with its later parties and lawyers. Someone
+  who was dismissed by mistake comes back as a new party, so hearings that named the old one don't
+  invite them, and its waiting notices don't go to their new lawyer.
+- **May a clerk replace another clerk's token?** Any clerk can, and can then record a substitution
+  that the history puts in the other's name. Should only the first clerk manage clerks?
+- **Are `27-CV-1` and `27-cv-1` the same case?** We compare numbers as they're written, so they're two.
 - **Who delivers a notice?** The spec names no mail or e-filing system, so the service sends
   nothing. A notice waits until its recipient acknowledges it, or a clerk records its delivery.
 - **Are two sides enough?** A case has plaintiffs and defendants, with one room for each in every
@@ -49,6 +57,8 @@
   those. A represented party isn't shown the notices that go to its lawyer.
 - Dismissing a party releases its lawyers and revokes its invitations. It still sees the case, and
   any notices, waiting or new, go to it directly. The person may be added again, on the same side.
+- A case number can't have a space at either end, or an invisible character anywhere.
+- A request has up to 256 KiB, which is room to name about 30,000 parties in one substitution.
 - A substitution takes up to 1,000 cases, and a case has up to 1,000 parties, counting those that
   were dismissed. In characters, a name has up to 200, a case number 100, a title or a subject 500,
   and a notice's body 10,000.

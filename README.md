@@ -66,6 +66,10 @@ A list has up to 100 `items`. If it has a `next`, pass that as `after` for more.
 again with the same `Idempotency-Key` header is done once, apart from a new token. A refusal has an
 `error`, and a conflict also has a `code`, such as `opposing_sides` or `not_counsel`.
 
+A substitution in hundreds of cases takes seconds, and other writes may have to wait for it. If its
+reply was over 1 MiB, a repeat gets `already_done` in place of the report. Several of the largest in
+a row can get 503 while others are working on those cases, and can then be sent again.
+
 ## What's proved, and what isn't
 **Proved,** for the code that works on one case in memory:
 - A party's notice recipient is one of its own lawyers, or the party itself if it has none.
@@ -85,12 +89,14 @@ again with the same `Idempotency-Key` header is done once, apart from a new toke
   ones that are wanted, and each is listed rightly as issued, updated or revoked.
 
 **Also proved:**
-- Among the hearings that are found for a person, every two that overlap are in one clash, and each
-  hearing in a clash, after its first, overlaps an earlier one of them.
+- Among the hearings that are found for a person, every two that overlap are in one clash. A clash
+  has two or more different hearings, and each after its first overlaps an earlier one of them.
 - Every route that writes is declared for clerks only, apart from recording a delivery.
 
 The proofs stop at SQL and HTTP. They don't cover what's loaded, what's saved or what's sent, nor the
-route's own checks of a substitution, such as that both accounts are lawyers'.
+route's own checks of a substitution, such as that both accounts are lawyers'. For adding a party,
+dismissing one and choosing a recipient, they cover the rules on recipients and sides. That the
+change which was asked for is made is only tested.
 
 **Checked by the database on every write,** and tested by sending it bad ones:
 - Every party has such a recipient, and a waiting notice is addressed to that recipient.
@@ -99,6 +105,7 @@ route's own checks of a substitution, such as that both accounts are lawyers'.
   rooms, standings and clients, and a canceled one has none. That holds until the hearing is marked
   closed, which it can only be once it has ended.
 - Each person's rooms in a case are all on one side, and nobody is two active parties to it.
+- The first clerk has no token but `ADMIN_TOKEN`.
 
 **Only tested:**
 - Loading and saving a case, putting the report together, the history, finding a person's hearings,
@@ -108,5 +115,6 @@ route's own checks of a substitution, such as that both accounts are lawyers'.
   are played with and without a notice, a hearing or a later change, and the other side, a
   represented party or a departed lawyer has to be sent the same replies. Ids are counters, so gaps
   in them do show how many notices or hearings the court has, and timing isn't tested.
-- That a substitution is all or nothing through crashes, retries and races. Two built copies are run
-  with racing clerks, 1,000 cases and 1,000 parties.
+- That a substitution is all or nothing through crashes, retries and races. Built copies are run with
+  racing clerks, 1,000 cases and 1,000 parties, and one has its database 2 ms away.
+- That no write waits for the database once for each case, party or hearing.

@@ -139,7 +139,7 @@ def most_parties():
 
 
 def racing_clerks():
-    """Eight clerks, on both copies, each replace the same lawyer in the same cases."""
+    """Eight clerks, on two copies, each replace the same lawyer in the same cases."""
     litigant, lee = account("litigant"), account("lawyer")
     cases = [small_case(f"race-{n}", litigant) for n in range(10)]
     add("/substitutions", incoming_id=lee, cases=cases)
