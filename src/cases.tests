@@ -2,7 +2,7 @@ import json
 import keys
 import server/scenarios
 import ./court {
-  add_lawyer, add_litigant, new_party, cast, clerk, new_case, new_lawsuit, post_dismissal,
+  Cast, add_lawyer, add_litigant, new_party, cast, clerk, new_case, new_lawsuit, post_dismissal,
   put_recipient, substitute, with_server,
 }
 
@@ -107,5 +107,32 @@ test "a dismissed party leaves its hearings, loses its lawyers and gets its own 
     expect court.post_party(suit.id, people.cy.id, "plaintiff").text_at("code") == "opposing_sides"
     _ = new_party(suit.id, people.cy, "defendant")
     expect court.rooms(hearing).1 == [people.cy.id]
+  })
+}
+
+test "a dismissed party who is added again is back in its hearings, and its notices follow it" {
+  with_server(() => {
+    Cast { ann, lee, noor, .. } = cast()
+    case_id = new_case("27-CV-1")
+    party_id = new_party(case_id, ann, "plaintiff")
+    selected = [court.select(case_id, [party_id])]
+    _ = substitute(none, lee.id, selected)
+    hearing = court.new_hearing(case_id, 10, 11, [party_id])
+    notice = court.new_notice(case_id, party_id)
+    _ = post_dismissal(case_id, party_id)
+
+    back = court.post_party(case_id, ann.id, "plaintiff")
+    expect back.status() == 201 and back.int_at("id") == party_id
+    expect back.text_at("standing") == "self_represented" and back.json_at("lawyer_ids") == "[]"
+    expect back.int_at("recipient_id") == ann.id
+    expect clerk().get("/cases/{case_id}").int_at("parties.size") == 1
+    expect court.rooms(hearing) == ([ann.id], [])
+
+    joined = substitute(none, noor.id, selected)
+    expect joined.int_at("cases.0.invitations.0.issued.0.person_id") == noor.id
+    expect joined.int_at("cases.0.invitations.0.updated.0.person_id") == ann.id
+    expect joined.text_at("cases.0.invitations.0.updated.0.as_party") == "represented"
+    expect joined.json_at("cases.0.redirected_notices")
+      == "[\{\"notice_id\":{notice},\"recipient_id\":{noor.id}}]"
   })
 }
