@@ -30,6 +30,7 @@ type Step =
   | add_party(Suit, Anyone, Side)
   | designate(Slot, Lawyer)
   | dismiss(Slot)
+  | dismiss_and_add(Slot)
   | notify(Slot)
   | deliver(Slot)
   | acknowledge(Slot, Anyone)  // They try to record a delivery, whoever it's addressed to.
@@ -125,6 +126,11 @@ fn Model.take_step(edit self, step: Step) {
     :add_party(suit, person, side) => @add_party(@case_ids[suit], @people[person].id, side)
     :designate(slot, lawyer) => @designate(slot % count, @people[lawyer].id)
     :dismiss(slot) => @dismiss(slot % count)
+    :dismiss_and_add(slot) => {
+      party = @parties[slot % count]
+      @dismiss(slot % count)
+      @add_party(party.case_id, party.person, party.side)
+    }
     :notify(slot) => @notify(slot % count)
     :deliver(slot) => @deliver(slot % @notices.size, @clerk_on_duty())
     :acknowledge(slot, person) => @deliver(slot % @notices.size, @people[person])
@@ -174,9 +180,14 @@ fn Model.add_party(edit self, case_id: Int, person: Int, side: Side) {
   expect reply.status() == if is_party or @has_opposed(person, case_id, side) { 409 } else { 201 }
   if reply.status() != 201 { return }
 
-  party = Party { id: reply.int_at("id"), case_id, person, side, recipient: person }
-  expect decoded<PartyView>(reply) == party.view()
-  @parties.push(party)
+  if not @parties.any(party => party.case_id == case_id and party.person == person) {
+    @parties.push(Party { id: reply.int_at("id"), case_id, person, side, recipient: person })
+  }
+
+  edit added = @parties.first_where(party => party.case_id == case_id and party.person == person)
+    else panic("they have a party by now")
+  added.is_active = true
+  expect decoded<PartyView>(reply) == added.view()
 }
 
 // Returns false if the rules refuse it.
@@ -614,6 +625,8 @@ const stories: List<List<Step>> = [
     :add_party(0, 6, :defendant),
     :dismiss(6),
   ],
+  // Ann comes back after one of her hearings has ended, and while the other is under way.
+  [:dismiss(0), :pass_an_hour, :pass_an_hour, :add_party(0, 4, :plaintiff), :join(0, 2)],
   // Nobody crosses sides, even by joining both at once, or after leaving.
   [
     :hand_over_two(0, 2, none, 2),

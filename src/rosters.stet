@@ -28,6 +28,13 @@ pub type Roster {
     }
   }
 
+  // Hearings and notices name a party by its id, so nobody who has a party is given another.
+  claim every method {
+    every id, party in @parties {
+      (old @parties).has(id) or not has_party(old self, party.person)
+    }
+  }
+
   // Nobody ever changes sides.
   claim every method {
     every person, side in old @sides { @sides.get(person) == side }
@@ -36,6 +43,10 @@ pub type Roster {
 fn is_on_its_side(party: Party, sides: Map<Int, Side>) -> Bool {
   sides.get(party.person) == party.side
     and party.lawyers.all(lawyer => sides.get(lawyer) == party.side)
+}
+
+spec fn has_party(roster: Roster, person: Int) -> Bool {
+  any _, party in roster.parties { party.person == person }
 }
 
 // Returns none if what was stored breaks the roster's rules.
@@ -56,8 +67,43 @@ fn Roster.opposes(self, person: Int, side: Side) -> Bool {
   @sides.get(person) is some(known) and known != side
 }
 
+spec fn is_active_party(roster: Roster, person: Int) -> Bool {
+  any _, party in roster.parties { party.is_active and party.person == person }
+}
+
+spec fn is_latest_party(roster: Roster, person: Int, id: Int) -> Bool {
+  roster.parties.get(id)?.person == person and every other, party in roster.parties {
+    if party.person == person { other <= id }
+  }
+}
+
 pub fn Roster.add_party(edit self, id: Int, person: Int, side: Side) {
   require not @parties.has(id)
+
+  // Someone who was dismissed can always come back to their side, even in a full case.
+  claim succeeds
+    == ((not (old @sides).has(person) or (old @sides).get(person) == side)
+      and not is_active_party(old self, person)
+      and (has_party(old self, person) or old @parties.size < max_parties))
+
+  // They come back as their latest party, representing themselves. No other party changes.
+  claim every at: Int {
+    is_theirs = if has_party(old self, person) {
+      is_latest_party(old self, person, at)
+    } else {
+      at == id
+    }
+
+    if succeeds and is_theirs {
+      @parties.get(at) is some(party)
+        and party.person == person
+        and party.side == side
+        and party.is_active
+        and party.lawyers.is_empty()
+    } else {
+      @parties.get(at) == (old @parties).get(at)
+    }
+  }
 
   if @opposes(person, side) { fail Refusal.opposing_sides }
   if @parties.any((_, party) => party.is_active and party.person == person) {
