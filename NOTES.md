@@ -6,10 +6,12 @@
   has been on one side of a case can never join the other. So a clerk who enters someone on the
   wrong side can remove them, but can't move them across, or open the case again under its number.
   Should there be a way to correct that?
-- **Should a clerk be able to undo adding or dismissing a party?** Someone who was added by mistake
-  can only be dismissed, and then sees the case for good, with its later parties and lawyers. Someone
-  who was dismissed by mistake comes back as a new party, so hearings that named the old one don't
-  invite them, and its waiting notices don't go to their new lawyer.
+- **Should a person's older parties be merged into their latest?** Saved data can have several for
+  one person, if they were dismissed and added again under an older build. Only the latest is ever
+  active. So a hearing that names an older one doesn't invite them until it's scheduled afresh, and
+  that party's waiting notices go to them and not to their lawyer.
+- **Should a clerk be able to undo adding a party?** Someone who was added by mistake can only be
+  dismissed, and then sees the case for good, with its later parties and lawyers.
 - **May a clerk replace another clerk's token?** Any clerk can, and can then record a substitution
   that the history puts in the other's name. Should only the first clerk manage clerks?
 - **Are `27-CV-1` and `27-cv-1` the same case?** We compare numbers as they're written, so they're two.
@@ -33,6 +35,7 @@
 6. A substitution happens in all of the selected cases or in none, and leaves every other party's
    lawyers alone.
 7. Only clerks change a case, and nobody else sees another person's notices or appearances.
+8. A restored party has the invitations and waiting notices of any other active party.
 
 ## Other rules
 - A party may have several lawyers. The first to join receives its notices, and an incoming lawyer
@@ -56,7 +59,10 @@
 - A departing lawyer keeps the notices that were delivered to them, and the incoming one isn't shown
   those. A represented party isn't shown the notices that go to its lawyer.
 - Dismissing a party releases its lawyers and revokes its invitations. It still sees the case, and
-  any notices, waiting or new, go to it directly. The person may be added again, on the same side.
+  any notices, waiting or new, go to it directly.
+- Adding a dismissed person on their old side restores that party, or their latest if there are
+  several, even in a full case. It has its old id and represents itself. Hearings that name it or the
+  whole case invite it again, unless they have ended or been canceled.
 - A case number can't have a space at either end, or an invisible character anywhere.
 - A request has up to 256 KiB, which is room to name about 30,000 parties in one substitution.
 - A substitution takes up to 1,000 cases, and a case has up to 1,000 parties, counting those that

@@ -46,7 +46,7 @@ Every route but `GET /healthz` takes a bearer token. Clerks may use them all, on
 | `GET /accounts/:id/clashes` | | That person |
 | `POST /cases` | `number`, `title` | |
 | `GET /cases`, `GET /cases/:id` | | Its parties and their current lawyers |
-| `POST /cases/:id/parties` | `person_id`, `side` (`plaintiff` or `defendant`) | |
+| `POST /cases/:id/parties` | `person_id`, `side` (`plaintiff` or `defendant`). It restores a dismissed party | |
 | `PUT /cases/:id/parties/:party_id/recipient` | `lawyer_id`, the co-counsel who is to receive notices | |
 | `POST /cases/:id/parties/:party_id/dismissal` | | |
 | `POST /substitutions` | `outgoing_id`, `incoming_id`, `cases`: a list of `case_id` and `party_ids` | |
@@ -73,6 +73,8 @@ a row can get 503 while others are working on those cases, and can then be sent 
 ## What's proved, and what isn't
 **Proved,** for the code that works on one case in memory:
 - A party's notice recipient is one of its own lawyers, or the party itself if it has none.
+- Nobody who has a party is given another. Someone who was dismissed can always be added on their
+  side, even in a full case. Their latest party then represents itself, and no other changes.
 - In a substitution, each selected party loses the outgoing lawyer, gains the incoming one and keeps
   its other lawyers. No other party changes.
 - Its notices stay with a lawyer who stays. Otherwise they go to the incoming lawyer, or to the
@@ -94,9 +96,9 @@ a row can get 503 while others are working on those cases, and can then be sent 
 - Every route that writes is declared for clerks only, apart from recording a delivery.
 
 The proofs stop at SQL and HTTP. They don't cover what's loaded, what's saved or what's sent, nor the
-route's own checks of a substitution, such as that both accounts are lawyers'. For adding a party,
-dismissing one and choosing a recipient, they cover the rules on recipients and sides. That the
-change which was asked for is made is only tested.
+route's own checks of a substitution, such as that both accounts are lawyers'. For dismissing a
+party and choosing a recipient, they cover the rules on recipients and sides. That the change which
+was asked for is made is only tested.
 
 **Checked by the database on every write,** and tested by sending it bad ones:
 - Every party has such a recipient, and a waiting notice is addressed to that recipient.

@@ -71,7 +71,7 @@ fn show_case(user: MaybeStaff<Text>, edit tx: Tx, id: Int) -> CaseView {
 
 data NewParty is Json { person_id: Int, side: Side }
 
-// A new party represents itself until a lawyer joins.
+// A new or restored party represents itself until a lawyer joins.
 fn add_party(clerk: Staff<Text>, edit tx: Tx, id: Int, new: NewParty) -> Created<PartyView> {
   accounts.check_role(edit tx, clerk, "person_id", new.person_id, [:litigant, :lawyer])
   party_id = db_group.next_id(edit tx, "party (id)")

@@ -194,6 +194,25 @@ test "an upgrade ends a token that was stored for the first clerk, and keeps the
   })
 }
 
+// Ann was added and dismissed twice, and a hearing names each of her parties.
+const dismissed_twice: Sql = """
+  insert into account (name, role) values ('ann', 'litigant');
+  insert into court_case (number, title) values ('1', 'In re Ann');
+  insert into case_member values (1, 2, 'plaintiff');
+  insert into party (case_id, person_id, side, is_active, lawyer_ids, recipient_id)
+  values (1, 2, 'plaintiff', false, '\{}', 2), (1, 2, 'plaintiff', false, '\{}', 2);
+  insert into hearing (case_id, starts_at, ends_at, party_ids)
+  select 1, '2027-04-01 10:00Z', '2027-04-01 11:00Z', array[id] from party order by id
+  """
+
+test "someone whom an older build left with several dismissed parties comes back as the latest" {
+  test_db.run(main, database.Migrations.steps, inserts: [dismissed_twice], () => {
+    expect court.post_party(1, 2, "plaintiff").int_at("id") == 2
+    expect court.rooms(1) == ([], []) and court.rooms(2) == ([2], [])
+    expect court.post_party(1, 2, "plaintiff").text_at("code") == "already_a_party"
+  })
+}
+
 fn breaks(rule: Str, statement: Sql) -> Bool {
   with db.Pool = db.new_pool(), db.Db = test_db.of_scene() {
     _ = db.execute(db.unchecked(statement)) catch e { return "{e.detail()}".contains(rule) }

@@ -77,6 +77,7 @@ spec fn is_latest_party(roster: Roster, person: Int, id: Int) -> Bool {
   }
 }
 
+// `id` is only used for someone who has no party yet.
 pub fn Roster.add_party(edit self, id: Int, person: Int, side: Side) {
   require not @parties.has(id)
 
@@ -110,9 +111,13 @@ pub fn Roster.add_party(edit self, id: Int, person: Int, side: Side) {
     fail Refusal.already_a_party
   }
 
-  if @parties.size >= max_parties { fail Refusal.too_many_parties }
+  // Older builds made a new party each time, so there may be several.
+  latest = @parties.filter_map((at, party) => if party.person == person { at } else { none }).max()
+  if latest is none and @parties.size >= max_parties { fail Refusal.too_many_parties }
+
+  party = Party(latest else id, person, side)
   @sides[person] = side
-  @parties[id] = Party(id, person, side)
+  @parties[party.id] = party
 }
 
 pub fn Roster.active_party(self, id: Int) -> read Party {

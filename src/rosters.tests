@@ -52,10 +52,15 @@ test "a change that doesn't fit the roster is refused" {
   expect roster.add_party(4, ann, :plaintiff) fails :already_a_party
 }
 
-test "a case holds 1,000 parties" {
+test "a case holds 1,000 parties, and a dismissed one can come back when it's full" {
   var roster = Roster {}
   for id in 0..1000 { roster.add_party(id, id, :defendant) }
   expect roster.add_party(1000, 1000, :defendant) fails :too_many_parties
+
+  roster.dismiss(7)
+  expect roster.add_party(1000, 1000, :defendant) fails :too_many_parties
+  roster.add_party(1000, 7, :defendant)
+  expect roster.parties[7].is_active and roster.parties.size == 1000
 }
 
 test "stored rows aren't restored if someone is on the wrong side, or is two active parties" {
