@@ -194,5 +194,48 @@ pub Migrations is db.Schema {
           add constraint admin_has_no_stored_token check (id <> 1 or token_hash is null)
         """,
     ),
+
+    // Members who held an invitation at or after its hearing's start, and have since lost it. The
+    // trigger runs at the commit, since they keep their seat until then, however long a change
+    // takes.
+    db.step(
+      "create_past_seat",
+      """
+        create table past_seat (
+          case_id bigint not null,
+          account_id bigint not null,
+          primary key (case_id, account_id),
+          constraint past_seat_keeps_side foreign key (case_id, account_id) references case_member)
+        """,
+    ),
+    db.step(
+      "record_past_seats",
+      """
+        create function record_past_seat() returns trigger language plpgsql as $$
+        begin
+          insert into past_seat
+          select old.case_id, old.person_id from hearing
+          where hearing.id = old.hearing_id and hearing.starts_at <= clock_timestamp()
+          on conflict do nothing;
+          return null;
+        end $$;
+
+        create constraint trigger record_past_seat after delete on invitation
+          deferrable initially deferred for each row execute function record_past_seat()
+        """,
+    ),
+
+    // Older data doesn't say who lost a seat, or when, so it could be any member of such a case.
+    db.step(
+      "presume_past_seats",
+      """
+        insert into past_seat
+        select case_id, account_id from case_member
+        where case_id in (select case_id from hearing where starts_at <= now())
+        on conflict do nothing
+        """,
+    ),
+    db_rules.on_update("past_seat_is_final", "past_seat", "false"),
+    db_rules.on_delete("past_seat_is_kept", "past_seat", "false"),
   ]
 }

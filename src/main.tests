@@ -1,6 +1,7 @@
 // The tests that cross all of the routes: failures, the database's own rules, and who may do what.
 import keys
 import sql
+import time
 import server/access_test { Customer }
 import server/db { Schema }
 import server/scenarios { Reply, set_peer, wait }
@@ -210,6 +211,68 @@ test "someone whom an older build left with several dismissed parties comes back
     expect court.post_party(1, 2, "plaintiff").int_at("id") == 2
     expect court.rooms(1) == ([], []) and court.rooms(2) == ([2], [])
     expect court.post_party(1, 2, "plaintiff").text_at("code") == "already_a_party"
+  })
+}
+
+fn past_seats() -> List<Text> {
+  test_db.rows("""
+    select number || ' ' || name
+    from past_seat join account on account.id = account_id join court_case on court_case.id = case_id
+    order by 1
+    """)
+    .filter_map(row => row[0])
+}
+
+test "the database remembers who lost a seat once a hearing had begun, however they lost it" {
+  with_server(() => {
+    people = cast()
+    (lee, noor, suit) = (people.lee.id, people.noor.id, new_lawsuit(people, "1"))
+    hearing = new_hearing(suit.id, 10, 11, [suit.ann, suit.cy])
+    _ = substitute(lee, noor, [suit.whole()])
+    wait(1h)
+    expect past_seats() == []
+
+    _ = court.post_dismissal(suit.id, suit.cy)
+    expect past_seats() == ["1 cy", "1 mia"]
+    _ = clerk().post("/hearings/{hearing}/cancellation", "")
+    expect past_seats() == ["1 ann", "1 cy", "1 mia", "1 noor"]
+
+    expect breaks("past_seat_is_kept", "delete from past_seat")
+    expect breaks("past_seat_is_final", "update past_seat set account_id = account_id")
+  })
+}
+
+test "a seat is held until the change that revokes it commits, though that began before the hearing" {
+  with_server(() => {
+    people = cast()
+    suit = new_lawsuit(people, "1")
+    starts_at = time.parse(court.hour(10)) else panic("that isn't an hour")
+    _ = new_hearing(suit.id, 10, 11, [suit.cy])
+    wait(starts_at - Clock.now() - 500ms)
+    set_peer("sql", :slow(100ms))
+    expect substitute(people.mia.id, none, [suit.whole()]).status() == 201
+
+    expect test_db.rows("select 1 from substitution where recorded_at >= '2027-03-01 10:00Z'") == []
+    expect past_seats() == ["1 cy", "1 mia"]
+  })
+}
+
+// The first case's hearing was canceled after it was due to start, and the second's is yet to come.
+const seats_before_upgrade: Sql = """
+  insert into account (name, role) values ('ann', 'litigant'), ('lee', 'lawyer');
+  insert into court_case (number, title) values ('1', 'One'), ('2', 'Two'), ('3', 'Three');
+  insert into case_member select court_case.id, account.id, 'plaintiff' from court_case, account
+  where account.id > 1;
+  insert into party (case_id, person_id, side, is_active, lawyer_ids, recipient_id)
+  select id, 2, 'plaintiff', false, '\{}', 2 from court_case order by id;
+  insert into hearing (case_id, starts_at, ends_at, is_canceled) values
+    (1, '2027-03-01 08:30Z', '2027-03-01 11:00Z', true),
+    (2, '2027-03-01 10:00Z', '2027-03-01 11:00Z', false)
+  """
+
+test "an upgrade puts everyone on the record in a case that has had a hearing, even a canceled one" {
+  test_db.run(main, database.Migrations.steps[..18], inserts: [seats_before_upgrade], () => {
+    expect past_seats() == ["1 ann", "1 lee"]
   })
 }
 
