@@ -150,3 +150,7 @@ pub fn put_recipient(case_id: Int, party_id: Int, lawyer_id: Int) -> Reply {
 pub fn post_dismissal(case_id: Int, party_id: Int) -> Reply {
   clerk().post("/cases/{case_id}/parties/{party_id}/dismissal", "")
 }
+
+pub fn strike(case_id: Int, person_id: Int) -> Reply {
+  clerk().delete("/cases/{case_id}/people/{person_id}")
+}
