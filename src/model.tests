@@ -31,6 +31,8 @@ type Step =
   | designate(Slot, Lawyer)
   | dismiss(Slot)
   | dismiss_and_add(Slot)
+  | strike(Suit, Anyone)
+  | dismiss_and_strike(Slot)  // It tries to strike the party's person, and each of its lawyers.
   | notify(Slot)
   | deliver(Slot)
   | acknowledge(Slot, Anyone)  // They try to record a delivery, whoever it's addressed to.
@@ -49,11 +51,16 @@ data Party {
   side: Side,
   is_active: Bool = true,
   lawyers: List<Int> = [],
-  ever_acted: List<Int> = [],
   recipient: Int,
 }
 
-data Notice { id: Int, slot: Int, delivered_to: Int? = none }
+// Someone who has been a party or counsel in a case, and hasn't been struck from it since.
+data Member { case_id: Int, person: Int, side: Side }
+
+// Someone who has held an invitation at or after its hearing's start.
+data Seated { case_id: Int, person: Int, room: Side }
+
+data Notice { id: Int, party_id: Int, delivered_to: Int? = none }
 
 // `record` is only kept once it has ended.
 data Hearing {
@@ -80,6 +87,9 @@ data Model {
   second_clerk: Person,
   case_ids: List<Int> = [],
   parties: List<Party> = [],
+  members: List<Member> = [],
+  seated: List<Seated> = [],
+  struck_party_ids: List<Int> = [],
   notices: List<Notice> = [],
   hearings: List<Hearing> = [],
   history: List<Substituted> = [],
@@ -131,6 +141,12 @@ fn Model.take_step(edit self, step: Step) {
       @dismiss(slot % count)
       @add_party(party.case_id, party.person, party.side)
     }
+    :strike(suit, person) => @strike(@case_ids[suit], @people[person].id)
+    :dismiss_and_strike(slot) => {
+      party = @parties[slot % count]
+      @dismiss(slot % count)
+      for person in [party.person] + party.lawyers { @strike(party.case_id, person) }
+    }
     :notify(slot) => @notify(slot % count)
     :deliver(slot) => @deliver(slot % @notices.size, @clerk_on_duty())
     :acknowledge(slot, person) => @deliver(slot % @notices.size, @people[person])
@@ -154,6 +170,21 @@ fn Model.take_step(edit self, step: Step) {
       start([])
     }
   }
+
+  @take_attendance()
+}
+
+// Nobody is ever in the other side's room once they've had a seat at a hearing that had begun.
+fn Model.take_attendance(edit self) {
+  for hearing in copy @hearings {
+    for Invitation { person_id, room, .. } in @invitations(hearing) {
+      seat = Seated { case_id: hearing.case_id, person: person_id, room }
+      if hearing.from <= @hour { @seated.push_unique(seat) }
+      expect @seated.all(
+        had => had.case_id != seat.case_id or had.person != person_id or had == seat
+      )
+    }
+  }
 }
 
 fn Model.lawyer(self, at: Lawyer?) -> Int? { @people[try at].id }
@@ -166,11 +197,11 @@ fn Model.clerk_on_duty(self) -> Person {
 fn Model.is_clerk(self, person: Person) -> Bool { person.id == 1 or person.id == @second_clerk.id }
 
 fn Model.has_opposed(self, person: Int, case_id: Int, side: Side) -> Bool {
-  @parties.any(other => {
-    other.case_id == case_id
-      and other.side != side
-      and (other.person == person or other.ever_acted.has(person))
-  })
+  @members.any(other => other.case_id == case_id and other.person == person and other.side != side)
+}
+
+fn Model.is_member(self, case_id: Int, person: Int) -> Bool {
+  @members.any(member => member.case_id == case_id and member.person == person)
 }
 
 fn Model.add_party(edit self, case_id: Int, person: Int, side: Side) {
@@ -180,7 +211,9 @@ fn Model.add_party(edit self, case_id: Int, person: Int, side: Side) {
   expect reply.status() == if is_party or @has_opposed(person, case_id, side) { 409 } else { 201 }
   if reply.status() != 201 { return }
 
+  @members.push_unique(Member { case_id, person, side })
   if not @parties.any(party => party.case_id == case_id and party.person == person) {
+    expect not @struck_party_ids.has(reply.int_at("id"))
     @parties.push(Party { id: reply.int_at("id"), case_id, person, side, recipient: person })
   }
 
@@ -200,6 +233,7 @@ fn Model.hand_over(edit self, slot: Int, outgoing: Int?, incoming: Int?) -> Bool
   if incoming is some(lawyer) {
     if lawyer == was.person or @has_opposed(lawyer, was.case_id, was.side) { return false }
     if outgoing is none and was.lawyers.has(lawyer) { return false }
+    @members.push_unique(Member { case_id: was.case_id, person: lawyer, side: was.side })
   }
 
   edit party = @parties[slot]
@@ -207,7 +241,6 @@ fn Model.hand_over(edit self, slot: Int, outgoing: Int?, incoming: Int?) -> Bool
   party.lawyers = party.lawyers.filter(lawyer => outgoing != lawyer)
   if incoming is some(lawyer) {
     if not party.lawyers.has(lawyer) { party.lawyers.push(lawyer) }
-    party.ever_acted.push(lawyer)
     if needs_recipient { party.recipient = lawyer }
   } else if needs_recipient {
     party.recipient = if party.lawyers.is_empty() { party.person } else { party.lawyers[0] }
@@ -280,8 +313,41 @@ fn Model.dismiss(edit self, slot: Int) {
   expect decoded<Report>(reply) == report(before, self, party.case_id)
 }
 
+fn Model.is_still_in_case(self, case_id: Int, person: Int) -> Bool {
+  @parties.any(party => {
+    party.case_id == case_id
+      and party.is_active
+      and (party.person == person or party.lawyers.has(person))
+  })
+}
+
+fn Model.is_on_the_record(self, case_id: Int, person: Int) -> Bool {
+  @seated.any(seat => seat.case_id == case_id and seat.person == person) or @notices.any(notice => {
+    party = @party_of(notice)
+    party.case_id == case_id and (party.person == person or notice.delivered_to == person)
+  })
+}
+
+fn Model.strike(edit self, case_id: Int, person: Int) {
+  reply = court.strike(case_id, person)
+  if not @is_member(case_id, person) {
+    expect reply.status() == 404
+  } else if @is_still_in_case(case_id, person) {
+    expect reply.status() == 409 and reply.text_at("code") == "still_in_case"
+  } else if @is_on_the_record(case_id, person) {
+    expect reply.status() == 409 and reply.text_at("code") == "on_the_record"
+  } else {
+    expect reply.status() == 204
+    theirs = @parties.filter(party => party.case_id == case_id and party.person == person)
+    @struck_party_ids += theirs.map(party => party.id)
+    @parties.retain(party => not theirs.has(party))
+    @members.retain(member => member.case_id != case_id or member.person != person)
+  }
+}
+
 fn Model.notify(edit self, slot: Int) {
-  @notices.push(Notice { id: court.new_notice(@parties[slot].case_id, @parties[slot].id), slot })
+  party = @parties[slot]
+  @notices.push(Notice { id: court.new_notice(party.case_id, party.id), party_id: party.id })
 }
 
 fn Model.deliver(edit self, at: Int, by: Person) {
@@ -327,8 +393,12 @@ fn Party.view(self) -> PartyView {
   }
 }
 
+fn Model.party_of(self, notice: Notice) -> Party {
+  @parties.first_where(party => party.id == notice.party_id) else panic("its party was struck")
+}
+
 fn Model.recipient(self, notice: Notice) -> Int {
-  notice.delivered_to else @parties[notice.slot].recipient
+  notice.delivered_to else @party_of(notice).recipient
 }
 
 // They're in order of the people's ids.
@@ -398,7 +468,7 @@ fn report(before: Model, after: Model, case_id: Int) -> Report {
     if party.case_id != case_id { continue }
     if party.view() != before.parties[slot].view() { changes.parties.push(party.view()) }
     for notice in after.notices {
-      if notice.slot == slot and after.recipient(notice) != before.recipient(notice) {
+      if notice.party_id == party.id and after.recipient(notice) != before.recipient(notice) {
         changes.redirected_notices.push(Redirected {
           notice_id: notice.id,
           recipient_id: party.recipient,
@@ -470,9 +540,7 @@ fn Model.compare_cases(self, viewer: Person) {
     Case { number, title, .. } = @case(id)
     parties = @parties.filter(party => party.case_id == id)
     people = @people
-      .filter(
-        person => parties.any(party => party.person == person.id or party.ever_acted.has(person.id))
-      )
+      .filter(person => @is_member(id, person.id))
       .sorted_by(person => person.id)
       .map(person => Named { id: person.id, name: person.client.name })
     view = CaseView { id, number, title, parties: parties.map(party => party.view()), people }
@@ -523,12 +591,7 @@ fn Model.compare_notices(self, viewer: Person) {
     notice => (notice.id, notice.party_id, notice.recipient_id, notice.status == "delivered")
   )
     == theirs.map(
-      notice => (
-        notice.id,
-        @parties[notice.slot].id,
-        @recipient(notice),
-        notice.delivered_to is not none,
-      )
+      notice => (notice.id, notice.party_id, @recipient(notice), notice.delivered_to is not none)
     )
   expect listed<NoticeView>(viewer, "/notices?status=pending&case_id={@case_ids[1]}")
     == found.filter(notice => notice.status == "pending" and notice.case_id == @case_ids[1])
@@ -588,6 +651,23 @@ test "the server agrees with a plain model" (steps: Steps) {
   })
 }
 
+// Generated steps seldom strike anyone by themselves.
+test "whatever has happened, just those who aren't on the record can change sides" (steps: Steps) {
+  set_time_limit(5m)
+  with_server(() => {
+    var model = set_up()
+    for step in steps { model.take_step(step) }
+    for slot in 0..model.parties.size { model.dismiss(slot) }
+    for Member { case_id, person, side } in copy model.members {
+      model.strike(case_id, person)
+      model.add_party(case_id, person, if side is :plaintiff { :defendant } else { :plaintiff })
+    }
+
+    model.take_attendance()
+    model.compare(model.clerk_on_duty(), model.people)
+  })
+}
+
 // In the first case, Ann, Bo and Cy have slots 0 to 2. Lee, Mia, Noor and Omar are lawyers 0 to 3.
 const stories: List<List<Step>> = [
   // Lee leaves Ann and then Bo, after one of Ann's notices was delivered and one hearing has ended.
@@ -627,6 +707,42 @@ const stories: List<List<Step>> = [
   ],
   // Ann comes back after one of her hearings has ended, and while the other is under way.
   [:dismiss(0), :pass_an_hour, :pass_an_hour, :add_party(0, 4, :plaintiff), :join(0, 2)],
+  // Cy and Mia are struck before their hearings, and change sides. The hearing that named Cy
+  // doesn't invite him again. Bo is struck too, while Lee stays on for Ann.
+  [
+    :dismiss_and_strike(2),
+    :add_party(0, 6, :plaintiff),
+    :join(0, 1),
+    :dismiss_and_strike(1),
+    :strike(0, 5),
+  ],
+  // Noor leaves before a hearing begins, Omar during it, and Mia once it has ended, so only Noor is
+  // struck. So is Dee, who came and went after it. Ann's notice keeps her on the record.
+  [
+    :replace(1, 2),
+    :replace(1, 3),
+    :dismiss(0),
+    :pass_an_hour,
+    :replace(1, none),
+    :strike(0, 3),
+    :cancel(1),
+    :pass_an_hour,
+    :dismiss_and_strike(2),
+    :strike(0, 2),
+    :add_party(0, 7, :defendant),
+    :dismiss_and_strike(6),
+    :strike(0, 4),
+  ],
+  // What puts someone on the record in one case doesn't in the other.
+  [
+    :deliver(0),
+    :notify(1),
+    :schedule(2, 0, 1),
+    :dismiss_and_strike(2),
+    :dismiss_and_strike(5),
+    :replace(3, none),
+    :dismiss_and_strike(4),
+  ],
   // Nobody crosses sides, even by joining both at once, or after leaving.
   [
     :hand_over_two(0, 2, none, 2),
