@@ -1,17 +1,10 @@
 # Notes
 
 ## Open questions
-- **May a lawyer who has left one side later act for the other?** The spec says that nobody is
-  placed in opposing sides' private rooms, and not for how long. We take the safer reading: whoever
-  has been on one side of a case can never join the other. So a clerk who enters someone on the
-  wrong side can remove them, but can't move them across, or open the case again under its number.
-  Should there be a way to correct that?
 - **Should a person's older parties be merged into their latest?** Saved data can have several for
   one person, if they were dismissed and added again under an older build. Only the latest is ever
   active. So a hearing that names an older one doesn't invite them until it's scheduled afresh, and
   that party's waiting notices go to them and not to their lawyer.
-- **Should a clerk be able to undo adding a party?** Someone who was added by mistake can only be
-  dismissed, and then sees the case for good, with its later parties and lawyers.
 - **May a clerk replace another clerk's token?** Any clerk can, and can then record a substitution
   that the history puts in the other's name. Should only the first clerk manage clerks?
 - **Are `27-CV-1` and `27-cv-1` the same case?** We compare numbers as they're written, so they're two.
@@ -31,11 +24,13 @@
 3. A delivered notice keeps its original recipient.
 4. Until a hearing ends, its invitations go to its active parties and their lawyers, and to nobody
    else. So a departing lawyer keeps one only while representing another party in that hearing.
-5. Nobody is placed in opposing sides' private rooms.
+5. Nobody has seats on both sides of a case at once, and whoever had a seat once a hearing began
+   never joins the other side.
 6. A substitution happens in all of the selected cases or in none, and leaves every other party's
    lawyers alone.
 7. Only clerks change a case, and nobody else sees another person's notices or appearances.
 8. A restored party has the invitations and waiting notices of any other active party.
+9. Striking someone changes no notice, no invitation and nobody else's place in the case.
 
 ## Other rules
 - A party may have several lawyers. The first to join receives its notices, and an incoming lawyer
@@ -63,8 +58,12 @@
 - Adding a dismissed person on their old side restores that party, or their latest if there are
   several, even in a full case. It has its old id and represents itself. Hearings that name it or the
   whole case invite it again, unless they have ended or been canceled.
+- Until they're struck, whoever has been on one side of a case can't join the other.
+- An invitation is held until the change that revokes it commits, by the database's clock. So one
+  that's being revoked as its hearing begins puts its holder on the record.
+- A notice for a lawyer's client only puts the lawyer on the record if it was delivered to them.
 - A case number can't have a space at either end, or an invisible character anywhere.
 - A request has up to 256 KiB, which is room to name about 30,000 parties in one substitution.
 - A substitution takes up to 1,000 cases, and a case has up to 1,000 parties, counting those that
-  were dismissed. In characters, a name has up to 200, a case number 100, a title or a subject 500,
-  and a notice's body 10,000.
+  were dismissed and not struck. In characters, a name has up to 200, a case number 100, a title or
+  a subject 500, and a notice's body 10,000.

@@ -49,6 +49,7 @@ Every route but `GET /healthz` takes a bearer token. Clerks may use them all, on
 | `POST /cases/:id/parties` | `person_id`, `side` (`plaintiff` or `defendant`). It restores a dismissed party | |
 | `PUT /cases/:id/parties/:party_id/recipient` | `lawyer_id`, the co-counsel who is to receive notices | |
 | `POST /cases/:id/parties/:party_id/dismissal` | | |
+| `DELETE /cases/:id/people/:person_id` | Nothing. It strikes a mistaken entry | |
 | `POST /substitutions` | `outgoing_id`, `incoming_id`, `cases`: a list of `case_id` and `party_ids` | |
 | `GET /cases/:id/substitutions` | | |
 | `POST /cases/:id/hearings` | `starts_at`, `ends_at`, and `party_ids` unless it's for the whole case | |
@@ -61,6 +62,20 @@ Every route but `GET /healthz` takes a bearer token. Clerks may use them all, on
 
 In a substitution, leave out `incoming_id` for a withdrawal, or `outgoing_id` for a lawyer who
 joins. Leave out `party_ids` to select all of the outgoing lawyer's clients in that case.
+
+To put a wrong entry right, dismiss the party or withdraw the lawyer, and then strike the person.
+They and their dismissed parties vanish from the case, which they no longer see, and they may be
+entered afresh on either side, with a new party id. The substitution history and hearings'
+`party_ids` stay as recorded. A strike answers 204, or the first of these that applies:
+- 403 for anyone but a clerk, and 404 if the person isn't among that case's `people`.
+- 409 `still_in_case` if they're an active party, or counsel for one.
+- 409 `on_the_record` if, in this case, they ever held an invitation to a hearing at or after its
+  start, even one since revoked or canceled, or a notice was delivered to them, or any notice was
+  issued for a party of theirs.
+
+An invitation that was revoked before its hearing began is no bar. Data from before the migration
+`presume_past_seats` can't tell these apart. So where a case has a hearing, canceled or not, whose
+start had passed at that upgrade, everyone who was already in the case is on the record.
 
 A list has up to 100 `items`. If it has a `next`, pass that as `after` for more. A write that's sent
 again with the same `Idempotency-Key` header is done once, apart from a new token. A refusal has an
@@ -86,7 +101,11 @@ a row can get 503 while others are working on those cases, and can then be sent 
 - The invitations worked out for a hearing go to its active parties and their lawyers, one each, and
   to nobody else. So a departing lawyer is among them only while appearing for another party in that
   hearing. Each lists just that person's clients there, and says whether a party represents itself.
-- Each of those invitations is to the room of that person's own side, and nobody ever changes sides.
+- Each of those invitations is to the room of that person's own side, and nobody changes sides
+  without being struck first.
+- A roster strikes someone exactly when they're in the case, aren't an active party or counsel for
+  one, and aren't said to be on the record. That removes them and their dismissed parties, and
+  changes nobody else's side or party. Finding out who is on the record is only tested.
 - The deletions and additions worked out for a hearing turn its stored invitations into exactly the
   ones that are wanted, and each is listed rightly as issued, updated or revoked.
 
@@ -107,6 +126,8 @@ was asked for is made is only tested.
   rooms, standings and clients, and a canceled one has none. That holds until the hearing is marked
   closed, which it can only be once it has ended.
 - Each person's rooms in a case are all on one side, and nobody is two active parties to it.
+- Nobody is struck who is counsel, holds an invitation, lost one once its hearing had begun, is the
+  recipient of a notice, or has a party with one.
 - The first clerk has no token but `ADMIN_TOKEN`.
 
 **Only tested:**

@@ -168,8 +168,12 @@ Hearings is tables.Shared {
 pub type Invitations {}
 Invitations is tables.Shared { name = "invitation" }
 
+pub type PastSeats {}
+PastSeats is tables.Shared { name = "past_seat" }
+
 pub fn hearings(_: Staff<Text>) -> sql.Writable<Hearings, sql.Everyone> { Hearings.rows() }
 pub fn invitations(_: Staff<Text>) -> sql.Writable<Invitations, sql.Everyone> { Invitations.rows() }
+pub fn past_seats(_: Staff<Text>) -> sql.Rows<PastSeats> { PastSeats.rows().read_only() }
 
 // A hearing is seen by clerks, and by those who have an invitation to it.
 pub fn visible_hearings(user: MaybeStaff<Text>) -> sql.Rows<Hearings> {

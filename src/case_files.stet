@@ -138,6 +138,17 @@ fn save_roster(
     }
   }
 
+  for id, party in before.parties {
+    if not after.parties.has(id) { tx.delete(access.parties(clerk), party) }
+  }
+
+  for account_id, _ in before.sides {
+    if after.sides.has(account_id) { continue }
+    tx.must_change(
+      "delete from {access.members(clerk)} where case_id = {case_id} and account_id = {account_id}"
+    )
+  }
+
   changed
 }
 
@@ -225,7 +236,14 @@ pub fn as_error(case_id: Int, refusal: Refusal) -> error.Error {
     :already_counsel => "the lawyer already represents the selected party in case {case_id}"
     :own_counsel => "a party to case {case_id} would be its own counsel"
     :party_dismissed => "the selected party has been dismissed from case {case_id}"
+    :no_such_person => "case {case_id} has no such person"
+    :still_in_case => "that person is still a party or counsel in case {case_id}"
+    :on_the_record => "a hearing or a notice has put that person on the record of case {case_id}"
   }
 
-  error.new(if refusal is :no_such_party { 404 } else { 409 }, reason, code: "{refusal}")
+  error.new(
+    if refusal is :no_such_party | :no_such_person { 404 } else { 409 },
+    reason,
+    code: "{refusal}",
+  )
 }

@@ -7,6 +7,7 @@ import server/db { Page, Tx }
 import server/db_group
 import server/http { Created, MaybeStaff, Staff }
 import server/owned
+import server/row
 import server/row_ids { Id }
 import server/verbs { Verbs }
 import ./access { Cases, Person }
@@ -21,6 +22,7 @@ pub fn add_routes(edit router: http.Router<Text>) {
   router.change("POST /cases/:id/parties", add_party)
   router.change("PUT /cases/:id/parties/:party_id/recipient", designate)
   router.change("POST /cases/:id/parties/:party_id/dismissal", dismiss)
+  router.change("DELETE /cases/:id/people/:person_id", strike)
 }
 
 // A space or an invisible character that was pasted with a number would make it a different one.
@@ -53,7 +55,7 @@ data CaseView is Json {
   number: Text,
   title: Text,
   parties: List<PartyView>,
-  people: List<Person>,  // Everyone who has been a party or counsel.
+  people: List<Person>,  // Everyone who has been a party or counsel, unless they were struck.
 }
 
 fn show_case(user: MaybeStaff<Text>, edit tx: Tx, id: Int) -> CaseView {
@@ -91,4 +93,25 @@ fn designate(clerk: Staff<Text>, edit tx: Tx, id: Int, party_id: Int, new: Desig
 
 fn dismiss(clerk: Staff<Text>, edit tx: Tx, id: Int, party_id: Int) -> Report {
   case_files.change(edit tx, clerk, id, roster => roster.dismiss(party_id))
+}
+
+fn strike(clerk: Staff<Text>, edit tx: Tx, id: Int, person_id: Int) {
+  is_recorded = is_on_the_record(edit tx, clerk, id, person_id)
+  _ = case_files.change(edit tx, clerk, id, roster => roster.strike(person_id, is_recorded))
+}
+
+// This is for someone who has left the case, so any invitation that they still hold is to a hearing
+// that has ended.
+fn is_on_the_record(edit tx: Tx, clerk: Staff<Text>, case_id: Int, person_id: Int) -> Bool {
+  row.required(tx.one<Bool>("""
+    select exists (
+      select 1 from {access.past_seats(clerk)} where case_id = {case_id} and account_id = {person_id}
+      union all
+      select 1 from {access.invitations(clerk)} where case_id = {case_id} and person_id = {person_id}
+      union all
+      select 1 from {access.notices(clerk)} join {access.parties(clerk)} on party.id = party_id
+      where notice.case_id = {case_id}
+        and (party.person_id = {person_id}
+          or (notice.status = 'delivered' and notice.recipient_id = {person_id})))
+    """))
 }

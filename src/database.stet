@@ -237,5 +237,21 @@ pub Migrations is db.Schema {
     ),
     db_rules.on_update("past_seat_is_final", "past_seat", "false"),
     db_rules.on_delete("past_seat_is_kept", "past_seat", "false"),
+
+    // Foreign keys already keep a member who has a party, an invitation or a past seat, and a party
+    // that has a notice.
+    db_rules.on_delete(
+      "counsel_and_recipients_are_kept",
+      "case_member",
+      """
+        not exists (
+          select 1 from party
+          where party.case_id = old.case_id and old.account_id = any(party.lawyer_ids))
+        and not exists (
+          select 1 from notice
+          where notice.case_id = old.case_id and notice.recipient_id = old.account_id)
+        """,
+    ),
+    db_rules.drop("side_is_kept"),
   ]
 }

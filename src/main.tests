@@ -76,9 +76,26 @@ test "the database refuses a write that breaks a rule" {
     // Nothing else refers to a lawyer in a case that has no hearings.
     unheard = new_lawsuit(people, "2").id
     expect breaks(
-      "side_is_kept",
+      "counsel_and_recipients_are_kept",
       "delete from case_member where case_id = {unheard} and account_id = {lee}",
     )
+  })
+}
+
+test "the database refuses to strike someone who is on the record" {
+  with_server(() => {
+    people = cast()
+    (lee, mia, suit) = (people.lee.id, people.mia.id, new_lawsuit(people, "1"))
+    _ = court.deliver(clerk(), new_notice(suit.id, suit.ann), lee)
+    _ = new_hearing(suit.id, 9, 10, [suit.cy])
+    for party_id in [suit.ann, suit.bo, suit.cy] { _ = court.post_dismissal(suit.id, party_id) }
+
+    expect breaks(
+      "counsel_and_recipients_are_kept",
+      "delete from case_member where account_id = {lee}",
+    )
+    expect breaks("past_seat_keeps_side", "delete from case_member where account_id = {mia}")
+    expect breaks("notice_case_id_party_id_fkey", "delete from party where id = {suit.ann}")
   })
 }
 
@@ -214,6 +231,14 @@ test "someone whom an older build left with several dismissed parties comes back
   })
 }
 
+test "striking someone removes all of their dismissed parties, and hearings still name those" {
+  test_db.run(main, database.Migrations.steps, inserts: [dismissed_twice], () => {
+    expect court.strike(1, 2).status() == 204
+    expect clerk().get("/cases/1").json_at("parties") == "[]"
+    expect clerk().get("/hearings/2").json_at("hearing.party_ids") == "[2]"
+  })
+}
+
 fn past_seats() -> List<Text> {
   test_db.rows("""
     select number || ' ' || name
@@ -273,6 +298,15 @@ const seats_before_upgrade: Sql = """
 test "an upgrade puts everyone on the record in a case that has had a hearing, even a canceled one" {
   test_db.run(main, database.Migrations.steps[..18], inserts: [seats_before_upgrade], () => {
     expect past_seats() == ["1 ann", "1 lee"]
+    for person_id in [2, 3] {
+      expect court.strike(1, person_id).text_at("code") == "on_the_record"
+      for case_id in [2, 3] { expect court.strike(case_id, person_id).status() == 204 }
+    }
+
+    // Someone who is entered afterward isn't.
+    bo = court.add_litigant("bo")
+    _ = court.post_dismissal(1, court.new_party(1, bo, "defendant"))
+    expect court.strike(1, bo.id).status() == 204
   })
 }
 
@@ -295,6 +329,11 @@ fn set_up_customer(name: Str) -> Customer {
   _ = (new_hearing(case_id, 10, 12, both), new_hearing(case_id, 11, 12))
   _ = court.deliver(lawyer.client, new_notice(case_id, party_id), lawyer.id)
   _ = new_notice(case_id, party_id)
+
+  // The former lawyer comes and goes again, so that there's still someone to strike.
+  _ = court.strike(case_id, former.id)
+  _ = substitute(none, former.id, [court.select(case_id, both)])
+  _ = substitute(former.id, none, [court.select(case_id, both)])
   Customer {
     people: [lawyer.client, litigant.client],
     staff: [clerk(), court.add_clerk("{name} clerk").client],
@@ -302,7 +341,7 @@ fn set_up_customer(name: Str) -> Customer {
       "POST /accounts",
       "POST /accounts/:id/token",
       "POST /cases",
-      "POST PUT /cases/:id/*",
+      "POST PUT DELETE /cases/:id/*",
       "GET /cases/:id/substitutions",
       "POST /hearings/:id/cancellation",
       "POST /substitutions",
@@ -343,13 +382,14 @@ test "no write waits for the database once for each case, party or hearing" {
     hearing_id = promptly(() => court.post_hearing(case_id, 11, 12)).int_at("id")
     _ = promptly(() => clerk().post("/hearings/{hearing_id}/cancellation", ""))
     _ = promptly(() => court.post_dismissal(case_id, party_id))
+    _ = promptly(() => court.strike(case_id, cy.id))
   })
 }
 
 fn promptly(write: fn() -> Reply) -> Reply {
   began = Clock.monotonic()
   reply = write()
-  expect reply.status() is 200 | 201
+  expect reply.status() is 200 | 201 | 204
   expect Clock.monotonic() - began < 4s
   reply
 }

@@ -12,10 +12,13 @@ pub type Refusal =
   | already_counsel
   | own_counsel
   | party_dismissed
+  | no_such_person
+  | still_in_case
+  | on_the_record
 
 pub type Roster {
-  // The side of everyone who has ever been a party or counsel. Those who have left are still here,
-  // because they may have been in that side's private room.
+  // The side of everyone who has been a party or counsel. Those who have left are here until
+  // they're struck, because they may have been in that side's private room.
   pub readonly sides: Map<Int, Side> = Map(),
   pub readonly parties: Map<Int, Party> = Map(),
 }
@@ -35,8 +38,8 @@ pub type Roster {
     }
   }
 
-  // Nobody ever changes sides.
-  claim every method {
+  // Nobody changes sides without being struck first.
+  claim every method except [strike] {
     every person, side in old @sides { @sides.get(person) == side }
   }
 
@@ -297,4 +300,43 @@ pub fn Roster.designate(edit self, party_id: Int, lawyer: Int) {
 pub fn Roster.dismiss(edit self, party_id: Int) {
   _ = @active_party(party_id)
   @parties[party_id].dismiss()
+}
+
+spec fn is_counsel(roster: Roster, person: Int) -> Bool {
+  any _, party in roster.parties { party.is_active and party.lawyers.has(person) }
+}
+
+// Removes someone who was entered by mistake, along with their dismissed parties. A roster doesn't
+// know of seats or notices, so the caller says whether those put the person on the record.
+pub fn Roster.strike(edit self, person: Int, is_on_the_record: Bool) {
+  claim succeeds
+    == ((old @sides).has(person)
+      and not is_active_party(old self, person)
+      and not is_counsel(old self, person)
+      and not is_on_the_record)
+
+  claim if fails { identical(self, old self) }
+  claim if succeeds { not @sides.has(person) and not has_party(self, person) }
+
+  // Nobody else's place in the case changes, and nor does any active party.
+  claim every other: Int {
+    if other != person { @sides.get(other) == (old @sides).get(other) }
+  }
+
+  claim every id, party in old @parties {
+    if party.is_active or party.person != person { @parties.get(id) == party }
+  }
+
+  claim every id, _ in @parties { (old @parties).has(id) }
+
+  if not @sides.has(person) { fail Refusal.no_such_person }
+  if @parties.any(
+    (_, party) => party.is_active and (party.person == person or party.lawyers.has(person))
+  ) {
+    fail Refusal.still_in_case
+  }
+
+  if is_on_the_record { fail Refusal.on_the_record }
+  @parties.retain((_, party) => party.person != person)
+  @sides.retain((member, _) => member != person)
 }
