@@ -1,5 +1,6 @@
 // Striking a mistaken entry from a case.
 import keys
+import tasks
 import server/scenarios { wait }
 import ./court {
   Cast, cast, clerk, new_case, new_hearing, new_notice, new_party, post_dismissal, post_party,
@@ -100,5 +101,40 @@ test "a delivered notice keeps both its recipient and its party on the record" {
     expect strike(suit.id, lee).text_at("code") == "on_the_record"
     expect strike(suit.id, people.bo.id).text_at("code") == "on_the_record"
     expect clerk().get("/notices?status=delivered").int_at("items.0.recipient_id") == lee
+  })
+}
+
+type Rival = notice | return_as_party | return_as_counsel | second_strike
+
+test "a strike and a write that races it act as if one came first" {
+  (rival, at) = (each(Rival.all), each(0, 1))
+  with_server(() => {
+    people = cast()
+    (lee, suit) = (people.lee, new_dispute(people))
+    hearing = new_hearing(suit.id, 10, 11)
+    party_id = new_party(suit.id, lee, "defendant")
+    _ = post_dismissal(suit.id, party_id)
+
+    replies = tasks.map_index(2, turn => {
+      if turn == at { return strike(suit.id, lee.id) }
+      match rival {
+        :notice => court.post_notice(suit.id, party_id)
+        :return_as_party => post_party(suit.id, lee.id, "defendant")
+        :return_as_counsel => substitute(none, lee.id, [select(suit.id, [suit.bo])])
+        :second_strike => strike(suit.id, lee.id)
+      }
+    })
+
+    statuses = (replies[at].status(), replies[1 - at].status())
+    shown = clerk().get("/cases/{suit.id}")
+    has_party = shown.contains("\"id\":{party_id},")
+    match rival {
+      :notice => expect statuses == if has_party { (409, 201) } else { (204, 404) }
+      :second_strike => expect statuses is (204, 404) | (404, 204) and not has_party
+      :return_as_party | :return_as_counsel => {
+        expect statuses == if has_party { (409, 201) } else { (204, 201) }
+        expect rooms(hearing).1 == [people.bo.id, lee.id] and shown.int_at("people.size") == 3
+      }
+    }
   })
 }

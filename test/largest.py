@@ -34,7 +34,7 @@ def call(method, path, body=None, copy=0):
 
 def ok(method, path, body=None, copy=0):
     status, reply = call(method, path, body, copy)
-    assert status in (200, 201), (method, path, status, reply)
+    assert status in ((204,) if method == "DELETE" else (200, 201)), (method, path, status, reply)
     return reply
 
 
@@ -134,6 +134,17 @@ def most_parties():
     members = ok("GET", f"/hearings/{hearings[-1]}")["rooms"][1]["member_ids"]
     assert len(members) == 1001 and noor in members and lee not in members
 
+    # One dismissed party comes back to the full case, and another is struck to make room.
+    people = [party["person_id"] for party in ok("GET", f"/cases/{case}")["parties"]]
+    for party in parties[1:3]:
+        ok("POST", f"{path}/{party}/dismissal")
+    back = timed("a party is restored", "POST", path, {"person_id": people[1], "side": "defendant"})
+    assert back["id"] == parties[1]
+    timed("and another is struck", "DELETE", f"/cases/{case}/people/{people[2]}")
+    add(path, person_id=people[2], side="plaintiff")
+    rooms = ok("GET", f"/hearings/{hearings[-1]}")["rooms"]
+    assert [len(room["member_ids"]) for room in rooms] == [1, 1000]
+
     # JSON's escapes make these 12 bytes for each character.
     add(f"/cases/{case}/notices", party_id=parties[0], subject="\U0001d11e" * 500, body="\U0001d11e" * 10_000)
 
@@ -160,6 +171,22 @@ def racing_clerks():
         assert len(ok("GET", f"/accounts/{lawyer}/appearances")["items"]) == (10 if lawyer == winner else 0)
     for case in cases:
         assert ok("GET", f"/notices?case_id={case['case_id']}")["items"][0]["recipient_id"] == winner
+
+
+def racing_strikes():
+    """On two copies, one clerk strikes a dismissed party while another issues a notice for it."""
+    case = add("/cases", number="slips", title="A case with slips")
+    hearing(case)
+    with ThreadPoolExecutor(2) as pool:
+        for _ in range(40):
+            person = account("litigant")
+            party = add(f"/cases/{case}/parties", person_id=person, side="plaintiff")
+            ok("POST", f"/cases/{case}/parties/{party}/dismissal")
+            strike = pool.submit(call, "DELETE", f"/cases/{case}/people/{person}")
+            notice = pool.submit(call, "POST", f"/cases/{case}/notices", {"party_id": party, "subject": "Order"}, 1)
+            outcome = strike.result()[0], notice.result()[0]
+            is_listed = party in [listed["id"] for listed in ok("GET", f"/cases/{case}")["parties"]]
+            assert outcome == ((409, 201) if is_listed else (204, 404)), (strike.result(), notice.result())
 
 
 def relay(source, sink, delay):
@@ -211,6 +238,7 @@ try:
     for copy in range(len(PORTS)):
         wait_until_up(copy)
     racing_clerks()
+    racing_strikes()
     most_cases()
     most_parties()
 finally:
