@@ -43,3 +43,16 @@ test "the first clerk's token is a setting, so a request to replace it is refuse
     expect reply.status() == 409 and reply.text_at("code") == "token_is_a_setting"
   })
 }
+
+test "a clerk's token is only replaced by that clerk or the first" {
+  with_server(() => {
+    (pat, sam, lee) = (court.add_clerk("pat"), court.add_clerk("sam"), add_lawyer("lee"))
+    expect pat.client.post("/accounts/{sam.id}/token", "").status() == 403
+    expect sam.client.get("/accounts").status() == 200
+    expect pat.client.post("/accounts/{lee.id}/token", "").status() == 201
+    expect pat.client.post("/accounts/1/token", "").text_at("code") == "token_is_a_setting"
+    expect pat.client.post("/accounts/{pat.id}/token", "").status() == 201
+    expect pat.client.get("/accounts").status() == 401
+    expect clerk().post("/accounts/{sam.id}/token", "").status() == 201
+  })
+}
