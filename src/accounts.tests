@@ -1,6 +1,7 @@
+import json
 import keys
 import server/scenarios { anonymous }
-import ./court { add_lawyer, add_litigant, clerk, with_server }
+import ./court { Person, add_lawyer, add_litigant, clerk, with_server }
 
 with scenarios
 with Keys, keys.KeyChecks = court.test_keys()
@@ -54,5 +55,42 @@ test "a clerk's token is only replaced by that clerk or the first" {
     expect pat.client.post("/accounts/{pat.id}/token", "").status() == 201
     expect pat.client.get("/accounts").status() == 401
     expect clerk().post("/accounts/{sam.id}/token", "").status() == 201
+  })
+}
+
+test "a clerk gives a first token to the lawyers and litigants that they add, and not to clerks" {
+  (role, status) = each(("lawyer", 201), ("litigant", 201), ("clerk", 403))
+  with_server(() => {
+    pat = court.add_clerk("pat").client
+    id = pat.post("/accounts", json.object().put("name", "sam").put("role", role).finish())
+      .int_at("id")
+    expect pat.post("/accounts/{id}/token", "").status() == status
+    expect clerk().post("/accounts/{id}/token", "").status() == 201
+    expect pat.post("/accounts/99/token", "").status() == 404
+  })
+}
+
+test "whoever asks for whichever token, only the right people get it, and no other token ends" {
+  (by, of) = (each(0..5), each(0..5))
+  with_server(() => {
+    first = Person { id: 1, client: clerk() }
+    (pat, sam) = (court.add_clerk("pat"), court.add_clerk("sam"))
+    everyone = [first, pat, sam, add_lawyer("lee"), add_litigant("ann")]
+
+    // A row for each caller, and a column for each account, both in the order above.
+    statuses = [
+      [409, 201, 201, 201, 201],
+      [409, 201, 403, 201, 201],
+      [409, 403, 201, 201, 201],
+      [403, 403, 403, 403, 403],
+      [403, 403, 403, 403, 403],
+    ]
+
+    status = everyone[by].client.post("/accounts/{everyone[of].id}/token", "").status()
+    expect status == statuses[by][of]
+    for at, person in everyone {
+      expect person.client.get("/accounts").status()
+        == if at == of and status == 201 { 401 } else { 200 }
+    }
   })
 }
