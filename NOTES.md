@@ -5,8 +5,6 @@
   one person, if they were dismissed and added again under an older build. Only the latest is ever
   active. So a hearing that names an older one doesn't invite them until it's scheduled afresh, and
   that party's waiting notices go to them and not to their lawyer.
-- **May a clerk replace another clerk's token?** Any clerk can, and can then record a substitution
-  that the history puts in the other's name. Should only the first clerk manage clerks?
 - **Are `27-CV-1` and `27-cv-1` the same case?** We compare numbers as they're written, so they're two.
 - **Who delivers a notice?** The spec names no mail or e-filing system, so the service sends
   nothing. A notice waits until its recipient acknowledges it, or a clerk records its delivery.
@@ -31,6 +29,7 @@
 7. Only clerks change a case, and nobody else sees another person's notices or appearances.
 8. A restored party has the invitations and waiting notices of any other active party.
 9. Striking someone changes no notice, no invitation and nobody else's place in the case.
+10. A clerk's token is only issued or replaced by that clerk or the first clerk.
 
 ## Other rules
 - A party may have several lawyers. The first to join receives its notices, and an incoming lawyer

@@ -35,12 +35,13 @@ Here Lee represents Ann and Bo, and Noor takes over for Ann alone:
     api /accounts/4/appearances    # Lee is still invited, for Bo.
 
 ## Routes
-Every route but `GET /healthz` takes a bearer token. Clerks may use them all, on anything.
+Every route but `GET /healthz` takes a bearer token. Clerks may use them all, on anything but
+another clerk's token.
 
 | Route | Body or query | Who else may use it |
 |-|-|-|
 | `POST /accounts` | `name`, `role` (`litigant`, `lawyer` or `clerk`) | |
-| `POST /accounts/:id/token` | Nothing. The account's last token stops working. For the first clerk, change `ADMIN_TOKEN` instead | |
+| `POST /accounts/:id/token` | Nothing. The account's last token stops working. A clerk's is for that clerk or the first clerk to ask for, and others get 403. For the first clerk's, change `ADMIN_TOKEN` instead | |
 | `GET /accounts` | | Anyone, to see their own |
 | `GET /accounts/:id/appearances` | | That person |
 | `GET /accounts/:id/clashes` | | That person |
@@ -134,6 +135,7 @@ was asked for is made is only tested.
 - Loading and saving a case, putting the report together, the history, finding a person's hearings,
   and that a hearing which has ended keeps its invitations. The server is compared with a plain model
   over generated steps, in its reports and in what clerks, parties and lawyers are shown.
+- Who may replace whose token, for every kind of caller and account.
 - Signing in, and who may see what. Every route is tried from another case. Within one case, scenes
   are played with and without a notice, a hearing or a later change, and the other side, a
   represented party or a departed lawyer has to be sent the same replies. Ids are counters, so gaps

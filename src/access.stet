@@ -55,13 +55,20 @@ pub Accounts is row_ids.Table {
   fn column() -> row_ids.Column { Accounts.whole().ids_in("id") }
 }
 
-pub fn accounts(clerk: Staff<Text>) -> sql.Writable<Accounts, sql.Everyone> {
-  Accounts.whole().for_staff(clerk)
+pub fn accounts(clerk: Staff<Text>) -> sql.Rows<Accounts> {
+  Accounts.whole().for_staff(clerk).read_only()
+}
+
+// Any clerk may add any account, but only the first may change another clerk's.
+pub fn managed_accounts(clerk: Staff<Text>) -> sql.Writable<Accounts, sql.Everyone> {
+  (rows, me) = (Accounts.whole().for_staff(clerk), account_id(clerk.id))
+  if me == admin_id { return rows }
+  rows.where("id = {me} or role <> {Role.clerk}")
 }
 
 // Clerks see every account, and anyone else only their own.
 pub fn visible_accounts(user: MaybeStaff<Text>) -> sql.Rows<Accounts> {
-  if user.staff is some(clerk) { return accounts(clerk).read_only() }
+  if user.staff is some(clerk) { return accounts(clerk) }
   Accounts.readable(user.caller.owner())
 }
 

@@ -26,7 +26,8 @@ data Account is Json, Row { id: Id<Accounts>, name: Text, role: Role }
 
 fn add_account(clerk: Staff<Text>, edit tx: Tx, new: NewAccount) -> Created<Account> {
   Created(row.required(tx.execute_one<Account>("""
-    insert into {access.accounts(clerk)} (name, role) values ({new.name}, {new.role}) returning *
+    insert into {access.managed_accounts(clerk)} (name, role) values ({new.name}, {new.role})
+    returning *
     """)))
 }
 
@@ -40,8 +41,12 @@ fn replace_token(clerk: Staff<Text>, edit tx: Tx, id: Int) -> http.Response {
     fail error.conflict("change ADMIN_TOKEN to replace that token", code: "token_is_a_setting")
   }
 
-  token = auth.new_token()
-  tx.must_change("update {access.accounts(clerk)} set token_hash = {token.hash} where id = {id}")
+  _ = error.found(tx.one<Int>("select id from {access.accounts(clerk)} where id = {id}"))
+  (managed, token) = (access.managed_accounts(clerk), auth.new_token())
+  if tx.execute_and_count("update {managed} set token_hash = {token.hash} where id = {id}") == 0 {
+    fail error.forbidden("a clerk's token is for that clerk or the first clerk to replace")
+  }
+
   http.json_with_token(201, "token", token)
 }
 
