@@ -1,6 +1,7 @@
 import json
 import keys
-import server/scenarios
+import tasks
+import server/scenarios { Reply }
 import ./court {
   Cast, add_lawyer, add_litigant, new_party, cast, clerk, new_case, new_lawsuit, post_dismissal,
   put_recipient, substitute, with_server,
@@ -19,6 +20,34 @@ test "only a clerk opens a case, and its number is its own" {
   })
 }
 
+fn post_case(number: Str) -> Reply {
+  clerk().post("/cases", json.object().put("number", number).put("title", "Ann v. Cy").finish())
+}
+
+test "a case number is the same in capitals or small letters, and is shown as it was typed" {
+  with_server(() => {
+    expect post_case("27-CV-1").status() == 201
+    refused = post_case("27-cv-1")
+    expect refused.status() == 409 and refused.text_at("code") == "number_taken"
+    id = post_case("27-cv-2").int_at("id")
+    expect clerk().get("/cases/{id}").text_at("number") == "27-cv-2"
+
+    // Only A to Z count.
+    for number in ["27-Ñ-1", "27-ñ-1", "27-k-1", "27-\u{212a}-1"] {
+      expect post_case(number).status() == 201
+    }
+  })
+}
+
+test "of clerks who race to open a case, however they type its number, one does" {
+  with_server(() => {
+    numbers = ["27-CV-1", "27-cv-1", "27-Cv-1", "27-cV-1"]
+    replies = tasks.map_index(4, at => post_case(numbers[at]))
+    expect replies.map(reply => reply.status()).sorted() == [201, 409, 409, 409]
+    expect replies.all(reply => reply.status() == 201 or reply.text_at("code") == "number_taken")
+  })
+}
+
 test "a case number can't be blank, or be used again with something invisible beside it" {
   with_server(() => {
     _ = new_case("27-CV-1")
@@ -27,8 +56,7 @@ test "a case number can't be blank, or be used again with something invisible be
     // hyphen.
     for unseen in [" ", "\u{a0}", "\u{2003}", "\u{200b}", "\u{200e}", "\u{ad}"] {
       for number in [copy unseen, "{unseen}27-CV-1", "27-CV-1{unseen}"] {
-        body = json.object().put("number", number).put("title", "Ann v. Cy").finish()
-        expect clerk().post("/cases", body).text_at("field") == "number"
+        expect post_case(number).text_at("field") == "number"
       }
     }
 
