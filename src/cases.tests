@@ -1,10 +1,9 @@
-import json
 import keys
 import tasks
-import server/scenarios { Reply }
+import server/scenarios
 import ./court {
-  Cast, add_lawyer, add_litigant, new_party, cast, clerk, new_case, new_lawsuit, post_dismissal,
-  put_recipient, substitute, with_server,
+  Cast, add_lawyer, add_litigant, new_party, cast, clerk, new_case, new_lawsuit, post_case,
+  post_dismissal, put_recipient, substitute, with_server,
 }
 
 with scenarios
@@ -18,10 +17,6 @@ test "only a clerk opens a case, and its number is its own" {
     expect clerk().post("/cases", body).text_at("code") == "number_taken"
     expect clerk().post("/cases", `{"number":"27-CV-2","title":" "}`).status() == 400
   })
-}
-
-fn post_case(number: Str) -> Reply {
-  clerk().post("/cases", json.object().put("number", number).put("title", "Ann v. Cy").finish())
 }
 
 test "a case number is the same in capitals or small letters, and is shown as it was typed" {

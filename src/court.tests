@@ -43,10 +43,12 @@ pub fn add_clerk(name: Str) -> Person { add_person(name, "clerk") }
 pub fn add_lawyer(name: Str) -> Person { add_person(name, "lawyer") }
 pub fn add_litigant(name: Str) -> Person { add_person(name, "litigant") }
 
-pub fn new_case(number: Str) -> Int {
+pub fn post_case(number: Str) -> Reply {
   body = json.object().put("number", number).put("title", "Case {number}").finish()
-  clerk().post("/cases", body).int_at("id")
+  clerk().post("/cases", body)
 }
+
+pub fn new_case(number: Str) -> Int { post_case(number).int_at("id") }
 
 pub fn post_party(case_id: Int, person_id: Int, side: Str) -> Reply {
   body = json.object().put("person_id", person_id).put("side", side).finish()

@@ -253,5 +253,22 @@ pub Migrations is db.Schema {
         """,
     ),
     db_rules.drop("side_is_kept"),
+
+    // Of cases that already share a number, the first holds it and the others are let off. This is
+    // one step, so that a build that's still serving can't add another in between. Under the
+    // collation C, `lower` only changes A to Z.
+    db.step(
+      "one_case_for_each_number",
+      """
+        alter table court_case add column is_old_duplicate boolean not null default false;
+        update court_case set is_old_duplicate = true where id in (
+          select id from (
+            select id, min(id) over (partition by lower(number collate "C")) as first_id
+            from court_case) numbered
+          where id <> first_id);
+        create unique index one_case_for_each_number on court_case (lower(number collate "C"))
+          where not is_old_duplicate
+        """,
+    ),
   ]
 }

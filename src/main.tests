@@ -70,6 +70,10 @@ test "the database refuses a write that breaks a rule" {
       "in_own_sides_room",
       "update invitation set room = 'defendant' where person_id = {lee}",
     )
+    expect breaks(
+      "one_case_for_each_number",
+      "insert into court_case (number, title) values ('cv', 'One'), ('CV', 'Two')",
+    )
     expect breaks("side_is_final", "update case_member set side = side")
     expect breaks("admin_has_no_stored_token", "update account set token_hash = 'x' where id = 1")
 
@@ -307,6 +311,25 @@ test "an upgrade puts everyone on the record in a case that has had a hearing, e
     bo = court.add_litigant("bo")
     _ = court.post_dismissal(1, court.new_party(1, bo, "defendant"))
     expect court.strike(1, bo.id).status() == 204
+  })
+}
+
+const numbers_before_upgrade: Sql = """
+  insert into court_case (number, title) values ('27-CV-9', 'One'), ('27-cv-9', 'Two')
+  """
+
+test "cases that already shared a number keep working after the upgrade, and no other joins them" {
+  test_db.run(main, database.Migrations.steps[..18], inserts: [numbers_before_upgrade], () => {
+    Cast { ann, lee, .. } = cast()
+    for (id, number) in [(1, "27-CV-9"), (2, "27-cv-9")] {
+      party_id = court.new_party(id, ann, "plaintiff")
+      expect substitute(none, lee.id, [court.select(id, [party_id])]).status() == 201
+      expect lee.client.get("/cases/{id}").text_at("number") == number
+    }
+
+    for number in ["27-CV-9", "27-cv-9", "27-Cv-9"] {
+      expect court.post_case(number).text_at("code") == "number_taken"
+    }
   })
 }
 
