@@ -5,7 +5,6 @@
   one person, if they were dismissed and added again under an older build. Only the latest is ever
   active. So a hearing that names an older one doesn't invite them until it's scheduled afresh, and
   that party's waiting notices go to them and not to their lawyer.
-- **Are `27-CV-1` and `27-cv-1` the same case?** We compare numbers as they're written, so they're two.
 - **Who delivers a notice?** The spec names no mail or e-filing system, so the service sends
   nothing. A notice waits until its recipient acknowledges it, or a clerk records its delivery.
 - **Are two sides enough?** A case has plaintiffs and defendants, with one room for each in every
@@ -30,6 +29,8 @@
 8. A restored party has the invitations and waiting notices of any other active party.
 9. Striking someone changes no notice, no invitation and nobody else's place in the case.
 10. A clerk's token is only issued or replaced by that clerk or the first clerk.
+11. No case is opened with another's number, or one that differs only in the case of the letters A
+    to Z.
 
 ## Other rules
 - A party may have several lawyers. The first to join receives its notices, and an incoming lawyer
@@ -61,7 +62,8 @@
 - An invitation is held until the change that revokes it commits, by the database's clock. So one
   that's being revoked as its hearing begins puts its holder on the record.
 - A notice for a lawyer's client only puts the lawyer on the record if it was delivered to them.
-- A case number can't have a space at either end, or an invisible character anywhere.
+- A case number can't have a space at either end, or an invisible character anywhere. It's shown as it
+  was typed. Cases that an older build opened under the same number keep working, each by itself.
 - A request has up to 256 KiB, which is room to name about 30,000 parties in one substitution.
 - A substitution takes up to 1,000 cases, and a case has up to 1,000 parties, counting those that
   were dismissed and not struck. In characters, a name has up to 200, a case number 100, a title or

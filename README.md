@@ -129,6 +129,7 @@ was asked for is made is only tested.
 - Each person's rooms in a case are all on one side, and nobody is two active parties to it.
 - Nobody is struck who is counsel, holds an invitation, lost one once its hearing had begun, is the
   recipient of a notice, or has a party with one.
+- No case is opened with another's number, even with A to Z in another case.
 - The first clerk has no token but `ADMIN_TOKEN`.
 
 **Only tested:**

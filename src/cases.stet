@@ -40,7 +40,7 @@ fn open_case(clerk: Staff<Text>, edit tx: Tx, new: NewCase) -> Created<Case> {
   Created(
     tx.execute_one<Case>("""
       insert into {access.cases(clerk)} (number, title) values ({new.number}, {new.title})
-      on conflict (number) do nothing returning *
+      on conflict do nothing returning *
       """)
       else fail error.conflict("another case has that number", code: "number_taken")
   )
