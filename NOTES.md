@@ -5,14 +5,6 @@
   one person, if they were dismissed and added again under an older build. Only the latest is ever
   active. So a hearing that names an older one doesn't invite them until it's scheduled afresh, and
   that party's waiting notices go to them and not to their lawyer.
-- **Who delivers a notice?** The spec names no mail or e-filing system, so the service sends
-  nothing. A notice waits until its recipient acknowledges it, or a clerk records its delivery.
-- **Are two sides enough?** A case has plaintiffs and defendants, with one room for each in every
-  hearing. Co-defendants whose interests differ share a room.
-- **May those at a hearing see who else is invited?** They can, on both sides, and so can tell who
-  is in the other side's room. We read rule 7 as being about a person's own list of appearances,
-  since the case already shows its participants every party's side and lawyers. Should a hearing
-  show only the caller's side?
 
 ## Rules that must always hold
 1. Every active party has someone to receive its notices: one of its own lawyers, or the party
@@ -33,6 +25,11 @@
     to Z.
 
 ## Other rules
+- The service sends nothing itself. A notice waits until its recipient acknowledges it, or a clerk
+  records its delivery.
+- A case has two sides, with one room for each in every hearing. Co-defendants whose interests differ
+  share a room.
+- Those who are invited to a hearing see all of its invitations, on both sides.
 - A party may have several lawyers. The first to join receives its notices, and an incoming lawyer
   takes that over from an outgoing one. After a withdrawal they go to the longest serving who is left.
 - A lawyer may be a party, and may represent others on that side, but isn't their own counsel.
