@@ -100,6 +100,16 @@ test "the database refuses to strike someone who is on the record" {
     )
     expect breaks("past_seat_keeps_side", "delete from case_member where account_id = {mia}")
     expect breaks("notice_case_id_party_id_fkey", "delete from party where id = {suit.ann}")
+
+    // Mia leaves another case once its hearing has ended, so she keeps her invitation.
+    heard = new_lawsuit(people, "2")
+    _ = new_hearing(heard.id, 9, 10)
+    wait(1h)
+    _ = substitute(mia, none, [heard.whole()])
+    expect breaks(
+      "in_own_sides_room",
+      "delete from case_member where case_id = {heard.id} and account_id = {mia}",
+    )
   })
 }
 
