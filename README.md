@@ -89,8 +89,8 @@ a row can get 503 while others are working on those cases, and can then be sent 
 ## What's proved, and what isn't
 **Proved,** for the code that works on one case in memory:
 - A party's notice recipient is one of its own lawyers, or the party itself if it has none.
-- Nobody who has a party is given another. Someone who was dismissed can always be added on their
-  side, even in a full case. Their latest party then represents itself, and no other changes.
+- Nobody who has a party is given another. Someone whose parties are all dismissed can always be
+  added on their side, even in a full case. Their latest then represents itself, and no other changes.
 - In a substitution, each selected party loses the outgoing lawyer, gains the incoming one and keeps
   its other lawyers. No other party changes.
 - Its notices stay with a lawyer who stays. Otherwise they go to the incoming lawyer, or to the
@@ -129,7 +129,7 @@ was asked for is made is only tested.
 - Each person's rooms in a case are all on one side, and nobody is two active parties to it.
 - Nobody is struck who is counsel, holds an invitation, lost one once its hearing had begun, is the
   recipient of a notice, or has a party with one.
-- No case is opened with another's number, even with A to Z in another case.
+- No case is opened with another's number, whichever of its letters A to Z are capitals.
 - The first clerk has no token but `ADMIN_TOKEN`.
 
 **Only tested:**
