@@ -1,10 +1,7 @@
 # Notes
 
 ## Open questions
-- **Should a person's older parties be merged into their latest?** Saved data can have several for
-  one person, if they were dismissed and added again under an older build. Only the latest is ever
-  active. So a hearing that names an older one doesn't invite them until it's scheduled afresh, and
-  that party's waiting notices go to them and not to their lawyer.
+None.
 
 ## Rules that must always hold
 1. Every active party has someone to receive its notices: one of its own lawyers, or the party
@@ -17,12 +14,19 @@
    never joins the other side.
 6. A substitution happens in all of the selected cases or in none, and leaves every other party's
    lawyers alone.
-7. Only clerks change a case, and nobody else sees another person's notices or appearances.
+7. Only clerks change a case, and nobody else sees another person's notices, appearances or
+   caseload.
 8. A restored party has the invitations and waiting notices of any other active party.
 9. Striking someone changes no notice, no invitation and nobody else's place in the case.
 10. A clerk's token is only issued or replaced by that clerk or the first clerk.
 11. No case is opened with another's number, or one that differs only in the case of the letters A
     to Z.
+12. A substitution with a fingerprint does exactly what its preview showed, or nothing, even while
+    other clerks are working.
+13. A preview changes no case, notice, invitation or history, and puts nobody on a side or on the
+    record.
+14. A substitution in all cases leaves the outgoing lawyer no client outside the exceptions, or
+    changes nothing.
 
 ## Other rules
 - The service sends nothing itself. A notice waits until its recipient acknowledges it, or a clerk
@@ -36,6 +40,12 @@
   A clerk's account can't be a party or counsel.
 - A substitution is refused if the outgoing lawyer has no client in a selected case. Its reply lists
   the cases in order of id.
+- `"all_cases": false` is the same as leaving it out. An exception may be named twice. Without
+  `all_cases`, even an empty `except_case_ids` gets 400. A wrong exception is refused before
+  `too_many_cases`.
+- A preview ignores any `fingerprint` in its body, and any `Idempotency-Key`.
+- A fingerprint doesn't cover how the cases were selected, so a preview of `all_cases` can be
+  confirmed by naming them. An empty one is stale, and a null is the same as leaving it out.
 - A represented party is invited along with its lawyers, and sits in the same room.
 - A hearing for the whole case also invites parties who are added later.
 - A departed lawyer still sees the hearings that ended while they were invited, and not the case.
@@ -55,12 +65,16 @@
 - Adding a dismissed person on their old side restores that party, or their latest if there are
   several, even in a full case. It has its old id and represents itself. Hearings that name it or the
   whole case invite it again, unless they have ended or been canceled.
+- A person's older parties aren't merged into their latest. Saved data can have several, if they were
+  dismissed and added again under an older build. A hearing that names an older one doesn't invite
+  them until it's scheduled afresh, and its waiting notices go to them and not to their lawyer.
 - Until they're struck, whoever has been on one side of a case can't join the other.
 - An invitation is held until the change that revokes it commits, by the database's clock. So one
   that's being revoked as its hearing begins puts its holder on the record.
 - A notice for a lawyer's client only puts the lawyer on the record if it was delivered to them.
 - A case number can't have a space at either end, or an invisible character anywhere. It's shown as it
   was typed. Cases that an older build opened under the same number keep working, each by itself.
+  A search by that number lists them all, and a search by an empty number lists none.
 - A request has up to 256 KiB, which is room to name about 30,000 parties in one substitution.
 - A substitution takes up to 1,000 cases, and a case has up to 1,000 parties, counting those that
   were dismissed and not struck. In characters, a name has up to 200, a case number 100, a title or
