@@ -45,6 +45,7 @@ another clerk's token.
 | `GET /accounts` | | Anyone, to see their own |
 | `GET /accounts/:id/appearances` | | That person |
 | `GET /accounts/:id/clashes` | | That person |
+| `GET /accounts/:id/caseload` | Nothing. It lists the cases where they're counsel now, each with `case_id`, `number`, `title`, `side` and their clients' `party_ids` | That person |
 | `POST /cases` | `number`, `title` | |
 | `GET /cases`, `GET /cases/:id` | | Its parties and their current lawyers |
 | `POST /cases/:id/parties` | `person_id`, `side` (`plaintiff` or `defendant`). It restores a dismissed party | |

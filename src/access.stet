@@ -115,6 +115,21 @@ pub fn visible_parties(user: MaybeStaff<Text>, case_id: Int) -> sql.Rows<Parties
     """)
 }
 
+// The parties that a lawyer represents. It goes through the members, which are indexed by account.
+fn represented_by(lawyer_id: Int) -> sql.Rows<Parties> {
+  Parties.rows().read_only().where("""
+    {lawyer_id} = any(lawyer_ids) and case_id in (
+      select case_member.case_id from {Members.rows()} where case_member.account_id = {lawyer_id})
+    """)
+}
+
+// Only clerks and the lawyer themselves see all of one lawyer's clients.
+pub fn visible_clients(user: MaybeStaff<Text>, lawyer_id: Int) -> sql.Rows<Parties> {
+  rows = represented_by(lawyer_id)
+  if user.staff is not none { return rows }
+  rows.where("{lawyer_id == account_id(user.caller.id)}")
+}
+
 pub data Person is Json, Row { id: Int, name: Text }
 
 // Whoever sees a case sees the names of those who have taken part in it.

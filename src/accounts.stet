@@ -50,6 +50,13 @@ fn replace_token(clerk: Staff<Text>, edit tx: Tx, id: Int) -> http.Response {
   http.json_with_token(201, "token", token)
 }
 
+// Fails with 404 unless the caller is this person or a clerk.
+pub fn check_may_see(edit tx: Tx, user: MaybeStaff<Text>, person_id: Int) {
+  _ = error.found(
+    tx.one<Int>("select id from {access.visible_accounts(user)} where id = {person_id}")
+  )
+}
+
 // Fails with 400 unless the account that a request names in `field` has one of these roles.
 pub fn check_role(edit tx: Tx, clerk: Staff<Text>, field: Str, id: Int, allowed: [Role]) {
   found = tx.one<Role>("select role from {access.accounts(clerk)} where id = {id}")

@@ -1,5 +1,4 @@
 // Each participant's current list of appearances: their invitations to hearings that haven't ended.
-import error
 import json { Json }
 import sql { Row }
 import server/db { Page, Tx }
@@ -7,19 +6,13 @@ import server/http { MaybeStaff }
 import server/owned
 import server/verbs { Verbs }
 import ./access { Hearings, Invitations }
+import ./accounts
 import ./clashes { Booking, Clash }
 import ./parties { Side, Standing }
 
 pub fn add_routes(edit router: http.Router<Text>) {
   router.query("GET /accounts/:id/appearances", list_appearances)
   router.query("GET /accounts/:id/clashes", list_clashes)
-}
-
-// Fails with 404 unless the caller is this person or a clerk.
-fn check_may_see(edit tx: Tx, user: MaybeStaff<Text>, person_id: Int) {
-  _ = error.found(
-    tx.one<Int>("select id from {access.visible_accounts(user)} where id = {person_id}")
-  )
 }
 
 data Appearance is Json, Row {
@@ -40,7 +33,7 @@ fn list_appearances(
   id: Int,
   paging: owned.Wanted<100>,
 ) -> Page<Appearance> {
-  check_may_see(edit tx, user, id)
+  accounts.check_may_see(edit tx, user, id)
   rows: sql.Rows<Appearance> = """
     select hearing_id, hearing.case_id, number as case_number, title as case_title,
       starts_at, ends_at, room, as_party, counsel_for
@@ -55,7 +48,7 @@ fn list_appearances(
 data Clashes is Json { clashes: List<Clash> }
 
 fn list_clashes(user: MaybeStaff<Text>, edit tx: Tx, id: Int) -> Clashes {
-  check_may_see(edit tx, user, id)
+  accounts.check_may_see(edit tx, user, id)
   Clashes {
     clashes: clashes_in(edit tx, access.invitations_of(user, id), access.visible_hearings(user)),
   }

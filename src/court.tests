@@ -91,6 +91,47 @@ pub fn new_lawsuit(people: Cast, number: Str) -> Lawsuit {
   suit
 }
 
+// The ids of three cases, of their five parties, of Ann's notice and of two hearings.
+pub data Docket {
+  people: Cast,
+  a: Int,
+  b: Int,
+  c: Int,
+  ann: Int,
+  bo: Int,
+  cy: Int,
+  di: Int,
+  ed: Int,
+  notice: Int,
+  hearing_a: Int,
+  hearing_c: Int,
+}
+
+// Lee represents the plaintiffs Ann and Bo in A, the defendant Cy in B, and the plaintiff Di in C,
+// where Noor represents the defendant Ed. A's hearing overlaps C's, and Ann has a waiting notice.
+pub fn new_docket() -> Docket {
+  people = cast()
+  (a, b, c) = (new_case("27-CV-1"), new_case("27-CV-2"), new_case("27-CV-3"))
+  (ann, bo) = (new_party(a, people.ann, "plaintiff"), new_party(a, people.bo, "plaintiff"))
+  cy = new_party(b, people.cy, "defendant")
+  di = new_party(c, add_litigant("di"), "plaintiff")
+  ed = new_party(c, add_litigant("ed"), "defendant")
+  lees = [select(a, [ann, bo]), select(b, [cy]), select(c, [di])]
+  expect substitute(none, people.lee.id, lees).status() == 201
+  expect substitute(none, people.noor.id, [select(c, [ed])]).status() == 201
+
+  notice = new_notice(a, ann)
+  hearing_a = new_hearing_at(a, "2027-03-02T09:00:00Z", "2027-03-02T10:00:00Z")
+  hearing_c = new_hearing_at(c, "2027-03-02T09:30:00Z", "2027-03-02T10:30:00Z")
+  Docket { people, a, b, c, ann, bo, cy, di, ed, notice, hearing_a, hearing_c }
+}
+
+// The ids of the cases on the first page of a lawyer's caseload.
+pub fn caseload(lawyer_id: Int) -> List<Int> {
+  listed = clerk().get("/accounts/{lawyer_id}/caseload")
+  List.filled_by(listed.int_at("items.size"), at => listed.int_at("items.{at}.case_id"))
+}
+
 pub data Selected is Json { case_id: Int, party_ids: List<Int>? }
 data Substitution is Json { outgoing_id: Int?, incoming_id: Int?, cases: List<Selected> }
 
@@ -132,6 +173,11 @@ pub fn post_hearing(case_id: Int, from: Int, to: Int, party_ids: List<Int>? = no
 
 pub fn new_hearing(case_id: Int, from: Int, to: Int, party_ids: List<Int>? = none) -> Int {
   post_hearing(case_id, from, to, party_ids).int_at("id")
+}
+
+pub fn new_hearing_at(case_id: Int, starts_at: Text, ends_at: Text) -> Int {
+  body = json.encode(Scheduled { starts_at, ends_at, party_ids: none })
+  clerk().post("/cases/{case_id}/hearings", body).int_at("id")
 }
 
 pub fn ids_at(reply: Reply, path: Str) -> List<Int> {

@@ -11,6 +11,7 @@ import server/http
 import ./access { Role }
 import ./accounts
 import ./appearances
+import ./caseloads
 import ./cases
 import ./database
 import ./hearings
@@ -34,6 +35,7 @@ fn add_routes(edit router: http.Router<Text>) {
   notices.add_routes(edit router)
   hearings.add_routes(edit router)
   appearances.add_routes(edit router)
+  caseloads.add_routes(edit router)
   router.health("/healthz", () => true)
 }
 

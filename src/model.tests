@@ -6,8 +6,9 @@ import time
 import server/scenarios { kill, start, wait }
 import ./court { Person, Selected, clerk, with_server }
 import ./replies {
-  Appearance, Booking, Case, CaseView, Clash, Clashes, Entry, HearingView, Invitation, Named,
-  NoticeView, Page, PartyView, Recorded, Redirected, Repair, Report, Room, Scheduled, Side, decoded,
+  Appearance, Booking, Case, CaseloadItem, CaseView, Clash, Clashes, Entry, HearingView, Invitation,
+  Named, NoticeView, Page, PartyView, Recorded, Redirected, Repair, Report, Room, Scheduled, Side,
+  decoded,
 }
 
 with scenarios
@@ -623,13 +624,36 @@ fn Model.compare_calendar(self, viewer: Person, person: Int) {
     == if may_see { @clashes(person) } else { none }
 }
 
+fn Model.caseload(self, person: Int) -> List<CaseloadItem> {
+  @case_ids.filter_map(case_id => {
+    clients = @parties.filter(party => party.case_id == case_id and party.lawyers.has(person))
+    side = try clients.first()?.side
+    Case { number, title, .. } = @case(case_id)
+    CaseloadItem {
+      case_id,
+      number,
+      title,
+      side,
+      party_ids: clients.map(party => party.id).sorted(),
+    }
+  })
+}
+
+fn Model.compare_caseload(self, viewer: Person, person: Int) {
+  expect listed<CaseloadItem>(viewer, "/accounts/{person}/caseload")
+    == if @is_clerk(viewer) or viewer.id == person { @caseload(person) } else { none }
+}
+
 // Compares all that this person is shown, and what they get by asking about each of `asks_about`.
 fn Model.compare(self, viewer: Person, asks_about: [Person]) {
   @compare_cases(viewer)
   @compare_history(viewer)
   @compare_hearings(viewer)
   @compare_notices(viewer)
-  for person in asks_about { @compare_calendar(viewer, person.id) }
+  for person in asks_about {
+    @compare_calendar(viewer, person.id)
+    @compare_caseload(viewer, person.id)
+  }
 }
 
 // Each person asks about themselves, and about one other: each lawyer is paired with a litigant,

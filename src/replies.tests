@@ -55,6 +55,14 @@ pub data CaseView is Json {
   people: List<Named>,
 }
 
+pub data CaseloadItem is Json {
+  case_id: Int,
+  number: Text,
+  title: Text,
+  side: Side,
+  party_ids: List<Int>,
+}
+
 pub data Entry is Json {
   id: Int,
   outgoing_id: Int?,
