@@ -47,7 +47,8 @@ another clerk's token.
 | `GET /accounts/:id/clashes` | | That person |
 | `GET /accounts/:id/caseload` | Nothing. It lists the cases where they're counsel now, each with `case_id`, `number`, `title`, `side` and their clients' `party_ids` | That person |
 | `POST /cases` | `number`, `title` | |
-| `GET /cases`, `GET /cases/:id` | | Its parties and their current lawyers |
+| `GET /cases` | Optional `number`, to list only the cases that have it, ignoring the case of A to Z | Anyone, to see those where they're a party or counsel now |
+| `GET /cases/:id` | | Its parties and their current lawyers |
 | `POST /cases/:id/parties` | `person_id`, `side` (`plaintiff` or `defendant`). It restores a dismissed party | |
 | `PUT /cases/:id/parties/:party_id/recipient` | `lawyer_id`, the co-counsel who is to receive notices | |
 | `POST /cases/:id/parties/:party_id/dismissal` | | |

@@ -46,8 +46,17 @@ fn open_case(clerk: Staff<Text>, edit tx: Tx, new: NewCase) -> Created<Case> {
   )
 }
 
-fn list_cases(user: MaybeStaff<Text>, paging: owned.Wanted<100>) -> Page<Case> {
-  db.page<Case>(access.visible_cases(user), "id", paging.page())
+// An empty number finds no case, and isn't taken for a request to list them all.
+data Filter { number: Text? = none }
+Filter is http.Query { null_is_none = false }
+
+fn list_cases(user: MaybeStaff<Text>, filter: Filter, paging: owned.Wanted<100>) -> Page<Case> {
+  var rows = access.visible_cases(user)
+  if filter.number is some(number) {
+    rows = rows.where("lower(number collate \"C\") = lower({number}::text collate \"C\")")
+  }
+
+  db.page<Case>(rows, "id", paging.page())
 }
 
 data CaseView is Json {

@@ -3,7 +3,7 @@ import tasks
 import server/scenarios
 import ./court {
   Cast, add_lawyer, add_litigant, new_party, cast, clerk, new_case, new_lawsuit, post_case,
-  post_dismissal, put_recipient, substitute, with_server,
+  post_dismissal, put_recipient, search, substitute, with_server,
 }
 
 with scenarios
@@ -31,6 +31,24 @@ test "a case number is the same in capitals or small letters, and is shown as it
     for number in ["27-Ñ-1", "27-ñ-1", "27-k-1", "27-\u{212a}-1"] {
       expect post_case(number).status() == 201
     }
+  })
+}
+
+test "a case is found by its whole number, among those that the caller may see" {
+  with_server(() => {
+    docket = court.new_docket()
+    noor = docket.people.noor.client
+    expect search(clerk(), "27-cv-2") == [docket.b]
+    expect search(noor, "27-cv-2") == [] and search(noor, "27-Cv-3") == [docket.c]
+    for number in ["", "27-cv", "27-cv-_", "%", "27-cv-2 "] { expect search(clerk(), number) == [] }
+
+    // Only A to Z count.
+    numbers = ["27-Ñ-1", "27-ñ-1", "27-k-1", "27-\u{212a}-1"]
+    ids = numbers.map(number => new_case(number))
+    expect numbers.flat_map(number => search(clerk(), number)) == ids
+
+    // No case can have a NUL in its number.
+    expect clerk().get("/cases?number=%00").status() == 400
   })
 }
 

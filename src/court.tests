@@ -50,6 +50,12 @@ pub fn post_case(number: Str) -> Reply {
 
 pub fn new_case(number: Str) -> Int { post_case(number).int_at("id") }
 
+// The ids of the cases that a search by this number finds.
+pub fn search(client: TestClient, number: Str) -> List<Int> {
+  listed = client.get("/cases?number={number.percent_encode()}")
+  List.filled_by(listed.int_at("items.size"), at => listed.int_at("items.{at}.id"))
+}
+
 pub fn post_party(case_id: Int, person_id: Int, side: Str) -> Reply {
   body = json.object().put("person_id", person_id).put("side", side).finish()
   clerk().post("/cases/{case_id}/parties", body)

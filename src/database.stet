@@ -270,5 +270,14 @@ pub Migrations is db.Schema {
           where not is_old_duplicate
         """,
     ),
+
+    // A search also has to find the old duplicates, which that index leaves out.
+    db.step(
+      "index_case_by_number",
+      """
+        create index concurrently if not exists case_by_number
+          on court_case (lower(number collate "C"), id)
+        """,
+    ),
   ]
 }

@@ -339,6 +339,7 @@ test "cases that already shared a number keep working after the upgrade, and no 
 
     for number in ["27-CV-9", "27-cv-9", "27-Cv-9"] {
       expect court.post_case(number).text_at("code") == "number_taken"
+      expect court.search(clerk(), number) == [1, 2]
     }
   })
 }

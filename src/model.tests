@@ -537,6 +537,7 @@ fn Model.sees_hearing(self, viewer: Person, hearing: Hearing) -> Bool {
 fn Model.compare_cases(self, viewer: Person) {
   seen = @case_ids.filter(id => @sees_case(viewer, id))
   expect listed<Case>(viewer, "/cases") == seen.map(id => @case(id))
+  expect court.search(viewer.client, "2") == seen.filter(id => @case(id).number == "2")
   for id in @case_ids {
     Case { number, title, .. } = @case(id)
     parties = @parties.filter(party => party.case_id == id)
