@@ -53,7 +53,7 @@ another clerk's token.
 | `PUT /cases/:id/parties/:party_id/recipient` | `lawyer_id`, the co-counsel who is to receive notices | |
 | `POST /cases/:id/parties/:party_id/dismissal` | | |
 | `DELETE /cases/:id/people/:person_id` | Nothing. It strikes a mistaken entry | |
-| `POST /substitutions` | `outgoing_id`, `incoming_id`, `cases`: a list of `case_id` and `party_ids` | |
+| `POST /substitutions` | `outgoing_id`, `incoming_id`, `cases`: a list of `case_id` and `party_ids`. Or in place of `cases`, `"all_cases": true` and an optional `except_case_ids` | |
 | `GET /cases/:id/substitutions` | | |
 | `POST /cases/:id/hearings` | `starts_at`, `ends_at`, and `party_ids` unless it's for the whole case | |
 | `GET /cases/:id/hearings` | | Those who see the case, for hearings they're invited to |
@@ -64,7 +64,11 @@ another clerk's token.
 | `POST /notices/:id/delivery` | `recipient_id`, who was given it | Its recipient |
 
 In a substitution, leave out `incoming_id` for a withdrawal, or `outgoing_id` for a lawyer who
-joins. Leave out `party_ids` to select all of the outgoing lawyer's clients in that case.
+joins. Leave out `party_ids` to select all of the outgoing lawyer's clients in that case. `all_cases`
+selects all of their clients as they are when it's recorded, outside the excepted cases. It answers:
+- 400 if it comes with `cases` or has no outgoing lawyer, as do exceptions without it.
+- 409 `not_counsel` if an exception isn't in the caseload, or nothing is selected.
+- 409 `too_many_cases` if more than 1,000 are selected.
 
 To put a wrong entry right, dismiss the party or withdraw the lawyer, and then strike the person.
 They and their dismissed parties vanish from the case, which they no longer see, and they may be

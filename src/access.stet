@@ -123,6 +123,8 @@ fn represented_by(lawyer_id: Int) -> sql.Rows<Parties> {
     """)
 }
 
+pub fn clients(_: Staff<Text>, lawyer_id: Int) -> sql.Rows<Parties> { represented_by(lawyer_id) }
+
 // Only clerks and the lawyer themselves see all of one lawyer's clients.
 pub fn visible_clients(user: MaybeStaff<Text>, lawyer_id: Int) -> sql.Rows<Parties> {
   rows = represented_by(lawyer_id)

@@ -1,7 +1,16 @@
+import json
 import keys
+import sql
+import server/db { Schema }
 import server/scenarios
-import ./court { caseload, clerk, new_docket, post_dismissal, select, substitute, with_server }
-import ./replies { CaseloadItem, Page, decoded }
+import server/test_db
+import ./court {
+  caseload, clerk, in_all_cases, new_docket, post_dismissal, record, select, substitute, with_field,
+  with_server,
+}
+import ./database
+import ./main
+import ./replies { CaseloadItem, Page, Recorded, decoded }
 
 with scenarios
 with Keys, keys.KeyChecks = court.test_keys()
@@ -48,5 +57,81 @@ test "a caseload is paged by case, and lists clients in order however they were 
     expect court.ids_at(first, "items.0.party_ids") == [docket.ann, docket.bo]
     rest = decoded<Page<CaseloadItem>>(mia.client.get("{path}&after={first.text_at("next")}"))
     expect rest.items.map(item => item.party_ids) == [[docket.ed]]
+  })
+}
+
+test "a substitution in all cases takes every client outside the exceptions, or none" {
+  with_server(() => {
+    docket = new_docket()
+    (lee, noor) = (docket.people.lee.id, docket.people.noor.id)
+    expect record(in_all_cases(lee, noor)).text_at("code") == "opposing_sides"
+    expect caseload(lee) == [docket.a, docket.b, docket.c]
+
+    recorded = decoded<Recorded>(record(in_all_cases(lee, noor, [docket.c, docket.c])))
+    expect recorded.cases.map(report => report.case_id) == [docket.a, docket.b]
+    expect caseload(lee) == [docket.c] and caseload(noor) == [docket.a, docket.b, docket.c]
+    history = clerk().get("/cases/{docket.a}/substitutions")
+    expect history.int_at("items.1.id") == recorded.id
+    expect court.ids_at(history, "items.1.party_ids") == [docket.ann, docket.bo]
+
+    expect record(in_all_cases(lee, none, [])).status() == 201 and caseload(lee) == []
+  })
+}
+
+test "a substitution in all cases is refused if it makes no sense, or selects nothing" {
+  with_server(() => {
+    docket = new_docket()
+    (lee, mia, noor) = (docket.people.lee, docket.people.mia.id, docket.people.noor.id)
+    named = court.substitution(lee.id, none, [select(docket.a, [docket.ann])])
+    unselected = json.object().put("outgoing_id", lee.id).finish()
+    for body in [
+      with_field(named, "all_cases", true),
+      with_field(named, "except_case_ids", [docket.b]),
+      with_field(named, "except_case_ids", List<Int>()),
+      with_field(unselected, "all_cases", false),
+      with_field(unselected, "except_case_ids", [docket.b]),
+      with_field(in_all_cases(lee.id, none), "cases", List<Int>()),
+      in_all_cases(none, noor),
+      in_all_cases(docket.people.ann.id, none),
+    ] {
+      expect record(body).status() == 400
+    }
+
+    expect record(unselected).text_at("field") == "cases"
+    expect lee.client.post("/substitutions", in_all_cases(lee.id, none)).status() == 403
+
+    for body in [
+      in_all_cases(noor, none, [docket.a]),
+      in_all_cases(noor, none, [999]),
+      in_all_cases(noor, none, [docket.c]),
+      in_all_cases(mia, none),
+    ] {
+      refused = record(body)
+      expect refused.status() == 409 and refused.text_at("code") == "not_counsel"
+    }
+
+    expect record(with_field(named, "all_cases", false)).status() == 201
+  })
+}
+
+// Lee, whose account is 3, represents Ann in the cases 1 to 1,001.
+const too_large_a_caseload: Sql = """
+  insert into account (name, role) values ('ann', 'litigant'), ('lee', 'lawyer');
+  insert into court_case (number, title) select n::text, 'In re Ann' from generate_series(1, 1001) n;
+  insert into case_member select court_case.id, account.id, 'plaintiff' from court_case, account
+  where account.id > 1;
+  insert into party (case_id, person_id, side, is_active, lawyer_ids, recipient_id)
+  select id, 2, 'plaintiff', true, '\{3}', 3 from court_case order by id
+  """
+
+test "a caseload of 1,001 cases can only be handed over with an exception" {
+  set_time_limit(2m)
+  test_db.run(main.main, database.Migrations.steps, inserts: [too_large_a_caseload], () => {
+    refused = record(in_all_cases(3, none))
+    expect refused.status() == 409 and refused.text_at("code") == "too_many_cases"
+    expect record(in_all_cases(3, none, [1002])).text_at("code") == "not_counsel"
+
+    expect record(in_all_cases(3, none, [7])).int_at("cases.size") == 1000
+    expect caseload(3) == [7]
   })
 }

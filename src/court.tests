@@ -153,6 +153,24 @@ pub fn substitute(outgoing_id: Int?, incoming_id: Int?, cases: List<Selected>) -
   clerk().post("/substitutions", substitution(outgoing_id, incoming_id, cases))
 }
 
+data InAllCases is Json {
+  outgoing_id: Int?,
+  incoming_id: Int?,
+  all_cases: Bool,
+  except_case_ids: List<Int>?,
+}
+
+pub fn in_all_cases(outgoing_id: Int?, incoming_id: Int?, except: List<Int>? = none) -> Text {
+  json.encode(InAllCases { outgoing_id, incoming_id, all_cases: true, except_case_ids: except })
+}
+
+// Adds a field to a JSON object.
+pub fn with_field<T: Json>(body: Str, name: Str, value: T) -> Text {
+  "{body.trim_suffix("}")},{json.quote(name)}:{json.encode(value)}}"
+}
+
+pub fn record(body: Str) -> Reply { clerk().post("/substitutions", body) }
+
 pub fn post_notice(case_id: Int, party_id: Int) -> Reply {
   body = json.object().put("party_id", party_id).put("subject", "Notice of hearing").finish()
   clerk().post("/cases/{case_id}/notices", body)

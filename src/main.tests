@@ -359,15 +359,21 @@ fn set_up_customer(name: Str) -> Customer {
   both = [party_id, court.new_party(case_id, court.add_litigant("{name} spouse"), "plaintiff")]
   former = court.add_lawyer("{name} former lawyer")
   _ = substitute(none, former.id, [court.select(case_id, both)])
-  _ = substitute(former.id, lawyer.id, [court.select(case_id, both)])
+  replacing = court.substitution(former.id, lawyer.id, [court.select(case_id, both)])
+  _ = court.record(court.with_field(replacing, "all_cases", false))
   _ = (new_hearing(case_id, 10, 12, both), new_hearing(case_id, 11, 12))
   _ = court.deliver(lawyer.client, new_notice(case_id, party_id), lawyer.id)
   _ = new_notice(case_id, party_id)
 
   // The former lawyer comes and goes again, so that there's still someone to strike.
   _ = court.strike(case_id, former.id)
-  _ = substitute(none, former.id, [court.select(case_id, both)])
-  _ = substitute(former.id, none, [court.select(case_id, both)])
+  kept = ["second", "third"].map(number => {
+    id = court.new_case("{name} {number}")
+    court.select(id, [court.new_party(id, litigant, "plaintiff")])
+  })
+
+  _ = substitute(none, former.id, kept + [court.select(case_id, both)])
+  _ = court.record(court.in_all_cases(former.id, none, kept.map(selected => selected.case_id)))
   Customer {
     people: [lawyer.client, litigant.client],
     staff: [clerk(), court.add_clerk("{name} clerk").client],

@@ -24,8 +24,9 @@ type Delay = Int where 0 <= it <= 3
 type Hours = Int where 1 <= it <= 3
 
 type Step =
-  | replace(Slot, Lawyer?)      // The party's senior lawyer leaves that party alone.
-  | replace_all(Slot, Lawyer?)  // They leave all of their clients in both cases.
+  | replace(Slot, Lawyer?)          // The party's senior lawyer leaves that party alone.
+  | replace_all(Slot, Lawyer?)      // They leave all of their clients in both cases.
+  | retire(Lawyer, Lawyer?, Suit?)  // By `all_cases`, with any exception.
   | join(Slot, Lawyer)
   | hand_over_two(Slot, Slot, Lawyer?, Lawyer?)  // Any two parties, from anyone to anyone.
   | add_party(Suit, Anyone, Side)
@@ -129,6 +130,9 @@ fn Model.take_step(edit self, step: Step) {
     :replace_all(slot, incoming) => if @parties[slot % count].lawyers.first() is some(outgoing) {
       slots = List.filled_by(count, at => at).filter(at => @parties[at].lawyers.has(outgoing))
       @substitute(slots, outgoing, @lawyer(incoming), names_parties: false)
+    }
+    :retire(outgoing, incoming, except) => {
+      @retire(@people[outgoing].id, @lawyer(incoming), except.map(suit => @case_ids[suit]))
     }
     :join(slot, incoming) => @substitute([slot % count], none, @lawyer(incoming))
     :hand_over_two(a, b, outgoing, incoming) => {
@@ -264,6 +268,26 @@ fn Model.substitute(
     Selected { case_id, party_ids: if names_parties { ids } else { none } }
   }))
 
+  @record(body, slots, outgoing, incoming)
+}
+
+fn Model.retire(edit self, outgoing: Int, incoming: Int?, except: Int?) {
+  body = court.in_all_cases(outgoing, incoming, except.map(case_id => [case_id]))
+  clients = List.filled_by(@parties.size, at => at).filter(at => @parties[at].lawyers.has(outgoing))
+  slots = clients.filter(at => except != @parties[at].case_id)
+  is_stray = except is not none and slots == clients
+  if incoming != outgoing and (is_stray or slots.is_empty()) {
+    expect court.record(body).text_at("code") == "not_counsel"
+    return
+  }
+
+  @record(body, slots, outgoing, incoming)
+}
+
+// `body` selects the parties in `slots`.
+fn Model.record(edit self, body: Str, slots: [Int], outgoing: Int?, incoming: Int?) {
+  selected = slots.map(slot => copy @parties[slot])
+  case_ids = Set.of(selected.map(party => party.case_id)).keys()
   by = @clerk_on_duty()
   reply = by.client.post("/substitutions", body)
   var after = copy self, is_allowed = true
@@ -775,6 +799,16 @@ const stories: List<List<Step>> = [
     :join(0, 1),
     :add_party(0, 1, :plaintiff),
     :hand_over_two(5, 0, none, 3),
+  ],
+  // Noor opposes Lee in the second case, so she only takes over from him in the first. He then
+  // withdraws from what's left, and Omar takes all of Mia's clients.
+  [
+    :join(5, 2),
+    :retire(0, 2, none),
+    :retire(0, 2, 1),
+    :retire(0, none, 0),
+    :retire(0, none, none),
+    :retire(1, 3, none),
   ],
   // Hearings are scheduled, canceled and outlived while Dee is added and Noor's clashes change.
   [

@@ -251,6 +251,13 @@ pub fn Roster.substitute(edit self, handover: Handover, selected: parties.Ids?) 
     }
   }
 
+  // A lawyer who leaves all of their clients is left with none.
+  claim if succeeds and selected is none and handover.outgoing != handover.incoming {
+    every _, party in @parties {
+      every lawyer in party.lawyers { handover.outgoing != lawyer }
+    }
+  }
+
   // It's refused just where the rules say so, and they never trap a lawyer in a case.
   claim succeeds == is_valid(old self, handover, selected)
   claim if is_plain_departure(old self, handover, selected) { succeeds }

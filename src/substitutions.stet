@@ -11,6 +11,7 @@ import ./access
 import ./accounts
 import ./appearances
 import ./case_files { Report }
+import ./caseloads { max_cases }
 import ./clashes { Clash }
 import ./parties { Handover }
 
@@ -23,13 +24,17 @@ pub fn add_routes(edit router: http.Router<Text>) {
 data Selection is Json { case_id: Int, party_ids: parties.Ids? = none }
 
 type Selections = List<Selection>
-  where 1 <= it.size <= 1000 and Set.of(it.map(selection => selection.case_id)).size == it.size,
+  where 1 <= it.size <= max_cases
+      and Set.of(it.map(selection => selection.case_id)).size == it.size,
     "must name 1 to 1000 cases, and each only once"
 
+// It has either `cases`, or `all_cases` and any exceptions.
 data NewSubstitution is Json {
   outgoing_id: Int? = none,
   incoming_id: Int? = none,
-  cases: Selections,
+  cases: Selections? = none,
+  all_cases: Bool = false,
+  except_case_ids: List<Int>? = none,
 }
 
 data Recorded is Json { id: Int, cases: List<Report>, clashes: List<Clash> }
@@ -44,7 +49,7 @@ fn record(clerk: Staff<Text>, edit tx: Tx, new: NewSubstitution) -> Created<Reco
     """))
 
   // Two substitutions that took the same cases in different orders would deadlock.
-  selected = Map.of(new.cases, selection => (selection.case_id, selection.party_ids))
+  selected = selected_parties(edit tx, clerk, new)
   reports = case_files.change_all(edit tx, clerk, selected.keys().sorted(), (case_id, roster) => {
     roster.substitute(handover, selected[case_id])
   })
@@ -60,6 +65,21 @@ fn record(clerk: Staff<Text>, edit tx: Tx, new: NewSubstitution) -> Created<Reco
   Created(Recorded { id, cases: reports, clashes: incoming_clashes(edit tx, clerk, handover) })
 }
 
+// Returns them by the ids of their cases. None stands for all of the outgoing lawyer's clients.
+fn selected_parties(
+  edit tx: Tx,
+  clerk: Staff<Text>,
+  new: NewSubstitution,
+) -> Map<Int, parties.Ids?> {
+  if new.cases is some(named) {
+    return Map.of(named, selection => (selection.case_id, selection.party_ids))
+  }
+
+  lawyer = new.outgoing_id else panic("all_cases is refused without an outgoing lawyer")
+  case_ids = caseloads.select_all(edit tx, clerk, lawyer, new.except_case_ids else [])
+  Map.of(case_ids, case_id => (case_id, none))
+}
+
 // These are in all of the lawyer's cases, selected or not. They're reported, and refuse nothing.
 fn incoming_clashes(edit tx: Tx, clerk: Staff<Text>, handover: Handover) -> List<Clash> {
   lawyer = handover.incoming else return []
@@ -72,8 +92,18 @@ fn checked_handover(edit tx: Tx, clerk: Staff<Text>, new: NewSubstitution) -> Ha
     fail error.bad_request("name an outgoing lawyer, an incoming lawyer, or two different lawyers")
   }
 
-  if new.outgoing_id is none and new.cases.any(selection => selection.party_ids is none) {
-    fail error.bad_request("with no outgoing lawyer, each case needs its party_ids")
+  if new.cases is some(named) {
+    if new.all_cases or new.except_case_ids is not none {
+      fail error.bad_request("cases can't be sent with all_cases or except_case_ids")
+    }
+
+    if new.outgoing_id is none and named.any(selection => selection.party_ids is none) {
+      fail error.bad_request("with no outgoing lawyer, each case needs its party_ids")
+    }
+  } else if not new.all_cases {
+    fail error.with_field(error.bad_request("is needed, unless all_cases is true"), "cases")
+  } else if new.outgoing_id is none {
+    fail error.bad_request("all_cases needs an outgoing lawyer")
   }
 
   for (field, named) in [("outgoing_id", new.outgoing_id), ("incoming_id", new.incoming_id)] {
