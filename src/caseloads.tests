@@ -1,8 +1,9 @@
 import json
 import keys
 import sql
+import tasks
 import server/db { Schema }
-import server/scenarios
+import server/scenarios { set_peer, wait }
 import server/test_db
 import ./court {
   caseload, clerk, in_all_cases, new_docket, post_dismissal, record, select, substitute, with_field,
@@ -133,5 +134,25 @@ test "a caseload of 1,001 cases can only be handed over with an exception" {
 
     expect record(in_all_cases(3, none, [7])).int_at("cases.size") == 1000
     expect caseload(3) == [7]
+  })
+}
+
+// Each takes about a second here. The tables are large, since a scan of a small one would make the
+// two conflict whatever they did.
+test "a lawyer who joins a case while leaving them all only keeps it if that was recorded later" {
+  (first, head_start) = (each(0, 1), each(0ms, 300ms, 600ms, 900ms))
+  inserts: List<Sql> = [too_large_a_caseload, "analyze"]
+  test_db.run(main.main, database.Migrations.steps, inserts: inserts, () => {
+    mia = court.add_lawyer("mia").id
+    _ = substitute(none, mia, [select(1, [1])])
+    bodies = [court.substitution(none, mia, [select(500, [500])]), in_all_cases(mia, none)]
+
+    set_peer("sql", :slow(100ms))
+    ids = tasks.map_index(2, at => {
+      if at != first { wait(head_start) }
+      record(bodies[at]).int_at("id")
+    })
+
+    expect caseload(mia) == if ids[0] > ids[1] { [500] } else { [] }
   })
 }
