@@ -91,46 +91,97 @@ pub fn change_all(
   var reports = List<Report>()
   for batch in case_ids.chunks(batch_size) {
     stored = read_stored(edit tx, clerk, batch)
-    var rosters = Map<Int, Roster>(), changed = Map<Int, List<Party>>()
+    var edits = Map<Int, Edit>()
     for case_id in batch {
       before = stored.roster(case_id)
       var after = copy before
       apply(case_id, edit after) catch refusal { fail as_error(case_id, refusal) }
-      changed[case_id] = save_roster(edit tx, clerk, case_id, before, after)
-      rosters[case_id] = after
+      edits[case_id] = Edit { before, after }
     }
 
-    party_ids = changed.values().flat_map(parties => parties.map(party => party.id))
-    redirected = notices.redirect(edit tx, clerk, party_ids)
-    repairs = rebuild_invitations(edit tx, clerk, rosters)
-    for case_id, parties in changed {
-      reports.push(Report {
-        case_id,
-        parties: parties.map(party => party.view()),
-        redirected_notices: parties.flat_map(party => redirected.get(party.id) else []),
-        invitations: repairs.get(case_id) else [],
-      })
-    }
+    plan = work_out(edit tx, clerk, edits)
+    save(edit tx, clerk, edits, plan)
+    reports += take plan.reports
   }
 
   reports
 }
 
-// Returns the parties that are new or different.
-fn save_roster(
+// A case's roster as it's stored, and as a change leaves it.
+data Edit { before: Roster, after: Roster }
+
+// The parties that are new or different.
+fn Edit.changed(self) -> List<Party> {
+  @after.parties.values().filter(party => @before.parties.get(party.id) != party)
+}
+
+// What follows from some cases' edits. A hearing that has ended is closed, and keeps its
+// invitations as the record of who was invited.
+data Plan { reports: List<Report>, ended_hearing_ids: List<Int> }
+
+// Takes edits by the ids of their cases. It only reads.
+fn work_out(edit tx: Tx, clerk: Staff<Text>, edits: Map<Int, Edit>) -> Plan {
+  changed = Map.of_pairs(edits.map((case_id, each) => (case_id, each.changed())))
+  redirected = notices.misdirected(edit tx, clerk, changed.values().join([]))
+
+  // This goes by the database's clock, as the rule `closed_hearing_has_ended` does.
+  open = tx.all<OpenHearing>("""
+    select id, case_id, party_ids, ends_at <= now() as has_ended from {access.hearings(clerk)}
+    where case_id in ({edits.keys()}) and not is_canceled and not is_closed order by starts_at, id
+    """)
+
+  repairs = find_repairs(edit tx, clerk, edits, open.filter(hearing => not hearing.has_ended))
+  Plan {
+    reports: changed.map((case_id, parties) => Report {
+      case_id,
+      parties: parties.map(party => party.view()),
+      redirected_notices: parties.flat_map(party => redirected.get(party.id) else []),
+      invitations: repairs.get(case_id) else [],
+    }),
+    ended_hearing_ids: open.filter(hearing => hearing.has_ended).map(hearing => hearing.id),
+  }
+}
+
+// Returns them by the ids of their cases.
+fn find_repairs(
   edit tx: Tx,
   clerk: Staff<Text>,
-  case_id: Int,
-  before: Roster,
-  after: Roster,
-) -> List<Party> {
+  edits: Map<Int, Edit>,
+  hearings: [OpenHearing],
+) -> Map<Int, List<Repair>> {
+  var repairs = Map<Int, List<Repair>>()
+  for batch in hearings.chunks(batch_size) {
+    stored = read_invitations(edit tx, clerk, batch.map(hearing => hearing.id))
+    for OpenHearing { id, case_id, party_ids, .. } in batch {
+      wanted = invitations.for_hearing(edits[case_id].after, party_ids)
+      repair = invitations.repair(id, stored.get(id) else [], wanted)
+      if not repair.is_empty() { repairs.get_or_insert(case_id, []).push(repair) }
+    }
+  }
+
+  repairs
+}
+
+fn save(edit tx: Tx, clerk: Staff<Text>, edits: Map<Int, Edit>, plan: Plan) {
+  for case_id, each in edits { save_roster(edit tx, clerk, case_id, each) }
+  notices.redirect(edit tx, clerk, plan.reports.flat_map(report => report.redirected_notices))
+  for id in plan.ended_hearing_ids {
+    tx.must_change("update {access.hearings(clerk)} set is_closed = true where id = {id}")
+  }
+
+  for report in plan.reports {
+    for repair in report.invitations { save_repair(edit tx, clerk, report.case_id, repair) }
+  }
+}
+
+fn save_roster(edit tx: Tx, clerk: Staff<Text>, case_id: Int, edited: Edit) {
+  Edit { before, after } = edited
   for account_id, side in after.sides {
     if before.sides.has(account_id) { continue }
     tx.insert(access.members(clerk), MemberRow { case_id, account_id, side })
   }
 
-  changed = after.parties.values().filter(party => before.parties.get(party.id) != party)
-  for party in changed {
+  for party in edited.changed() {
     if before.parties.get(party.id) is some(earlier) {
       tx.save(access.parties(clerk), earlier, party)
     } else {
@@ -148,41 +199,6 @@ fn save_roster(
       "delete from {access.members(clerk)} where case_id = {case_id} and account_id = {account_id}"
     )
   }
-
-  changed
-}
-
-// Takes rosters and returns repairs, both by the ids of their cases.
-//
-// A hearing that has ended is closed, and keeps its invitations as the record of who was invited.
-// That goes by the database's clock, as the rule `closed_hearing_has_ended` does.
-fn rebuild_invitations(
-  edit tx: Tx,
-  clerk: Staff<Text>,
-  rosters: Map<Int, Roster>,
-) -> Map<Int, List<Repair>> {
-  hearings = access.hearings(clerk)
-  open = tx.all<OpenHearing>("""
-    select id, case_id, party_ids, ends_at <= now() as has_ended from {hearings}
-    where case_id in ({rosters.keys()}) and not is_canceled and not is_closed order by starts_at, id
-    """)
-
-  for hearing in open.filter(hearing => hearing.has_ended) {
-    tx.must_change("update {hearings} set is_closed = true where id = {hearing.id}")
-  }
-
-  var repairs = Map<Int, List<Repair>>()
-  for batch in open.filter(hearing => not hearing.has_ended).chunks(batch_size) {
-    stored = read_invitations(edit tx, clerk, batch.map(hearing => hearing.id))
-    for OpenHearing { id, case_id, party_ids, .. } in batch {
-      wanted = invitations.for_hearing(rosters[case_id], party_ids)
-      repair = invitations.repair(id, stored.get(id) else [], wanted)
-      save_repair(edit tx, clerk, case_id, repair)
-      if not repair.is_empty() { repairs.get_or_insert(case_id, []).push(repair) }
-    }
-  }
-
-  repairs
 }
 
 pub fn set_invitations(

@@ -80,22 +80,36 @@ fn record_delivery(user: MaybeStaff<Text>, edit tx: Tx, id: Int, delivery: Deliv
 pub data Redirected is Json, Row { notice_id: Int, recipient_id: Int }
 data RedirectedRow is Row { party_id: Int, notice: Redirected }
 
-// Addresses these parties' waiting notices to the recipients that are saved for them. It returns
-// those that have moved, by the ids of their parties.
-pub fn redirect(edit tx: Tx, clerk: Staff<Text>, party_ids: [Int]) -> Map<Int, List<Redirected>> {
-  parties = access.parties(clerk)
-  moved = tx.execute_all<RedirectedRow>("""
-    update {access.notices(clerk)}
-    set recipient_id = (select party.recipient_id from {parties} where party.id = notice.party_id)
-    where party_id = any({party_ids}) and status = 'pending'
-      and recipient_id <> (select party.recipient_id from {parties} where party.id = notice.party_id)
-    returning party_id, id as notice_id, recipient_id
+// Finds these parties' waiting notices that aren't addressed to their recipients. It returns where
+// each has to go, by the ids of the parties.
+pub fn misdirected(
+  edit tx: Tx,
+  clerk: Staff<Text>,
+  parties: [Party],
+) -> Map<Int, List<Redirected>> {
+  (ids, recipients) = (parties.map(party => party.id), parties.map(party => party.recipient))
+  rows = tx.all<RedirectedRow>("""
+    select party_id, notice.id as notice_id, wanted.recipient_id
+    from {access.notices(clerk)}
+      join unnest({ids}::bigint[], {recipients}::bigint[]) as wanted (party_id, recipient_id)
+        using (party_id)
+    where status = 'pending' and notice.recipient_id <> wanted.recipient_id
+    order by notice.id
     """)
 
   var by_party = Map<Int, List<Redirected>>()
-  for row in moved.sorted_by(row => row.notice.notice_id) {
-    by_party.get_or_insert(row.party_id, []).push(row.notice)
-  }
+  for row in rows { by_party.get_or_insert(row.party_id, []).push(row.notice) }
 
   by_party
+}
+
+// Addresses these notices to the recipients that are saved for their parties.
+pub fn redirect(edit tx: Tx, clerk: Staff<Text>, moved: [Redirected]) {
+  if moved.is_empty() { return }
+  tx.must_change("""
+    update {access.notices(clerk)}
+    set recipient_id = (
+      select party.recipient_id from {access.parties(clerk)} where party.id = notice.party_id)
+    where id = any({moved.map(notice => notice.notice_id)})
+    """)
 }
