@@ -54,15 +54,18 @@ fn list_clashes(user: MaybeStaff<Text>, edit tx: Tx, id: Int) -> Clashes {
   }
 }
 
-// Returns the clashes among one person's invitations, leaving out hearings that have ended.
+// Returns the clashes among one person's invitations, leaving out hearings that have ended. `added`
+// has the ids of hearings that they're yet to be invited to.
 pub fn clashes_in(
   edit tx: Tx,
   invitations: sql.Rows<Invitations>,
   hearings: sql.Rows<Hearings>,
+  added: [Int] = [],
 ) -> List<Clash> {
   clashes.among(tx.all<Booking>("""
-    select hearing_id, hearing.case_id, starts_at, ends_at
-    from {invitations} join {hearings} on hearing.id = hearing_id
+    select hearing.id as hearing_id, case_id, starts_at, ends_at
+    from (select hearing_id from {invitations} union all select unnest({added}::bigint[])) invited
+      join {hearings} on hearing.id = hearing_id
     where ends_at > now()
     """))
 }

@@ -69,6 +69,13 @@ pub data Report is Json {
   invitations: List<Repair>,
 }
 
+// The ids of the hearings to which it issues this person an invitation.
+pub fn Report.hearings_issued_to(self, person_id: Int) -> List<Int> {
+  @invitations
+    .filter(repair => repair.issued.any(invitation => invitation.person_id == person_id))
+    .map(repair => repair.hearing_id)
+}
+
 // Applies `apply` to the case's roster, saves the difference, and repairs what depends on it.
 pub fn change(
   edit tx: Tx,
@@ -105,6 +112,41 @@ pub fn change_all(
   }
 
   reports
+}
+
+pub data Refused is Json { case_id: Int, code: Text }
+
+// Returns the cases that `change_all` would refuse, and what it would report for the rest.
+pub fn preview_all(
+  edit tx: Tx,
+  clerk: Staff<Text>,
+  case_ids: [Int],
+  apply: fn(Int, edit Roster) fails Refusal,
+) -> (List<Refused>, List<Report>) {
+  var refused = List<Refused>(), reports = List<Report>()
+  for batch in case_ids.chunks(batch_size) {
+    stored = read_stored(edit tx, clerk, batch)
+    var edits = Map<Int, Edit>()
+    for case_id in batch {
+      if not stored.case_ids.has(case_id) {
+        refused.push(Refused { case_id, code: "no_such_case" })
+        continue
+      }
+
+      before = stored.roster(case_id)
+      var after = copy before
+      apply(case_id, edit after) catch refusal {
+        refused.push(Refused { case_id, code: "{refusal}" })
+        continue
+      }
+
+      edits[case_id] = Edit { before, after }
+    }
+
+    reports += work_out(edit tx, clerk, edits).reports
+  }
+
+  (refused, reports)
 }
 
 // A case's roster as it's stored, and as a change leaves it.

@@ -3,11 +3,11 @@ import keys
 import sql
 import tasks
 import server/db { Schema }
-import server/scenarios { set_peer, wait }
+import server/scenarios { Reply, TestClient, set_peer, wait }
 import server/test_db
 import ./court {
-  caseload, clerk, in_all_cases, new_docket, post_dismissal, record, select, substitute, with_field,
-  with_server,
+  caseload, clerk, in_all_cases, new_docket, post_dismissal, preview, record, select, substitute,
+  with_field, with_server,
 }
 import ./database
 import ./main
@@ -79,6 +79,15 @@ test "a substitution in all cases takes every client outside the exceptions, or 
   })
 }
 
+// A request that's wrong as a whole gets the same answer, whether it's previewed or recorded.
+fn refusal(body: Str, by: TestClient? = none) -> Reply {
+  client = by else clerk()
+  (previewed, refused) =
+    (client.post("/substitutions/preview", body), client.post("/substitutions", body))
+  expect previewed.status() == refused.status() and previewed.body == refused.body
+  refused
+}
+
 test "a substitution in all cases is refused if it makes no sense, or selects nothing" {
   with_server(() => {
     docket = new_docket()
@@ -95,11 +104,11 @@ test "a substitution in all cases is refused if it makes no sense, or selects no
       in_all_cases(none, noor),
       in_all_cases(docket.people.ann.id, none),
     ] {
-      expect record(body).status() == 400
+      expect refusal(body).status() == 400
     }
 
-    expect record(unselected).text_at("field") == "cases"
-    expect lee.client.post("/substitutions", in_all_cases(lee.id, none)).status() == 403
+    expect refusal(unselected).text_at("field") == "cases"
+    expect refusal(in_all_cases(lee.id, none), lee.client).status() == 403
 
     for body in [
       in_all_cases(noor, none, [docket.a]),
@@ -107,7 +116,7 @@ test "a substitution in all cases is refused if it makes no sense, or selects no
       in_all_cases(noor, none, [docket.c]),
       in_all_cases(mia, none),
     ] {
-      refused = record(body)
+      refused = refusal(body)
       expect refused.status() == 409 and refused.text_at("code") == "not_counsel"
     }
 
@@ -128,10 +137,11 @@ const too_large_a_caseload: Sql = """
 test "a caseload of 1,001 cases can only be handed over with an exception" {
   set_time_limit(2m)
   test_db.run(main.main, database.Migrations.steps, inserts: [too_large_a_caseload], () => {
-    refused = record(in_all_cases(3, none))
+    refused = refusal(in_all_cases(3, none))
     expect refused.status() == 409 and refused.text_at("code") == "too_many_cases"
-    expect record(in_all_cases(3, none, [1002])).text_at("code") == "not_counsel"
+    expect refusal(in_all_cases(3, none, [1002])).text_at("code") == "not_counsel"
 
+    expect preview(in_all_cases(3, none, [7])).int_at("cases.size") == 1000
     expect record(in_all_cases(3, none, [7])).int_at("cases.size") == 1000
     expect caseload(3) == [7]
   })

@@ -171,6 +171,8 @@ pub fn with_field<T: Json>(body: Str, name: Str, value: T) -> Text {
 
 pub fn record(body: Str) -> Reply { clerk().post("/substitutions", body) }
 
+pub fn preview(body: Str) -> Reply { clerk().post("/substitutions/preview", body) }
+
 pub fn post_notice(case_id: Int, party_id: Int) -> Reply {
   body = json.object().put("party_id", party_id).put("subject", "Notice of hearing").finish()
   clerk().post("/cases/{case_id}/notices", body)

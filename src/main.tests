@@ -373,7 +373,9 @@ fn set_up_customer(name: Str) -> Customer {
   })
 
   _ = substitute(none, former.id, kept + [court.select(case_id, both)])
-  _ = court.record(court.in_all_cases(former.id, none, kept.map(selected => selected.case_id)))
+  leaving = court.in_all_cases(former.id, none, kept.map(selected => selected.case_id))
+  _ = (court.preview(leaving), court.preview(court.substitution(former.id, none, kept)))
+  _ = court.record(leaving)
   Customer {
     people: [lawyer.client, litigant.client],
     staff: [clerk(), court.add_clerk("{name} clerk").client],
@@ -385,6 +387,7 @@ fn set_up_customer(name: Str) -> Customer {
       "GET /cases/:id/substitutions",
       "POST /hearings/:id/cancellation",
       "POST /substitutions",
+      "POST /substitutions/preview",
     ],
   }
 }
@@ -412,6 +415,8 @@ test "no write waits for the database once for each case, party or hearing" {
 
     set_peer("sql", :slow(100ms))
     _ = promptly(() => substitute(none, lee.id, cases))
+    _ = promptly(() => court.preview(court.in_all_cases(lee.id, noor.id)))
+    _ = promptly(() => court.preview(court.substitution(noor.id, lee.id, cases)))
     _ = promptly(() => substitute(lee.id, noor.id, cases))
     _ = promptly(() => substitute(noor.id, none, cases))
 

@@ -7,8 +7,8 @@ import server/scenarios { kill, start, wait }
 import ./court { Person, Selected, clerk, with_server }
 import ./replies {
   Appearance, Booking, Case, CaseloadItem, CaseView, Clash, Clashes, Entry, HearingView, Invitation,
-  Named, NoticeView, Page, PartyView, Recorded, Redirected, Repair, Report, Room, Scheduled, Side,
-  decoded,
+  Named, NoticeView, Page, PartyView, Preview, Recorded, Redirected, Repair, Report, Room,
+  Scheduled, Side, decoded,
 }
 
 with scenarios
@@ -277,6 +277,7 @@ fn Model.retire(edit self, outgoing: Int, incoming: Int?, except: Int?) {
   slots = clients.filter(at => except != @parties[at].case_id)
   is_stray = except is not none and slots == clients
   if incoming != outgoing and (is_stray or slots.is_empty()) {
+    expect court.preview(body).text_at("code") == "not_counsel"
     expect court.record(body).text_at("code") == "not_counsel"
     return
   }
@@ -284,8 +285,38 @@ fn Model.retire(edit self, outgoing: Int, incoming: Int?, except: Int?) {
   @record(body, slots, outgoing, incoming)
 }
 
-// `body` selects the parties in `slots`.
+// `body` selects the parties in `slots`. Each case is refused or handed over by itself.
+fn Model.preview(self, body: Str, slots: [Int], outgoing: Int?, incoming: Int?) {
+  reply = court.preview(body)
+  expect reply.status() == if outgoing == incoming { 400 } else { 200 }
+  if reply.status() != 200 { return }
+
+  var after = copy self, refused = List<replies.Refused>(), accepted = List<Int>()
+  for case_id in @case_ids {
+    here = slots.filter(slot => @parties[slot].case_id == case_id)
+    var tried = copy after, is_allowed = true
+    for slot in here {
+      if not tried.hand_over(slot, outgoing, incoming) { is_allowed = false }
+    }
+
+    if not is_allowed {
+      alone = court.select(case_id, here.map(slot => @parties[slot].id))
+      code = court.substitute(outgoing, incoming, [alone]).text_at("code")
+      refused.push(replies.Refused { case_id, code })
+    } else if not here.is_empty() {
+      accepted.push(case_id)
+      after = tried
+    }
+  }
+
+  shown = decoded<Preview>(reply)
+  expect shown.refused == refused
+  expect shown.cases == accepted.map(case_id => report(self, after, case_id))
+  expect shown.clashes == (incoming.map(lawyer => after.clashes(lawyer)) else [])
+}
+
 fn Model.record(edit self, body: Str, slots: [Int], outgoing: Int?, incoming: Int?) {
+  @preview(body, slots, outgoing, incoming)
   selected = slots.map(slot => copy @parties[slot])
   case_ids = Set.of(selected.map(party => party.case_id)).keys()
   by = @clerk_on_duty()

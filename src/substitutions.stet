@@ -10,13 +10,14 @@ import server/verbs { Verbs }
 import ./access
 import ./accounts
 import ./appearances
-import ./case_files { Report }
+import ./case_files { Refused, Report }
 import ./caseloads { max_cases }
 import ./clashes { Clash }
 import ./parties { Handover }
 
 pub fn add_routes(edit router: http.Router<Text>) {
   router.change("POST /substitutions", record)
+  router.query("POST /substitutions/preview", preview)
   router.query("GET /cases/:id/substitutions", list_for_case)
 }
 
@@ -65,6 +66,22 @@ fn record(clerk: Staff<Text>, edit tx: Tx, new: NewSubstitution) -> Created<Reco
   Created(Recorded { id, cases: reports, clashes: incoming_clashes(edit tx, clerk, handover) })
 }
 
+data Preview is Json { refused: List<Refused>, cases: List<Report>, clashes: List<Clash> }
+
+fn preview(clerk: Staff<Text>, edit tx: Tx, new: NewSubstitution) -> Preview {
+  handover = checked_handover(edit tx, clerk, new)
+  selected = selected_parties(edit tx, clerk, new)
+  (refused, reports) = case_files.preview_all(
+    edit tx,
+    clerk,
+    selected.keys().sorted(),
+    (case_id, roster) => { roster.substitute(handover, selected[case_id]) },
+  )
+
+  clashes = incoming_clashes(edit tx, clerk, handover, unsaved: reports)
+  Preview { refused, cases: reports, clashes }
+}
+
 // Returns them by the ids of their cases. None stands for all of the outgoing lawyer's clients.
 fn selected_parties(
   edit tx: Tx,
@@ -81,10 +98,17 @@ fn selected_parties(
 }
 
 // These are in all of the lawyer's cases, selected or not. They're reported, and refuse nothing.
-fn incoming_clashes(edit tx: Tx, clerk: Staff<Text>, handover: Handover) -> List<Clash> {
+// An incoming lawyer never loses an invitation, so `unsaved` can only add to theirs.
+fn incoming_clashes(
+  edit tx: Tx,
+  clerk: Staff<Text>,
+  handover: Handover,
+  unsaved: [Report] = [],
+) -> List<Clash> {
   lawyer = handover.incoming else return []
   theirs = access.invitations(clerk).read_only().where("person_id = {lawyer}")
-  appearances.clashes_in(edit tx, theirs, access.hearings(clerk).read_only())
+  added = unsaved.flat_map(report => report.hearings_issued_to(lawyer))
+  appearances.clashes_in(edit tx, theirs, access.hearings(clerk).read_only(), added)
 }
 
 fn checked_handover(edit tx: Tx, clerk: Staff<Text>, new: NewSubstitution) -> Handover {
