@@ -53,7 +53,7 @@ another clerk's token.
 | `PUT /cases/:id/parties/:party_id/recipient` | `lawyer_id`, the co-counsel who is to receive notices | |
 | `POST /cases/:id/parties/:party_id/dismissal` | | |
 | `DELETE /cases/:id/people/:person_id` | Nothing. It strikes a mistaken entry | |
-| `POST /substitutions` | `outgoing_id`, `incoming_id`, `cases`: a list of `case_id` and `party_ids`. Or in place of `cases`, `"all_cases": true` and an optional `except_case_ids` | |
+| `POST /substitutions` | `outgoing_id`, `incoming_id`, `cases`: a list of `case_id` and `party_ids`. Or in place of `cases`, `"all_cases": true` and an optional `except_case_ids`. Optionally, a preview's `fingerprint` | |
 | `POST /substitutions/preview` | The same. It changes nothing | |
 | `GET /cases/:id/substitutions` | | |
 | `POST /cases/:id/hearings` | `starts_at`, `ends_at`, and `party_ids` unless it's for the whole case | |

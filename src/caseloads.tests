@@ -6,8 +6,8 @@ import server/db { Schema }
 import server/scenarios { Reply, TestClient, set_peer, wait }
 import server/test_db
 import ./court {
-  caseload, clerk, in_all_cases, new_docket, post_dismissal, preview, record, select, substitute,
-  with_field, with_server,
+  caseload, clerk, in_all_cases, new_docket, post_dismissal, record, select, substitute, with_field,
+  with_server,
 }
 import ./database
 import ./main
@@ -141,8 +141,10 @@ test "a caseload of 1,001 cases can only be handed over with an exception" {
     expect refused.status() == 409 and refused.text_at("code") == "too_many_cases"
     expect refusal(in_all_cases(3, none, [1002])).text_at("code") == "not_counsel"
 
-    expect preview(in_all_cases(3, none, [7])).int_at("cases.size") == 1000
-    expect record(in_all_cases(3, none, [7])).int_at("cases.size") == 1000
+    expect record(with_field(in_all_cases(3, none), "fingerprint", "x")).text_at("code")
+      == "preview_is_stale"
+
+    expect record(court.previewed(in_all_cases(3, none, [7]))).int_at("cases.size") == 1000
     expect caseload(3) == [7]
   })
 }

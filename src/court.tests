@@ -173,6 +173,11 @@ pub fn record(body: Str) -> Reply { clerk().post("/substitutions", body) }
 
 pub fn preview(body: Str) -> Reply { clerk().post("/substitutions/preview", body) }
 
+// Previews a substitution, and returns its body with the fingerprint added.
+pub fn previewed(body: Str) -> Text {
+  with_field(body, "fingerprint", preview(body).text_at("fingerprint"))
+}
+
 pub fn post_notice(case_id: Int, party_id: Int) -> Reply {
   body = json.object().put("party_id", party_id).put("subject", "Notice of hearing").finish()
   clerk().post("/cases/{case_id}/notices", body)

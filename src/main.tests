@@ -360,7 +360,7 @@ fn set_up_customer(name: Str) -> Customer {
   former = court.add_lawyer("{name} former lawyer")
   _ = substitute(none, former.id, [court.select(case_id, both)])
   replacing = court.substitution(former.id, lawyer.id, [court.select(case_id, both)])
-  _ = court.record(court.with_field(replacing, "all_cases", false))
+  _ = court.record(court.previewed(court.with_field(replacing, "all_cases", false)))
   _ = (new_hearing(case_id, 10, 12, both), new_hearing(case_id, 11, 12))
   _ = court.deliver(lawyer.client, new_notice(case_id, party_id), lawyer.id)
   _ = new_notice(case_id, party_id)
@@ -374,8 +374,8 @@ fn set_up_customer(name: Str) -> Customer {
 
   _ = substitute(none, former.id, kept + [court.select(case_id, both)])
   leaving = court.in_all_cases(former.id, none, kept.map(selected => selected.case_id))
-  _ = (court.preview(leaving), court.preview(court.substitution(former.id, none, kept)))
-  _ = court.record(leaving)
+  _ = court.preview(court.previewed(court.substitution(former.id, none, kept)))
+  _ = court.record(court.previewed(leaving))
   Customer {
     people: [lawyer.client, litigant.client],
     staff: [clerk(), court.add_clerk("{name} clerk").client],

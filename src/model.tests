@@ -285,11 +285,12 @@ fn Model.retire(edit self, outgoing: Int, incoming: Int?, except: Int?) {
   @record(body, slots, outgoing, incoming)
 }
 
-// `body` selects the parties in `slots`. Each case is refused or handed over by itself.
-fn Model.preview(self, body: Str, slots: [Int], outgoing: Int?, incoming: Int?) {
+// `body` selects the parties in `slots`. Each case is refused or handed over by itself. It returns
+// any fingerprint.
+fn Model.preview(self, body: Str, slots: [Int], outgoing: Int?, incoming: Int?) -> Text? {
   reply = court.preview(body)
   expect reply.status() == if outgoing == incoming { 400 } else { 200 }
-  if reply.status() != 200 { return }
+  if reply.status() != 200 { return none }
 
   var after = copy self, refused = List<replies.Refused>(), accepted = List<Int>()
   for case_id in @case_ids {
@@ -313,14 +314,19 @@ fn Model.preview(self, body: Str, slots: [Int], outgoing: Int?, incoming: Int?) 
   expect shown.refused == refused
   expect shown.cases == accepted.map(case_id => report(self, after, case_id))
   expect shown.clashes == (incoming.map(lawyer => after.clashes(lawyer)) else [])
+  expect (shown.fingerprint is not none) == refused.is_empty()
+  shown.fingerprint
 }
 
 fn Model.record(edit self, body: Str, slots: [Int], outgoing: Int?, incoming: Int?) {
-  @preview(body, slots, outgoing, incoming)
+  fingerprint = @preview(body, slots, outgoing, incoming)
   selected = slots.map(slot => copy @parties[slot])
   case_ids = Set.of(selected.map(party => party.case_id)).keys()
   by = @clerk_on_duty()
-  reply = by.client.post("/substitutions", body)
+
+  // Only the second clerk confirms the preview.
+  confirmed = if by.id == @second_clerk.id { fingerprint } else { none }
+  reply = by.client.post("/substitutions", court.with_field(body, "fingerprint", confirmed))
   var after = copy self, is_allowed = true
   for slot in slots {
     if not after.hand_over(slot, outgoing, incoming) { is_allowed = false }

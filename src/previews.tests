@@ -1,10 +1,11 @@
-// Previewing a substitution.
+// Previewing a substitution, and confirming it by its fingerprint.
 import keys
-import server/scenarios
+import tasks
+import server/scenarios { Reply, kill, set_peer, start, wait }
 import server/test_db
 import ./court {
-  Selected, clerk, in_all_cases, new_docket, new_party, preview, record, select, substitute,
-  substitution, with_server,
+  Docket, Selected, caseload, clerk, in_all_cases, new_docket, new_party, preview, previewed,
+  record, select, substitute, substitution, with_field, with_server,
 }
 import ./replies { Preview, Recorded, Redirected, Refused, decoded }
 
@@ -36,6 +37,7 @@ test "a preview shows what would be refused and what the rest would do, and chan
     shown = decoded<Preview>(reply)
     expect reply.status() == 200
     expect shown.refused == [Refused { case_id: docket.c, code: "opposing_sides" }]
+    expect shown.fingerprint is none
     expect shown.cases.map(report => report.case_id) == [docket.a, docket.b]
 
     [repair] = shown.cases[0].invitations else panic("A has one hearing")
@@ -103,5 +105,194 @@ test "a preview doesn't use up an idempotency key, and is never answered from on
     _ = court.post_dismissal(docket.b, docket.cy)
     expect keyed.post("/substitutions/preview", body).int_at("cases.size") == 2
     expect keyed.post("/substitutions", body).status() == 201
+  })
+}
+
+fn is_stale(reply: Reply) -> Bool {
+  reply.status() == 409 and reply.text_at("code") == "preview_is_stale"
+}
+
+// Noor replaces Lee everywhere but in C.
+fn handover(docket: Docket) -> Text {
+  in_all_cases(docket.people.lee.id, docket.people.noor.id, [docket.c])
+}
+
+test "any clerk can confirm a preview once, even after other changes and a restart" {
+  with_server(() => {
+    docket = new_docket()
+    shown = decoded<Preview>(preview(handover(docket)))
+    everywhere =
+      decoded<Preview>(preview(in_all_cases(docket.people.lee.id, docket.people.noor.id)))
+    expect shown.refused == [] and shown.cases == everywhere.cases
+    expect shown.clashes == everywhere.clashes
+
+    // A later build has to give the same one, or it would refuse those that clerks hold.
+    fingerprint = shown.fingerprint else panic("nothing was refused")
+    expect fingerprint == "1c2f4dcd7b4d8c39fa4885c5d1b41b4c8b591383ab5425412afaac4325e9cfec"
+
+    _ = court.new_notice(docket.c, docket.di)
+    kill()
+    start([])
+    (kim, body) =
+      (court.add_clerk("kim").client, with_field(handover(docket), "fingerprint", fingerprint))
+    keyed = kim.with_header("idempotency-key", "k")
+    reply = keyed.post("/substitutions", body)
+    recorded = decoded<Recorded>(reply)
+    expect reply.status() == 201
+    expect recorded.cases == shown.cases and recorded.clashes == shown.clashes
+    expect caseload(docket.people.lee.id) == [docket.c]
+
+    repeat = keyed.post("/substitutions", body)
+    expect repeat.status() == 201 and repeat.body == reply.body
+    expect is_stale(kim.post("/substitutions", body))
+  })
+}
+
+type Meanwhile =
+  | notice_issued
+  | notice_delivered
+  | clash_canceled
+  | case_joined
+  | other_side_joined
+  | exception_left
+  | hearing_ended
+
+fn happen(docket: Docket, meanwhile: Meanwhile) {
+  (lee, noor, ann) = (docket.people.lee.id, docket.people.noor.id, docket.people.ann)
+  reply = match meanwhile {
+    :notice_issued => court.post_notice(docket.a, docket.bo)
+    :notice_delivered => court.deliver(clerk(), docket.notice, lee)
+    :clash_canceled => clerk().post("/hearings/{docket.hearing_c}/cancellation", "")
+    :case_joined => {
+      id = court.new_case("27-CV-4")
+      substitute(none, lee, [select(id, [new_party(id, ann, "plaintiff")])])
+    }
+    :other_side_joined => {
+      substitute(none, noor, [select(docket.b, [new_party(docket.b, ann, "plaintiff")])])
+    }
+    :exception_left => substitute(lee, none, [whole(docket.c)])
+    :hearing_ended => return wait(25h)
+  }
+
+  expect reply.status() is 200 | 201
+}
+
+test "a preview is stale once the reply would differ, and confirming it then changes nothing" {
+  meanwhile = each(Meanwhile.all)
+  with_server(() => {
+    docket = new_docket()
+    body = previewed(handover(docket))
+    happen(docket, meanwhile)
+    before = saved_rows()
+    expect is_stale(record(body)) and saved_rows() == before
+  })
+}
+
+test "a made-up fingerprint is stale whatever is selected, but a 400 or a 403 comes first" {
+  fingerprint = each("x", "", "\0", "x".repeat(1000))
+  with_server(() => {
+    docket = new_docket()
+    (lee, noor, before) = (docket.people.lee, docket.people.noor.id, saved_rows())
+    for body in [
+      handover(docket),
+      in_all_cases(lee.id, noor),
+      in_all_cases(noor, none, [docket.a]),
+      substitution(lee.id, noor, [whole(9999)]),
+      substitution(lee.id, noor, [select(docket.a, [docket.cy])]),
+    ] {
+      expect is_stale(record(with_field(body, "fingerprint", fingerprint)))
+    }
+
+    for body in [in_all_cases(none, noor), in_all_cases(lee.id, 9999)] {
+      expect record(with_field(body, "fingerprint", fingerprint)).status() == 400
+    }
+
+    body = with_field(handover(docket), "fingerprint", fingerprint)
+    expect lee.client.post("/substitutions", body).status() == 403
+    expect preview(body).body == preview(handover(docket)).body
+    expect saved_rows() == before
+  })
+}
+
+test "a fingerprint is for the same lawyers, however the cases are selected" {
+  with_server(() => {
+    docket = new_docket()
+    (lee, mia) = (docket.people.lee.id, docket.people.mia.id)
+    _ = substitute(none, mia, [select(docket.b, [docket.cy])])
+
+    // Mia is co-counsel already, so replacing Lee with her has the same reply as his withdrawal.
+    (withdrawal, replacement) =
+      (in_all_cases(lee, none, [docket.a, docket.c]), substitution(lee, mia, [whole(docket.b)]))
+    (shown, other) = (decoded<Preview>(preview(withdrawal)), decoded<Preview>(preview(replacement)))
+    expect shown.cases == other.cases and shown.clashes == other.clashes
+    expect is_stale(record(with_field(replacement, "fingerprint", shown.fingerprint)))
+
+    named = substitution(lee, none, [select(docket.b, [docket.cy])])
+    expect record(with_field(named, "fingerprint", shown.fingerprint)).status() == 201
+  })
+}
+
+test "a withdrawal from all cases is previewed and confirmed" {
+  with_server(() => {
+    docket = new_docket()
+    body = in_all_cases(docket.people.lee.id, none)
+    shown = decoded<Preview>(preview(body))
+    expect shown.cases.map(report => report.case_id) == [docket.a, docket.b, docket.c]
+    clients = shown.cases.flat_map(report => copy report.parties)
+    expect clients.map(party => party.id) == [docket.ann, docket.bo, docket.cy, docket.di]
+    expect clients.all(party => party.standing == "self_represented")
+    expect shown.cases[0].redirected_notices
+      == [Redirected { notice_id: docket.notice, recipient_id: docket.people.ann.id }]
+    expect shown.clashes == []
+
+    expect record(with_field(body, "fingerprint", shown.fingerprint)).status() == 201
+    expect caseload(docket.people.lee.id) == []
+    expect record(body).text_at("code") == "not_counsel"
+  })
+}
+
+type Rival = notice | delivery | second_confirmation | change_elsewhere | closing_a_hearing
+
+// Each takes a second or more here, and the rival starts before, with or during the confirmation.
+test "a confirmation that races another write does just what was previewed, or nothing" {
+  (rival, delay) = (each(Rival.all), each(0ms, 600ms, 1200ms))
+  with_server(() => {
+    docket = new_docket()
+    (lee, noor) = (docket.people.lee.id, docket.people.noor.id)
+
+    // Any change to A's roster closes this, so two conflict midway even if one alters nothing else.
+    _ = court.new_hearing(docket.a, 9, 10)
+    wait(1h)
+    (shown, body) = (decoded<Preview>(preview(handover(docket))), previewed(handover(docket)))
+
+    set_peer("sql", :slow(100ms))
+    [reply, other] = tasks.map_index(2, turn => {
+      wait(if turn == 0 { 600ms } else { delay })
+      if turn == 0 { return record(body) }
+      match rival {
+        :notice => court.post_notice(docket.a, docket.bo)
+        :delivery => court.deliver(clerk(), docket.notice, lee)
+        :second_confirmation => record(body)
+        :change_elsewhere => substitute(none, docket.people.mia.id, [select(docket.c, [docket.di])])
+        :closing_a_hearing => court.put_recipient(docket.a, docket.ann, lee)
+      }
+    }) else panic("there were two")
+
+    is_done = not is_stale(reply)
+    if is_done {
+      recorded = decoded<Recorded>(reply)
+      expect recorded.cases == shown.cases and recorded.clashes == shown.clashes
+    }
+
+    match rival {
+      :notice => expect other.int_at("recipient_id") == if is_done { noor } else { lee }
+      :delivery => expect other.status() == if is_done { 409 } else { 200 }
+      :second_confirmation => expect is_stale(other) == is_done
+      :change_elsewhere => expect is_done and other.status() == 201
+      :closing_a_hearing => expect is_done
+    }
+
+    is_handed_over = is_done or rival is :second_confirmation
+    expect caseload(lee) == if is_handed_over { [docket.c] } else { [docket.a, docket.b, docket.c] }
   })
 }

@@ -39,7 +39,13 @@ pub data Booking is Json { hearing_id: Int, case_id: Int, starts_at: Moment, end
 pub data Clash is Json { hearings: List<Booking> }
 pub data Recorded is Json { id: Int, cases: List<Report>, clashes: List<Clash> }
 pub data Refused is Json { case_id: Int, code: Text }
-pub data Preview is Json { refused: List<Refused>, cases: List<Report>, clashes: List<Clash> }
+
+pub data Preview is Json {
+  refused: List<Refused>,
+  cases: List<Report>,
+  clashes: List<Clash>,
+  fingerprint: Text?,
+}
 
 // None of the tests that read one has more than a page.
 pub data Page<T> { items: List<T> }

@@ -13,6 +13,7 @@ import ./appearances
 import ./case_files { Refused, Report }
 import ./caseloads { max_cases }
 import ./clashes { Clash }
+import ./fingerprints
 import ./parties { Handover }
 
 pub fn add_routes(edit router: http.Router<Text>) {
@@ -36,14 +37,46 @@ data NewSubstitution is Json {
   cases: Selections? = none,
   all_cases: Bool = false,
   except_case_ids: List<Int>? = none,
+  fingerprint: Text? = none,
 }
 
 data Recorded is Json { id: Int, cases: List<Report>, clashes: List<Clash> }
 data CaseRow is Row { substitution_id: Int, case_id: Int, party_ids: List<Int> }
 
-// This is one transaction, so a refusal in any case undoes them all.
+// This is one transaction, so a refusal in any case undoes them all, and so does a stale
+// fingerprint.
 fn record(clerk: Staff<Text>, edit tx: Tx, new: NewSubstitution) -> Created<Recorded> {
   handover = checked_handover(edit tx, clerk, new)
+  previewed = new.fingerprint else return Created(carry_out(edit tx, clerk, handover, new))
+
+  recorded = carry_out(edit tx, clerk, handover, new) catch error.Error {
+    status: 404 | 409,
+    source: :app,
+    ..,
+  } {
+    fail stale_preview()
+  }
+
+  if fingerprints.of(handover, recorded.cases, recorded.clashes) != previewed {
+    fail stale_preview()
+  }
+
+  Created(recorded)
+}
+
+fn stale_preview() -> error.Error {
+  error.conflict(
+    "it wouldn't do what that preview showed, so preview it again",
+    code: "preview_is_stale",
+  )
+}
+
+fn carry_out(
+  edit tx: Tx,
+  clerk: Staff<Text>,
+  handover: Handover,
+  new: NewSubstitution,
+) -> Recorded {
   id = row.required(tx.execute_one<Int>("""
     insert into {access.substitutions(clerk)} (outgoing_id, incoming_id, clerk_id)
     values ({new.outgoing_id}, {new.incoming_id}, {access.account_id(clerk.id)}) returning id
@@ -63,10 +96,15 @@ fn record(clerk: Staff<Text>, edit tx: Tx, new: NewSubstitution) -> Created<Reco
     })
   }
 
-  Created(Recorded { id, cases: reports, clashes: incoming_clashes(edit tx, clerk, handover) })
+  Recorded { id, cases: reports, clashes: incoming_clashes(edit tx, clerk, handover) }
 }
 
-data Preview is Json { refused: List<Refused>, cases: List<Report>, clashes: List<Clash> }
+data Preview is Json {
+  refused: List<Refused>,
+  cases: List<Report>,
+  clashes: List<Clash>,
+  fingerprint: Text?,
+}
 
 fn preview(clerk: Staff<Text>, edit tx: Tx, new: NewSubstitution) -> Preview {
   handover = checked_handover(edit tx, clerk, new)
@@ -79,7 +117,8 @@ fn preview(clerk: Staff<Text>, edit tx: Tx, new: NewSubstitution) -> Preview {
   )
 
   clashes = incoming_clashes(edit tx, clerk, handover, unsaved: reports)
-  Preview { refused, cases: reports, clashes }
+  fingerprint = if refused.is_empty() { fingerprints.of(handover, reports, clashes) } else { none }
+  Preview { refused, cases: reports, clashes, fingerprint }
 }
 
 // Returns them by the ids of their cases. None stands for all of the outgoing lawyer's clients.
