@@ -117,6 +117,41 @@ def most_cases():
 
     body["cases"] = cases + [{"case_id": 0}]
     assert call("POST", "/substitutions", body)[0] == 400
+    whole_caseload(litigant, lee, noor, cases)
+
+
+def caseload(lawyer):
+    path, case_ids = f"/accounts/{lawyer}/caseload", []
+    page = ok("GET", path)
+    while True:
+        case_ids += [item["case_id"] for item in page["items"]]
+        if not page.get("next"):
+            return case_ids
+        page = ok("GET", f"{path}?after={page['next']}")
+
+
+def whole_caseload(litigant, lee, noor, cases):
+    """Lee has these 1,000 cases and takes one more. They're previewed on one copy, and confirmed on another."""
+    extra = small_case("one too many", litigant)
+    add("/substitutions", incoming_id=lee, cases=[extra])
+    assert caseload(lee) == [case["case_id"] for case in cases + [extra]]
+    body = {"outgoing_id": lee, "incoming_id": noor, "all_cases": True}
+    for path in ["/substitutions/preview", "/substitutions"]:
+        status, reply = call("POST", path, body)
+        assert (status, reply["code"]) == (409, "too_many_cases")
+
+    backward = {"outgoing_id": noor, "incoming_id": lee, "cases": cases}
+    shown = timed("a preview that refuses 1,000 cases", "POST", "/substitutions/preview", backward)
+    assert [case["code"] for case in shown["refused"]] == ["not_counsel"] * 1000
+
+    body["except_case_ids"] = [extra["case_id"]]
+    shown = timed("a preview of 1,000 cases", "POST", "/substitutions/preview", body)
+    assert timed("and far from the database", "POST", "/substitutions/preview", body, DISTANT) == shown
+    body["fingerprint"] = shown["fingerprint"]
+    with other_clerks_at_work(lambda number: give_away_a_case(litigant, f"again-{number}")):
+        report = timed("and its confirmation", "POST", "/substitutions", body, copy=1)
+    assert (report["cases"], report["clashes"]) == (shown["cases"], shown["clashes"])
+    assert caseload(lee) == [extra["case_id"]] and len(caseload(noor)) == 1000
 
 
 def most_parties():
@@ -130,7 +165,8 @@ def most_parties():
     body = {"incoming_id": lee, "cases": [{"case_id": case, "party_ids": parties}]}
     timed("a lawyer joins for 1,000 parties in 10 hearings", "POST", "/substitutions", body)
     body = {"outgoing_id": lee, "incoming_id": noor, "cases": [{"case_id": case}]}
-    timed("and is replaced", "POST", "/substitutions", body)
+    body["fingerprint"] = timed("a replacement is previewed", "POST", "/substitutions/preview", body)["fingerprint"]
+    timed("and confirmed", "POST", "/substitutions", body)
     members = ok("GET", f"/hearings/{hearings[-1]}")["rooms"][1]["member_ids"]
     assert len(members) == 1001 and noor in members and lee not in members
 
@@ -189,6 +225,32 @@ def racing_strikes():
             assert outcome == ((409, 201) if is_listed else (204, 404)), (strike.result(), notice.result())
 
 
+def racing_confirmations():
+    """On two copies, one clerk confirms a preview while another issues a notice that would make it stale."""
+    litigant, outgoing, incoming = account("litigant"), account("lawyer"), account("lawyer")
+    case = small_case("confirmed", litigant)
+    add("/substitutions", incoming_id=outgoing, cases=[case])
+    notice = {"party_id": case["party_ids"][0], "subject": "Order"}
+
+    def issue(delay):
+        time.sleep(delay)
+        return ok("POST", f"/cases/{case['case_id']}/notices", notice, copy=1)
+
+    with ThreadPoolExecutor(1) as pool:
+        for turn in range(40):
+            body = {"outgoing_id": outgoing, "incoming_id": incoming, "all_cases": True}
+            shown = ok("POST", "/substitutions/preview", body)
+            issuing = pool.submit(issue, turn / 10_000)
+            status, reply = call("POST", "/substitutions", {**body, "fingerprint": shown["fingerprint"]})
+            if status == 201:
+                assert reply["cases"] == shown["cases"]
+                outgoing, incoming = incoming, outgoing
+            else:
+                assert (status, reply["code"]) == (409, "preview_is_stale")
+            assert issuing.result()["recipient_id"] == outgoing
+            assert caseload(outgoing) == [case["case_id"]] and caseload(incoming) == []
+
+
 def relay(source, sink, delay):
     sink.setsockopt(socket.IPPROTO_TCP, socket.TCP_NODELAY, 1)
     with contextlib.suppress(OSError):
@@ -239,6 +301,7 @@ try:
         wait_until_up(copy)
     racing_clerks()
     racing_strikes()
+    racing_confirmations()
     most_cases()
     most_parties()
 finally:
