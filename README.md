@@ -4,7 +4,7 @@ An HTTP service for a county court, which keeps its data in Postgres. When a cle
 lawyer is replaced, joins or withdraws in selected cases, one transaction rebuilds the hearing
 invitations and private consultation rooms, redirects the notices that are still waiting, and treats
 anyone left without counsel as representing themselves. The reply lists all of that, with the
-incoming lawyer's hearing clashes. [NOTES.md](NOTES.md) has the rules, and the open questions.
+incoming lawyer's hearing clashes. [NOTES.md](NOTES.md) has the rules.
 
 ## Run it
 Postgres 14 or later has to be installed.
@@ -33,6 +33,32 @@ Here Lee represents Ann and Bo, and Noor takes over for Ann alone:
     api /cases/1/notices '{"party_id": 1, "subject": "Notice of hearing"}'
     api /substitutions '{"outgoing_id": 4, "incoming_id": 5, "cases": [{"case_id": 1, "party_ids": [1]}]}'
     api /accounts/4/appearances    # Lee is still invited, for Bo.
+
+## Hand over a whole caseload
+Lee now retires, and Noor takes all of his clients.
+
+    # 1. List his cases.
+    api /accounts/4/caseload
+
+    # 2. Preview the substitution. If `refused` lists any cases, add "except_case_ids" and try again.
+    handover='"outgoing_id": 4, "incoming_id": 5, "all_cases": true'
+    preview=$(api /substitutions/preview "{$handover}"); echo "$preview"
+
+    # 3. Confirm it, with the preview's fingerprint.
+    fingerprint=$(echo "$preview" | grep -o '"fingerprint":"[^"]*"')
+    api /substitutions "{$handover, $fingerprint}"
+
+A preview takes the body of any substitution, and reserves nothing. A request that's wrong as a whole
+gets the 400, 403 or 409 that recording it would. Otherwise it answers 200 with:
+- `refused`: each selected case that would be refused, in order of id, with its `case_id` and the
+  `code` that it would get alone. One that doesn't exist has `no_such_case`.
+- `cases` and `clashes`: what recording the other selected cases would reply.
+- `fingerprint`, if nothing is refused.
+
+With a `fingerprint`, a substitution is only recorded if it has that preview's lawyers, and its reply
+would have the same `cases` and `clashes`. Otherwise it gets 409 `preview_is_stale`, also in place of
+any 404 or 409 for its selection, so preview it again to see what has changed. A fingerprint doesn't
+expire, and any clerk may use it on any copy of the service.
 
 ## Routes
 Every route but `GET /healthz` takes a bearer token. Clerks may use them all, on anything but
@@ -99,7 +125,8 @@ a row can get 503 while others are working on those cases, and can then be sent 
 - Nobody who has a party is given another. Someone whose parties are all dismissed can always be
   added on their side, even in a full case. Their latest then represents itself, and no other changes.
 - In a substitution, each selected party loses the outgoing lawyer, gains the incoming one and keeps
-  its other lawyers. No other party changes.
+  its other lawyers. No other party changes. If it names no parties, the outgoing lawyer is left with
+  no client in that case.
 - Its notices stay with a lawyer who stays. Otherwise they go to the incoming lawyer, or to the
   longest serving who is left, or to the party itself.
 - A roster accepts a substitution exactly when it selects one or more parties, all active in that
@@ -120,12 +147,20 @@ a row can get 503 while others are working on those cases, and can then be sent 
 **Also proved:**
 - Among the hearings that are found for a person, every two that overlap are in one clash. A clash
   has two or more different hearings, and each after its first overlaps an earlier one of them.
+- Of the cases that are found in a lawyer's caseload, `all_cases` selects exactly those that aren't
+  excepted. That selection is refused just when an exception isn't among them, or it has none or more
+  than 1,000. Finding them is only tested.
 - Every route that writes is declared for clerks only, apart from recording a delivery.
 
 The proofs stop at SQL and HTTP. They don't cover what's loaded, what's saved or what's sent, nor the
 route's own checks of a substitution, such as that both accounts are lawyers'. For dismissing a
 party and choosing a recipient, they cover the rules on recipients and sides. That the change which
 was asked for is made is only tested.
+
+**Checked by the compiler:** a preview's handler can't write to the database.
+
+**Checked on every confirmation:** the SHA-256 of its lawyers and its reply's `cases` and `clashes` is
+compared with the fingerprint, in the transaction that records it, which is undone if they differ.
 
 **Checked by the database on every write,** and tested by sending it bad ones:
 - Every party has such a recipient, and a waiting notice is addressed to that recipient.
@@ -143,6 +178,9 @@ was asked for is made is only tested.
 - Loading and saving a case, putting the report together, the history, finding a person's hearings,
   and that a hearing which has ended keeps its invitations. The server is compared with a plain model
   over generated steps, in its reports and in what clerks, parties and lawyers are shown.
+- That a preview shows what recording would do. Each of the model's substitutions is previewed first.
+- That a confirmation or a substitution in all cases acts as if a write that races it came before or
+  after it, and that a fingerprint works after a restart and on another copy.
 - Who may replace whose token, for every kind of caller and account.
 - Signing in, and who may see what. Every route is tried from another case. Within one case, scenes
   are played with and without a notice, a hearing or a later change, and the other side, a
@@ -150,4 +188,4 @@ was asked for is made is only tested.
   in them do show how many notices or hearings the court has, and timing isn't tested.
 - That a substitution is all or nothing through crashes, retries and races. Built copies are run with
   racing clerks, 1,000 cases and 1,000 parties, and one has its database 2 ms away.
-- That no write waits for the database once for each case, party or hearing.
+- That no write or preview waits for the database once for each case, party or hearing.
