@@ -1,7 +1,9 @@
 # Notes
 
 ## Open questions
-None.
+- Should putting off a hearing that has begun take its people off the record? After a move,
+  "everything goes by the new times", but they may have sat in their side's room already. Rule 5 is
+  kept, so they can't be struck, even if the start had only passed by mistake.
 
 ## Rules that must always hold
 1. Every active party has someone to receive its notices: one of its own lawyers, or the party
@@ -11,7 +13,7 @@ None.
 4. Until a hearing ends, its invitations go to its active parties and their lawyers, and to nobody
    else. So a departing lawyer keeps one only while representing another party in that hearing.
 5. Nobody has seats on both sides of a case at once, and whoever had a seat once a hearing began
-   never joins the other side.
+   never joins the other side, even if that hearing is then moved.
 6. A substitution happens in all of the selected cases or in none, and leaves every other party's
    lawyers alone.
 7. Only clerks change a case, and nobody else sees another person's notices, appearances or
@@ -27,6 +29,8 @@ None.
     record.
 14. A substitution in all cases leaves the outgoing lawyer no client outside the exceptions, or
     changes nothing.
+15. Moving a hearing changes no invitation, no notice and no other hearing.
+16. A hearing that has ended or been canceled never moves, even while other clerks are working.
 
 ## Other rules
 - The service sends nothing itself. A notice waits until its recipient acknowledges it, or a clerk
@@ -52,8 +56,16 @@ None.
 - A hearing that's under way is rebuilt like any other. One that has ended keeps its invitations as
   a record, drops off lists of appearances, and can't be canceled.
 - The database's clock says which hearings are rebuilt, and which are listed as appearances.
-- A hearing has to end in the future. To move one, cancel it and schedule another. Canceling revokes
-  its invitations, so only clerks see it afterward. Neither issues a notice by itself.
+- A hearing has to end in the future, whether it's scheduled or moved, but may start in the past.
+  Canceling revokes its invitations, so only clerks see it afterward. None of these issues a notice.
+- A move only changes a hearing's times, and everything goes by the new ones from then on. It's
+  refused if, by the database's clock, the hearing ends before the move commits.
+- A move to a start that has passed puts those who are invited now on the record, and nobody who left
+  before the move.
+- A move only makes a preview stale if it changes that preview's `clashes`, or which hearings its
+  `cases` list, or their order.
+- Hearings and appearances are paged by time, so one that's moved between two pages can be missed or
+  listed twice.
 - A clash never refuses anything. All of the incoming lawyer's are reported, in any case, even those
   that they had before, and those where they're a party. Hearings that are back to back don't clash.
 - Hearings that overlap in a chain are reported as one clash, in order of time.
