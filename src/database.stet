@@ -279,5 +279,24 @@ pub Migrations is db.Schema {
           on court_case (lower(number collate "C"), id)
         """,
     ),
+
+    // Once a hearing that has begun is put off, its start no longer shows that its people were
+    // seated, so they're recorded as it moves. This too runs at the commit.
+    db.step(
+      "record_seats_before_move",
+      """
+        create function record_seats_before_move() returns trigger language plpgsql as $$
+        begin
+          insert into past_seat
+          select case_id, person_id from invitation
+          where hearing_id = old.id and old.starts_at <= clock_timestamp()
+          on conflict do nothing;
+          return null;
+        end $$;
+
+        create constraint trigger record_seats_before_move after update of starts_at on hearing
+          deferrable initially deferred for each row execute function record_seats_before_move()
+        """,
+    ),
   ]
 }

@@ -296,6 +296,23 @@ test "a seat is held until the change that revokes it commits, though that began
   })
 }
 
+test "the database remembers who had a seat at a hearing that's put off once it has begun" {
+  with_server(() => {
+    suit = new_lawsuit(cast(), "1")
+    _ = (new_hearing(suit.id, 10, 11, [suit.cy]), new_hearing(suit.id, 11, 12, [suit.ann]))
+    wait(1h)
+    with db.Pool = db.new_pool(), db.Db = test_db.of_scene() {
+      _ = db.execute(
+        db.unchecked(
+          "update hearing set starts_at = starts_at + '1 day', ends_at = ends_at + '1 day'"
+        )
+      )
+    }
+
+    expect past_seats() == ["1 cy", "1 mia"]
+  })
+}
+
 // The first case's hearing was canceled after it was due to start, and the second's is yet to come.
 const seats_before_upgrade: Sql = """
   insert into account (name, role) values ('ann', 'litigant'), ('lee', 'lawyer');
