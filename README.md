@@ -85,6 +85,7 @@ another clerk's token.
 | `POST /cases/:id/hearings` | `starts_at`, `ends_at`, and `party_ids` unless it's for the whole case | |
 | `GET /cases/:id/hearings` | | Those who see the case, for hearings they're invited to |
 | `GET /hearings/:id` | | Those invited. They see every invitation, with its side, and `rooms` has only their own |
+| `PUT /hearings/:id/time` | `starts_at`, `ends_at`. It moves the hearing | |
 | `POST /hearings/:id/cancellation` | | |
 | `POST /cases/:id/notices` | `party_id`, `subject`, and an optional `body` | |
 | `GET /notices` | Optional `case_id`, `status` (`pending` or `delivered`) | Anyone, to see those addressed to them |
@@ -97,6 +98,15 @@ selects all of their clients as they are when it's recorded, outside the excepte
 - 409 `not_counsel` if an exception isn't in the caseload, or nothing is selected.
 - 409 `too_many_cases` if more than 1,000 are selected.
 
+A hearing can be moved to any times that would do for a new one, even if it's under way or would then
+clash. It keeps its id, its `party_ids` and its invitations, and no notice is issued. A move answers
+200 with the hearing, or the first of these that applies:
+- 403 for anyone but a clerk.
+- 400 for a missing or malformed time, an unknown field, or an `ends_at` that isn't both after
+  `starts_at` and in the future.
+- 404 if there's no such hearing.
+- 409 `hearing_canceled` if it has been canceled, and 409 `hearing_ended` if it has ended.
+
 To put a wrong entry right, dismiss the party or withdraw the lawyer, and then strike the person.
 They and their dismissed parties vanish from the case, which they no longer see, and they may be
 entered afresh on either side, with a new party id. The substitution history and hearings'
@@ -104,8 +114,8 @@ entered afresh on either side, with a new party id. The substitution history and
 - 403 for anyone but a clerk, and 404 if the person isn't among that case's `people`.
 - 409 `still_in_case` if they're an active party, or counsel for one.
 - 409 `on_the_record` if, in this case, they ever held an invitation to a hearing at or after its
-  start, even one since revoked or canceled, or a notice was delivered to them, or any notice was
-  issued for a party of theirs.
+  start, even one since revoked, canceled or moved, or a notice was delivered to them, or any notice
+  was issued for a party of theirs.
 
 An invitation that was revoked before its hearing began is no bar. Data from before the migration
 `presume_past_seats` can't tell these apart. So where a case has a hearing, canceled or not, whose

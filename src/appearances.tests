@@ -1,14 +1,9 @@
 import keys
 import server/scenarios { wait }
-import ./court { Person, cast, clerk, new_hearing, new_lawsuit, substitute, with_server }
+import ./court { cast, clerk, hearings_of, new_hearing, new_lawsuit, substitute, with_server }
 
 with scenarios
 with Keys, keys.KeyChecks = court.test_keys()
-
-fn hearings_of(person: Person) -> List<Int> {
-  listed = person.client.get("/accounts/{person.id}/appearances")
-  List.filled_by(listed.int_at("items.size"), at => listed.int_at("items.{at}.hearing_id"))
-}
 
 test "appearances are in order of time, and follow a substitution, a cancellation and the clock" {
   with_server(() => {

@@ -211,6 +211,14 @@ pub fn new_hearing_at(case_id: Int, starts_at: Text, ends_at: Text) -> Int {
   clerk().post("/cases/{case_id}/hearings", body).int_at("id")
 }
 
+pub fn times(starts_at: Str, ends_at: Str) -> Text {
+  json.object().put("starts_at", starts_at).put("ends_at", ends_at).finish()
+}
+
+pub fn put_time(hearing_id: Int, starts_at: Str, ends_at: Str) -> Reply {
+  clerk().put("/hearings/{hearing_id}/time", times(starts_at, ends_at))
+}
+
 pub fn ids_at(reply: Reply, path: Str) -> List<Int> {
   json.try_decode<List<Int>>(reply.json_at(path)) else panic("that isn't a list of ids")
 }
@@ -219,6 +227,12 @@ pub fn ids_at(reply: Reply, path: Str) -> List<Int> {
 pub fn rooms(hearing_id: Int) -> (List<Int>, List<Int>) {
   shown = clerk().get("/hearings/{hearing_id}")
   (ids_at(shown, "rooms.0.member_ids"), ids_at(shown, "rooms.1.member_ids"))
+}
+
+// The ids of the hearings on the first page of a person's appearances.
+pub fn hearings_of(person: Person) -> List<Int> {
+  listed = person.client.get("/accounts/{person.id}/appearances")
+  List.filled_by(listed.int_at("items.size"), at => listed.int_at("items.{at}.hearing_id"))
 }
 
 pub fn put_recipient(case_id: Int, party_id: Int, lawyer_id: Int) -> Reply {
@@ -232,4 +246,19 @@ pub fn post_dismissal(case_id: Int, party_id: Int) -> Reply {
 
 pub fn strike(case_id: Int, person_id: Int) -> Reply {
   clerk().delete("/cases/{case_id}/people/{person_id}")
+}
+
+// Every row that a substitution or a move could write.
+pub fn saved_rows() -> List<List<Text?>> {
+  test_db.rows("""
+    select t::text from party t
+    union all select t::text from case_member t
+    union all select t::text from notice t
+    union all select t::text from hearing t
+    union all select t::text from invitation t
+    union all select t::text from past_seat t
+    union all select t::text from substitution t
+    union all select t::text from substituted_case t
+    order by 1
+    """)
 }

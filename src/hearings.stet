@@ -6,6 +6,7 @@ import server/db { Page, Tx }
 import server/db_group
 import server/http { Created, MaybeStaff, Staff }
 import server/owned
+import server/row
 import server/verbs { Verbs }
 import ./access { Cases }
 import ./case_files
@@ -16,6 +17,7 @@ pub fn add_routes(edit router: http.Router<Text>) {
   router.change("POST /cases/:id/hearings", schedule)
   router.query("GET /cases/:id/hearings", list_for_case)
   router.query("GET /hearings/:id", show_hearing)
+  router.change("PUT /hearings/:id/time", move)
   router.change("POST /hearings/:id/cancellation", cancel)
 }
 
@@ -31,14 +33,17 @@ data Hearing is Json, Row {
 // Without `party_ids`, it's for every party to the case, including those who are added later.
 data NewHearing is Json { starts_at: Moment, ends_at: Moment, party_ids: parties.Ids? = none }
 
-fn schedule(clerk: Staff<Text>, edit tx: Tx, id: Int, new: NewHearing) -> Created<Hearing> {
-  if new.ends_at <= max(new.starts_at, Clock.now()) {
+fn check_times(starts_at: Moment, ends_at: Moment) {
+  if ends_at <= max(starts_at, Clock.now()) {
     fail error.with_field(
       error.bad_request("must be after starts_at, and in the future"),
       "ends_at",
     )
   }
+}
 
+fn schedule(clerk: Staff<Text>, edit tx: Tx, id: Int, new: NewHearing) -> Created<Hearing> {
+  check_times(new.starts_at, new.ends_at)
   roster = case_files.load(edit tx, clerk, id)
   for party_id in new.party_ids else [] {
     _ = roster.active_party(party_id) catch refusal { fail case_files.as_error(id, refusal) }
@@ -59,12 +64,34 @@ fn schedule(clerk: Staff<Text>, edit tx: Tx, id: Int, new: NewHearing) -> Create
   Created(hearing)
 }
 
+data NewTimes is Json { starts_at: Moment, ends_at: Moment }
+
+// Its invitations follow from the roster and not from its times, so there's nothing to repair.
+fn move(clerk: Staff<Text>, edit tx: Tx, id: Int, new: NewTimes) -> Hearing {
+  check_times(new.starts_at, new.ends_at)
+  hearing = error.found(tx.find<Hearing>(access.hearings(clerk), id))
+  if hearing.is_canceled {
+    fail error.conflict("that hearing has been canceled", code: "hearing_canceled")
+  }
+
+  // This goes by the database's clock, which is the one that closes a hearing.
+  if row.required(tx.one<Bool>("select {hearing.ends_at} <= clock_timestamp()")) {
+    fail hearing_ended()
+  }
+
+  moved = Hearing { ..hearing, starts_at: new.starts_at, ends_at: new.ends_at }
+  tx.save(access.hearings(clerk), hearing, moved)
+  moved
+}
+
+fn hearing_ended() -> error.Error {
+  error.conflict("that hearing has ended", code: "hearing_ended")
+}
+
 fn cancel(clerk: Staff<Text>, edit tx: Tx, id: Int) -> Hearing {
   hearing = error.found(tx.find<Hearing>(access.hearings(clerk), id))
   if hearing.is_canceled { return hearing }
-  if hearing.ends_at <= Clock.now() {
-    fail error.conflict("that hearing has ended", code: "hearing_ended")
-  }
+  if hearing.ends_at <= Clock.now() { fail hearing_ended() }
 
   canceled = Hearing { ..hearing, is_canceled: true }
   tx.save(access.hearings(clerk), hearing, canceled)

@@ -378,7 +378,8 @@ fn set_up_customer(name: Str) -> Customer {
   _ = substitute(none, former.id, [court.select(case_id, both)])
   replacing = court.substitution(former.id, lawyer.id, [court.select(case_id, both)])
   _ = court.record(court.previewed(court.with_field(replacing, "all_cases", false)))
-  _ = (new_hearing(case_id, 10, 12, both), new_hearing(case_id, 11, 12))
+  (_, moved) = (new_hearing(case_id, 10, 12, both), new_hearing(case_id, 14, 15))
+  _ = court.put_time(moved, court.hour(11), court.hour(12))
   _ = court.deliver(lawyer.client, new_notice(case_id, party_id), lawyer.id)
   _ = new_notice(case_id, party_id)
 
@@ -402,6 +403,7 @@ fn set_up_customer(name: Str) -> Customer {
       "POST /cases",
       "POST PUT DELETE /cases/:id/*",
       "GET /cases/:id/substitutions",
+      "PUT /hearings/:id/time",
       "POST /hearings/:id/cancellation",
       "POST /substitutions",
       "POST /substitutions/preview",
@@ -442,6 +444,7 @@ test "no write waits for the database once for each case, party or hearing" {
     _ = promptly(() => substitute(none, mia.id, [court.select(case_id, [party_id])]))
     _ = promptly(() => court.put_recipient(case_id, party_id, mia.id))
     hearing_id = promptly(() => court.post_hearing(case_id, 11, 12)).int_at("id")
+    _ = promptly(() => court.put_time(hearing_id, court.hour(12), court.hour(13)))
     _ = promptly(() => clerk().post("/hearings/{hearing_id}/cancellation", ""))
     _ = promptly(() => court.post_dismissal(case_id, party_id))
     _ = promptly(() => court.strike(case_id, cy.id))

@@ -2,30 +2,14 @@
 import keys
 import tasks
 import server/scenarios { Reply, kill, set_peer, start, wait }
-import server/test_db
 import ./court {
   Docket, Selected, caseload, clerk, in_all_cases, new_docket, new_party, preview, previewed,
-  record, select, substitute, substitution, with_field, with_server,
+  record, saved_rows, select, substitute, substitution, with_field, with_server,
 }
 import ./replies { Preview, Recorded, Redirected, Refused, decoded }
 
 with scenarios
 with Keys, keys.KeyChecks = court.test_keys()
-
-// Every row that a substitution could write.
-fn saved_rows() -> List<List<Text?>> {
-  test_db.rows("""
-    select t::text from party t
-    union all select t::text from case_member t
-    union all select t::text from notice t
-    union all select t::text from hearing t
-    union all select t::text from invitation t
-    union all select t::text from past_seat t
-    union all select t::text from substitution t
-    union all select t::text from substituted_case t
-    order by 1
-    """)
-}
 
 fn whole(case_id: Int) -> Selected { Selected { case_id, party_ids: none } }
 

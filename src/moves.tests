@@ -1,0 +1,233 @@
+// Moving a hearing to another time.
+import json
+import keys
+import time
+import server/scenarios { kill, start, wait }
+import ./court {
+  Cast, Person, Selected, clerk, hearings_of, new_hearing_at, new_party, put_time, rooms,
+  saved_rows, select, substitute, times, with_field, with_server,
+}
+import ./replies { Clashes, HearingView, Page, Recorded, Scheduled, decoded }
+
+with scenarios
+with Keys, keys.KeyChecks = court.test_keys()
+
+// These are written as the server writes them.
+fn tomorrow(clock: Str) -> Text { "2027-03-02T{clock}:00.000Z" }
+fn from_now(span: Duration) -> Text { time.format(Clock.now() + span) }
+
+// The ids of two cases, of Ann's and Bo's parties, and of two hearings.
+data Calendar { people: Cast, di: Person, a: Int, b: Int, ann: Int, bo: Int, h: Int, k: Int }
+
+// Ann and Bo sue Cy in A, and Di is the plaintiff in B. Lee represents Ann and Di, and Ann has a
+// waiting notice. A's hearing H overlaps B's hearing K.
+fn new_calendar() -> Calendar {
+  (people, di) = (court.cast(), court.add_litigant("di"))
+  (a, b) = (court.new_case("A"), court.new_case("B"))
+  (ann, bo) = (new_party(a, people.ann, "plaintiff"), new_party(a, people.bo, "plaintiff"))
+  _ = new_party(a, people.cy, "defendant")
+  lees = [select(a, [ann]), select(b, [new_party(b, di, "plaintiff")])]
+  expect substitute(none, people.lee.id, lees).status() == 201
+
+  _ = court.new_notice(a, ann)
+  h = new_hearing_at(a, tomorrow("09:00"), tomorrow("10:00"))
+  k = new_hearing_at(b, tomorrow("09:30"), tomorrow("10:30"))
+  Calendar { people, di, a, b, ann, bo, h, k }
+}
+
+fn Calendar.replace_lee(self, case_id: Int) -> Recorded {
+  cases = [Selected { case_id, party_ids: none }]
+  decoded<Recorded>(substitute(@people.lee.id, @people.noor.id, cases))
+}
+
+// The ids of the hearings in each of a person's clashes.
+fn clashes_of(person: Person) -> List<List<Int>> {
+  decoded<Clashes>(person.client.get("/accounts/{person.id}/clashes")).clashes
+    .map(clash => clash.hearings.map(booking => booking.hearing_id))
+}
+
+fn first_appearance(person: Person) -> (Text, Text) {
+  listed = person.client.get("/accounts/{person.id}/appearances")
+  (listed.text_at("items.0.starts_at"), listed.text_at("items.0.ends_at"))
+}
+
+fn times_of(hearing_id: Int) -> (Text, Text) {
+  shown = clerk().get("/hearings/{hearing_id}")
+  (shown.text_at("hearing.starts_at"), shown.text_at("hearing.ends_at"))
+}
+
+test "a move mends a clash, and changes only that hearing's times" {
+  with_server(() => {
+    Calendar { people, h, k, .. } = new_calendar()
+    expect clashes_of(people.lee) == [[h, k]]
+    (was, before) = (decoded<HearingView>(clerk().get("/hearings/{h}")), saved_rows())
+
+    (from, to) = (tomorrow("10:30"), tomorrow("11:30"))
+    reply = put_time(h, from, to)
+    moved = decoded<Scheduled>(reply)
+    expect reply.status() == 200
+    expect reply.text_at("starts_at") == from and reply.text_at("ends_at") == to
+    expect moved == Scheduled { ..was.hearing, starts_at: moved.starts_at, ends_at: moved.ends_at }
+    expect hearings_of(people.lee) == [k, h] and clashes_of(people.lee) == []
+    expect first_appearance(people.cy) == (from, to)
+    expect decoded<HearingView>(clerk().get("/hearings/{h}"))
+      == HearingView { ..was, hearing: moved }
+
+    after = saved_rows()
+    expect after.size == before.size and after.count(row => not before.has(row)) == 1
+    again = put_time(h, from, to)
+    expect again.status() == 200 and again.body == reply.body and saved_rows() == after
+  })
+}
+
+test "a clash doesn't refuse a move, and the move outlasts a restart" {
+  with_server(() => {
+    Calendar { people, h, k, .. } = new_calendar()
+    expect put_time(k, tomorrow("08:00"), tomorrow("09:01")).status() == 200
+    expect clashes_of(people.lee) == [[k, h]]
+
+    kill()
+    start([])
+    expect times_of(k) == (tomorrow("08:00"), tomorrow("09:01"))
+  })
+}
+
+test "a substitution rebuilds a hearing that has been put off" {
+  with_server(() => {
+    calendar = new_calendar()
+    Cast { lee, noor, .. } = calendar.people
+    (from, to) = ("2027-03-03T09:00:00.000Z", "2027-03-03T10:00:00.000Z")
+    expect put_time(calendar.h, from, to).status() == 200
+
+    [repair] = calendar.replace_lee(calendar.a).cases[0].invitations else panic("A has one hearing")
+    expect repair.hearing_id == calendar.h
+    expect repair.issued.map(invitation => invitation.person_id) == [noor.id]
+    expect repair.revoked.map(invitation => invitation.person_id) == [lee.id]
+    expect first_appearance(noor) == (from, to) and hearings_of(lee) == [calendar.k]
+  })
+}
+
+test "a hearing that's moved still names a dismissed party, and invites it once it's restored" {
+  with_server(() => {
+    Calendar { people, a, ann, bo, h, .. } = new_calendar()
+    body = with_field(times(tomorrow("14:00"), tomorrow("15:00")), "party_ids", [ann, bo])
+    id = clerk().post("/cases/{a}/hearings", body).int_at("id")
+    _ = court.post_dismissal(a, bo)
+
+    reply = put_time(id, tomorrow("08:00"), tomorrow("08:30"))
+    expect reply.status() == 200 and court.ids_at(reply, "party_ids") == [ann, bo]
+    expect rooms(id) == ([people.ann.id, people.lee.id], [])
+    listed = decoded<Page<Scheduled>>(clerk().get("/cases/{a}/hearings")).items
+    expect listed.map(hearing => hearing.id) == [id, h]
+
+    expect new_party(a, people.bo, "plaintiff") == bo
+    expect rooms(id) == ([people.ann.id, people.bo.id, people.lee.id], [])
+  })
+}
+
+test "a hearing that runs over is still listed and rebuilt after its old end" {
+  with_server(() => {
+    calendar = new_calendar()
+    began = from_now(-1m)
+    id = new_hearing_at(calendar.b, began, from_now(3s))
+    expect put_time(id, began, from_now(1h)).status() == 200
+    wait(5s)
+    expect hearings_of(calendar.di) == [id, calendar.k]
+    expect calendar.replace_lee(calendar.b).cases[0].invitations.any(repair => {
+      repair.hearing_id == id and repair.issued[0].person_id == calendar.people.noor.id
+    })
+  })
+}
+
+test "a move that mends a preview's clash makes it stale" {
+  with_server(() => {
+    Calendar { people, h, k, .. } = new_calendar()
+    body = court.in_all_cases(people.lee.id, people.noor.id)
+    shown = decoded<replies.Preview>(court.preview(body))
+    expect shown.clashes.map(clash => clash.hearings.map(booking => booking.hearing_id)) == [[h, k]]
+
+    _ = put_time(h, tomorrow("10:30"), tomorrow("11:30"))
+    stale = court.record(with_field(body, "fingerprint", shown.fingerprint))
+    expect stale.status() == 409 and stale.text_at("code") == "preview_is_stale"
+
+    // A move that changes nothing in the new one leaves it good.
+    fresh = decoded<replies.Preview>(court.preview(body))
+    expect fresh.clashes == []
+    _ = put_time(h, tomorrow("14:00"), tomorrow("15:00"))
+    expect court.record(with_field(body, "fingerprint", fresh.fingerprint)).status() == 201
+  })
+}
+
+test "a move is refused for the first reason that applies, and then changes nothing" {
+  with_server(() => {
+    Calendar { people, b, ann, h, k, .. } = new_calendar()
+    ended = new_hearing_at(b, from_now(-1m), from_now(3s))
+    both = new_hearing_at(b, from_now(-1m), from_now(3s))
+    for id in [k, both] { _ = clerk().post("/hearings/{id}/cancellation", "") }
+    wait(5s)
+
+    (before, good) = (saved_rows(), times(tomorrow("14:00"), tomorrow("15:00")))
+    bad: List<Text> = [
+      json.object().put("starts_at", tomorrow("14:00")).finish(),
+      json.object().put("ends_at", tomorrow("15:00")).finish(),
+      times("14:00", tomorrow("15:00")),
+      times(tomorrow("11:00"), tomorrow("11:00")),
+      times(tomorrow("11:00"), tomorrow("10:00")),
+      times("2027-02-28T09:00:00Z", "2027-02-28T10:00:00Z"),
+      with_field(good, "party_ids", [ann]),
+    ]
+
+    for id in [h, 9999, k, ended] {
+      path = "/hearings/{id}/time"
+      for body in bad + [good] { expect people.lee.client.put(path, body).status() == 403 }
+      for body in bad { expect clerk().put(path, body).status() == 400 }
+    }
+
+    expect clerk().put("/hearings/9999/time", good).status() == 404
+    for (id, code) in [
+      (k, "hearing_canceled"),
+      (both, "hearing_canceled"),
+      (ended, "hearing_ended"),
+    ] {
+      reply = clerk().put("/hearings/{id}/time", good)
+      expect reply.status() == 409 and reply.text_at("code") == code
+    }
+
+    expect saved_rows() == before
+  })
+}
+
+test "a move that's repeated under its key gets the first reply, and doesn't undo a later one" {
+  with_server(() => {
+    h = new_calendar().h
+    (keyed, path) = (clerk().with_header("idempotency-key", "k"), "/hearings/{h}/time")
+    body = times(tomorrow("10:30"), tomorrow("11:30"))
+    first = keyed.put(path, body)
+    _ = put_time(h, tomorrow("14:00"), tomorrow("15:00"))
+
+    repeat = keyed.put(path, body)
+    expect repeat.status() == 200 and repeat.body == first.body
+    expect keyed.put(path, times(tomorrow("10:30"), tomorrow("12:00"))).text_at("code")
+      == "key_reused"
+    expect times_of(h) == (tomorrow("14:00"), tomorrow("15:00"))
+  })
+}
+
+test "a move takes just the times that a new hearing does, however odd, and can be moved from them" {
+  with_server(() => {
+    Calendar { a, h, .. } = new_calendar()
+    for (from, to, will_do) in [
+      ("0001-01-01T00:00:00Z", "9999-12-31T23:59:59.999999Z", true),
+      ("0000-01-01T00:00:00+23:59", "9999-12-31T23:59:59-23:59", true),
+      ("2027-03-02T11:00:00+05:30", "2027-03-02T01:00:00-08:00", true),
+      ("2027-03-02T09:00:00.000001Z", "2027-03-02T09:00:00.000002Z", true),
+      ("2027-03-02T09:00:00.0000001Z", "2027-03-02T09:00:00.0000002Z", false),
+      ("2027-02-30T09:00:00Z", "2027-03-02T10:00:00Z", false),
+    ] {
+      (new, moved) = (clerk().post("/cases/{a}/hearings", times(from, to)), put_time(h, from, to))
+      expect (new.status(), moved.status()) == if will_do { (201, 200) } else { (400, 400) }
+      if will_do { expect times_of(h) == times_of(new.int_at("id")) }
+      expect put_time(h, tomorrow("09:00"), tomorrow("10:00")).status() == 200
+    }
+  })
+}
