@@ -298,5 +298,22 @@ pub Migrations is db.Schema {
           deferrable initially deferred for each row execute function record_seats_before_move()
         """,
     ),
+
+    db_rules.on_update(
+      "canceled_hearing_stays_put",
+      "hearing",
+      "not old.is_canceled or (new.starts_at, new.ends_at) = (old.starts_at, old.ends_at)",
+    ),
+
+    // An honest move can break this, if the hearing ends just before the commit.
+    db_rules.on_update(
+      "ended_hearing_stays_put",
+      "hearing",
+      """
+        old.ends_at > clock_timestamp()
+          or (new.starts_at, new.ends_at) = (old.starts_at, old.ends_at)
+        """,
+      message: "that hearing has ended",
+    ),
   ]
 }

@@ -17,7 +17,7 @@ pub fn add_routes(edit router: http.Router<Text>) {
   router.change("POST /cases/:id/hearings", schedule)
   router.query("GET /cases/:id/hearings", list_for_case)
   router.query("GET /hearings/:id", show_hearing)
-  router.change("PUT /hearings/:id/time", move)
+  router.with_errors(move_errors, group => group.change("PUT /hearings/:id/time", move))
   router.change("POST /hearings/:id/cancellation", cancel)
 }
 
@@ -82,6 +82,14 @@ fn move(clerk: Staff<Text>, edit tx: Tx, id: Int, new: NewTimes) -> Hearing {
   moved = Hearing { ..hearing, starts_at: new.starts_at, ends_at: new.ends_at }
   tx.save(access.hearings(clerk), hearing, moved)
   moved
+}
+
+// If a hearing ends between that check and the commit, the database refuses the move with the same
+// words, but with no code.
+fn move_errors(request: http.Request, e: error.Error) -> http.Response {
+  ended = hearing_ended()
+  if e.reason != ended.reason { fail e }
+  http.json_errors(request, ended)
 }
 
 fn hearing_ended() -> error.Error {

@@ -190,6 +190,23 @@ test "only a hearing that has ended is closed, and so let off following the rost
   })
 }
 
+test "the database refuses to move a hearing that has ended or been canceled" {
+  with_server(() => {
+    suit = new_lawsuit(cast(), "1")
+    (ended, canceled) = (new_hearing(suit.id, 9, 10), new_hearing(suit.id, 11, 12))
+    _ = clerk().post("/hearings/{canceled}/cancellation", "")
+    wait(1h)
+
+    for (rule, id) in [
+      ("that hearing has ended", ended),
+      ("canceled_hearing_stays_put", canceled),
+    ] {
+      expect breaks(rule, "update hearing set starts_at = '2027-03-01 08:00Z' where id = {id}")
+      expect breaks(rule, "update hearing set ends_at = '2027-03-01 13:00Z' where id = {id}")
+    }
+  })
+}
+
 fn closed_hearings() -> List<Text> {
   test_db.rows("select id from hearing where is_closed order by id").filter_map(row => row[0])
 }

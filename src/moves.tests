@@ -2,7 +2,7 @@
 import json
 import keys
 import time
-import server/scenarios { kill, start, wait }
+import server/scenarios { kill, set_peer, start, wait }
 import ./court {
   Cast, Person, Selected, clerk, hearings_of, new_hearing_at, new_party, put_time, rooms,
   saved_rows, select, substitute, times, with_field, with_server,
@@ -229,5 +229,28 @@ test "a move takes just the times that a new hearing does, however odd, and can 
       if will_do { expect times_of(h) == times_of(new.int_at("id")) }
       expect put_time(h, tomorrow("09:00"), tomorrow("10:00")).status() == 200
     }
+  })
+}
+
+// The database is 100 ms away, so each move begins in time and reaches a different step by the end.
+test "a hearing that ends while it's being moved stays ended" {
+  with_server(() => {
+    b = new_calendar().b
+    set_peer("sql", :slow(100ms))
+    var statuses = Set<Int>()
+    for lead in 1..=12 {
+      (began, ends_at) = (from_now(-1m), Clock.now() + 10s)
+      id = new_hearing_at(b, began, time.format(ends_at))
+      wait(ends_at - Clock.now() - 50ms * lead)
+      reply = put_time(id, began, from_now(1h))
+      statuses.add(reply.status())
+      if reply.status() == 200 {
+        expect Clock.now() < ends_at + 10ms  // The reply follows the commit by a moment.
+      } else {
+        expect reply.text_at("code") == "hearing_ended" and times_of(id).1 == time.format(ends_at)
+      }
+    }
+
+    expect statuses == Set.of([200, 409])
   })
 }
