@@ -281,12 +281,15 @@ pub Migrations is db.Schema {
     ),
 
     // Once a hearing that has begun is put off, its start no longer shows that its people were
-    // seated, so they're recorded as it moves. This too runs at the commit.
+    // seated, so they're recorded as it moves. This too runs at the commit. The `perform` makes a
+    // move conflict with a change that's revoking a seat, which would otherwise go by the old
+    // start.
     db.step(
       "record_seats_before_move",
       """
         create function record_seats_before_move() returns trigger language plpgsql as $$
         begin
+          perform 1 from invitation where hearing_id = old.id;
           insert into past_seat
           select case_id, person_id from invitation
           where hearing_id = old.id and old.starts_at <= clock_timestamp()

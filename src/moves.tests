@@ -1,8 +1,9 @@
 // Moving a hearing to another time.
 import json
 import keys
+import tasks
 import time
-import server/scenarios { kill, set_peer, start, wait }
+import server/scenarios { Reply, kill, set_peer, start, wait }
 import ./court {
   Cast, Person, Selected, clerk, hearings_of, new_hearing_at, new_party, put_time, rooms,
   saved_rows, select, substitute, times, with_field, with_server,
@@ -252,5 +253,134 @@ test "a hearing that ends while it's being moved stays ended" {
     }
 
     expect statuses == Set.of([200, 409])
+  })
+}
+
+// Lee withdraws from A, and is then struck from it if he can be.
+fn Calendar.is_lee_on_the_record(self) -> Bool {
+  _ = substitute(@people.lee.id, none, [select(@a, [@ann])])
+  reply = court.strike(@a, @people.lee.id)
+  expect reply.status() == 204 or reply.text_at("code") == "on_the_record"
+  reply.status() != 204
+}
+
+test "putting a hearing off doesn't let someone who sat in it change sides" {
+  has_begun = each(false, true)
+  with_server(() => {
+    calendar = new_calendar()
+    wait(if has_begun { 24h } else { 23h })
+    expect put_time(calendar.h, tomorrow("14:00"), tomorrow("15:00")).status() == 200
+    expect calendar.is_lee_on_the_record() == has_begun
+    expect court.post_party(calendar.a, calendar.people.lee.id, "defendant").status()
+      == if has_begun { 409 } else { 201 }
+  })
+}
+
+test "a move to a start that has passed seats those who are invited, and nobody who has left" {
+  (has_left, is_moved_back) = (each(false, true), each(false, true))
+  with_server(() => {
+    calendar = new_calendar()
+    if has_left { _ = calendar.replace_lee(calendar.a) }
+    expect put_time(calendar.h, from_now(-1h), from_now(1h)).status() == 200
+    if is_moved_back {
+      _ = put_time(calendar.h, tomorrow("09:00"), tomorrow("10:00"))
+    }
+
+    expect calendar.is_lee_on_the_record() == not has_left
+  })
+}
+
+// The database is 100 ms away, and `rival` starts this long after the move, or before it. Returns
+// their replies, and whether the move's came first.
+fn race(
+  delay: Duration,
+  move: concurrent fn() -> Reply,
+  rival: concurrent fn() -> Reply,
+) -> (Reply, Reply, Bool) {
+  set_peer("sql", :slow(100ms))
+  [(moved, moved_at), (other, other_at)] = tasks.map_index(2, turn => {
+    wait(if turn == 0 { 2s } else { 2s + delay })
+    (if turn == 0 { move() } else { rival() }, Clock.now())
+  }) else panic("there were two")
+
+  set_peer("sql", :ok)
+  (moved, other, moved_at < other_at)
+}
+
+test "a move that races a cancellation comes before it or is refused" {
+  delay = 200ms * each(-4..=3)
+  with_server(() => {
+    h = new_calendar().h
+    (moved, canceled, is_first) = race(
+      delay,
+      () => put_time(h, tomorrow("14:00"), tomorrow("15:00")),
+      () => clerk().post("/hearings/{h}/cancellation", ""),
+    )
+
+    expect canceled.status() == 200 and rooms(h) == ([], [])
+    expect times_of(h) == (canceled.text_at("starts_at"), canceled.text_at("ends_at"))
+    if moved.status() == 200 {
+      expect is_first and times_of(h) == (tomorrow("14:00"), tomorrow("15:00"))
+    } else {
+      expect moved.text_at("code") == "hearing_canceled"
+      expect times_of(h) == (tomorrow("09:00"), tomorrow("10:00"))
+    }
+  })
+}
+
+// One changes only the start and the other only the end, so a mix of the two would end too soon.
+test "of two moves that race, the later one's times are kept whole" {
+  delay = 200ms * each(-2..=2)
+  with_server(() => {
+    h = new_calendar().h
+    (later, shorter, is_first) = race(
+      delay,
+      () => put_time(h, tomorrow("09:45"), tomorrow("10:00")),
+      () => put_time(h, tomorrow("09:00"), tomorrow("09:15")),
+    )
+
+    expect later.status() == 200 and shorter.status() == 200
+    expect clerk().get("/hearings/{h}").json_at("hearing")
+      == if is_first { shorter.body } else { later.body }
+  })
+}
+
+// H is about to end as the move is sent, and a substitution that comes after that would close it.
+test "a hearing that's extended during a substitution either follows it, or has ended" {
+  (delay, left) = (400ms * each(-2..=2), each(300ms, 700ms, 1100ms))
+  with_server(() => {
+    calendar = new_calendar()
+    Cast { lee, noor, .. } = calendar.people
+    began = from_now(-1m)
+    _ = put_time(calendar.h, began, from_now(2s + left))
+    (moved, replaced, _) = race(
+      delay,
+      () => put_time(calendar.h, began, from_now(1h)),
+      () => substitute(lee.id, noor.id, [select(calendar.a, [calendar.ann])]),
+    )
+
+    expect replaced.status() == 201
+    if moved.status() == 200 {
+      expect hearings_of(noor) == [calendar.h] and hearings_of(lee) == [calendar.k]
+    } else {
+      expect moved.text_at("code") == "hearing_ended" and hearings_of(calendar.people.cy) == []
+    }
+  })
+}
+
+test "a lawyer whose seat is revoked during a move is on the record if he still had it at the start" {
+  (delay, starts_in) = (300ms * each(-5..=1), each(-1m, 700ms))
+  with_server(() => {
+    calendar = new_calendar()
+    starts_at = Clock.now() + 2s + starts_in
+    (moved, replaced, is_first) = race(
+      delay,
+      () => put_time(calendar.h, time.format(starts_at), from_now(1h)),
+      () => substitute(calendar.people.lee.id, none, [select(calendar.a, [calendar.ann])]),
+    )
+
+    expect moved.status() == 200 and replaced.status() == 201
+    was_seated = is_first and starts_at <= Clock.now()
+    expect calendar.is_lee_on_the_record() == was_seated
   })
 }

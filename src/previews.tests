@@ -235,7 +235,7 @@ test "a withdrawal from all cases is previewed and confirmed" {
   })
 }
 
-type Rival = notice | delivery | second_confirmation | change_elsewhere | closing_a_hearing
+type Rival = notice | delivery | second_confirmation | change_elsewhere | closing_a_hearing | move
 
 // Each takes a second or more here, and the rival starts before, with or during the confirmation.
 test "a confirmation that races another write does just what was previewed, or nothing" {
@@ -259,6 +259,7 @@ test "a confirmation that races another write does just what was previewed, or n
         :second_confirmation => record(body)
         :change_elsewhere => substitute(none, docket.people.mia.id, [select(docket.c, [docket.di])])
         :closing_a_hearing => court.put_recipient(docket.a, docket.ann, lee)
+        :move => court.put_time(docket.hearing_c, court.hour(14), court.hour(15))
       }
     }) else panic("there were two")
 
@@ -274,6 +275,7 @@ test "a confirmation that races another write does just what was previewed, or n
       :second_confirmation => expect is_stale(other) == is_done
       :change_elsewhere => expect is_done and other.status() == 201
       :closing_a_hearing => expect is_done
+      :move => expect other.status() == 200
     }
 
     is_handed_over = is_done or rival is :second_confirmation
