@@ -21,6 +21,7 @@ type Slot = Int where 0 <= it < 12
 type Lawyer = Int where 0 <= it < 4
 type Anyone = Int where 0 <= it < 8  // The four lawyers, and then four litigants.
 type Delay = Int where 0 <= it <= 3
+type Shift = Int where -2 <= it <= 3
 type Hours = Int where 1 <= it <= 3
 
 type Step =
@@ -40,6 +41,7 @@ type Step =
   | acknowledge(Slot, Anyone)  // They try to record a delivery, whoever it's addressed to.
   | schedule(Slot, Delay, Hours)
   | schedule_whole_case(Suit, Delay, Hours)
+  | move(Slot, Shift, Hours)  // Its new start is that many hours from now, or before it.
   | cancel(Slot)
   | pass_an_hour
   | restart
@@ -162,6 +164,8 @@ fn Model.take_step(edit self, step: Step) {
     :schedule_whole_case(suit, delay, length) => {
       @schedule(@case_ids[suit], none, @hour + delay, @hour + delay + length)
     }
+    :move(slot, shift, length) =>
+      @move(slot % @hearings.size, @hour + shift, @hour + shift + length)
     :cancel(slot) => @cancel(slot % @hearings.size)
     :pass_an_hour => {
       wait(1h)
@@ -427,6 +431,22 @@ fn Model.schedule(edit self, case_id: Int, party_ids: List<Int>?, from: Int, to:
   expect reply.status() == if calls_dismissed { 409 } else { 201 }
   if reply.status() == 201 {
     @hearings.push(Hearing { id: reply.int_at("id"), case_id, party_ids, from, to })
+  }
+}
+
+fn Model.move(edit self, at: Int, from: Int, to: Int) {
+  if to >= 24 { return }
+  hearing = copy @hearings[at]
+  reply = court.put_time(hearing.id, court.hour(from), court.hour(to))
+  if to <= @hour {
+    expect reply.status() == 400
+  } else if hearing.is_canceled {
+    expect reply.status() == 409 and reply.text_at("code") == "hearing_canceled"
+  } else if hearing.to <= @hour {
+    expect reply.status() == 409 and reply.text_at("code") == "hearing_ended"
+  } else {
+    @hearings[at] = Hearing { ..hearing, from, to }
+    expect reply.status() == 200 and decoded<Scheduled>(reply) == @hearings[at].view()
   }
 }
 
@@ -858,6 +878,19 @@ const stories: List<List<Step>> = [
     :cancel(0),
     :cancel(2),
     :replace_all(2, 3),
+  ],
+  // A hearing is put off once it has begun, so Cy and Mia stay on the record. Another is cut short,
+  // and then ends at its new time. Neither it nor a canceled one moves again.
+  [
+    :pass_an_hour,
+    :move(0, 3, 1),
+    :dismiss_and_strike(2),
+    :move(2, -1, 2),
+    :pass_an_hour,
+    :replace_all(0, 2),
+    :move(2, 1, 1),
+    :cancel(3),
+    :move(3, 1, 1),
   ],
 ]
 
