@@ -53,8 +53,13 @@ def account(role):
     return add("/accounts", name=role, role=role)
 
 
+def hour(start):
+    """The times of an hour on the day of the hearings."""
+    return {"starts_at": f"{HEARING_DAY}T{start:02}:00:00.000Z", "ends_at": f"{HEARING_DAY}T{start + 1:02}:00:00.000Z"}
+
+
 def hearing(case):
-    return add(f"/cases/{case}/hearings", starts_at=f"{HEARING_DAY}T09:00:00Z", ends_at=f"{HEARING_DAY}T10:00:00Z")
+    return add(f"/cases/{case}/hearings", **hour(9))
 
 
 def small_case(number, litigant):
@@ -73,6 +78,12 @@ def give_away_a_case(litigant, number):
 def issue_a_notice(cases, number):
     case = cases[number % len(cases)]
     add(f"/cases/{case['case_id']}/notices", party_id=case["party_ids"][0], subject="Order")
+
+
+def move_hearings(cases):
+    for case in cases:
+        first = ok("GET", f"/cases/{case['case_id']}/hearings")["items"][0]
+        ok("PUT", f"/hearings/{first['id']}/time", hour(14), copy=1)
 
 
 @contextlib.contextmanager
@@ -153,6 +164,15 @@ def whole_caseload(litigant, lee, noor, cases):
     assert (report["cases"], report["clashes"]) == (shown["cases"], shown["clashes"])
     assert caseload(lee) == [extra["case_id"]] and len(caseload(noor)) == 1000
 
+    body = {"outgoing_id": noor, "incoming_id": lee, "all_cases": True}
+    with ThreadPoolExecutor(1) as pool:
+        moves = pool.submit(move_hearings, cases[::5])
+        report = timed("and back, while 200 of their hearings are moved", "POST", "/substitutions", body)
+        moves.result()
+    assert [len(clash["hearings"]) for clash in ok("GET", f"/accounts/{lee}/clashes")["clashes"]] == [801, 200]
+    assert [len(case["invitations"]) for case in report["cases"]] == [1] * 1000
+    assert ok("GET", f"/accounts/{noor}/appearances")["items"] == []
+
 
 def most_parties():
     case, lee, noor = add("/cases", number="large", title="A large case"), account("lawyer"), account("lawyer")
@@ -180,6 +200,15 @@ def most_parties():
     add(path, person_id=people[2], side="plaintiff")
     rooms = ok("GET", f"/hearings/{hearings[-1]}")["rooms"]
     assert [len(room["member_ids"]) for room in rooms] == [1, 1000]
+
+    # Putting off a hearing that has begun puts everyone in it on the record.
+    moving = f"/hearings/{hearings[-1]}"
+    before = ok("GET", moving)
+    timed("a hearing for them all begins early", "PUT", f"{moving}/time", {**hour(9), "starts_at": "2000-01-01T00:00:00Z"})
+    timed("and is put off", "PUT", f"{moving}/time", hour(14))
+    assert ok("GET", moving) == {**before, "hearing": {**before["hearing"], **hour(14)}}
+    ok("POST", f"{path}/{parties[3]}/dismissal")
+    assert call("DELETE", f"/cases/{case}/people/{people[3]}")[1]["code"] == "on_the_record"
 
     # JSON's escapes make these 12 bytes for each character.
     add(f"/cases/{case}/notices", party_id=parties[0], subject="\U0001d11e" * 500, body="\U0001d11e" * 10_000)
@@ -251,6 +280,20 @@ def racing_confirmations():
             assert caseload(outgoing) == [case["case_id"]] and caseload(incoming) == []
 
 
+def racing_moves():
+    """On two copies, one clerk moves a hearing while another cancels it."""
+    case = add("/cases", number="moved", title="A case with moves")
+    add(f"/cases/{case}/parties", person_id=account("litigant"), side="plaintiff")
+    with ThreadPoolExecutor(2) as pool:
+        for _ in range(40):
+            path = f"/hearings/{hearing(case)}"
+            move = pool.submit(call, "PUT", f"{path}/time", hour(14))
+            canceled = pool.submit(ok, "POST", f"{path}/cancellation", copy=1).result()
+            status, reply = move.result()
+            assert status == 200 or (status, reply["code"]) == (409, "hearing_canceled"), reply
+            assert ok("GET", path)["hearing"] == canceled == {**canceled, **hour(14 if status == 200 else 9)}
+
+
 def relay(source, sink, delay):
     sink.setsockopt(socket.IPPROTO_TCP, socket.TCP_NODELAY, 1)
     with contextlib.suppress(OSError):
@@ -302,6 +345,7 @@ try:
     racing_clerks()
     racing_strikes()
     racing_confirmations()
+    racing_moves()
     most_cases()
     most_parties()
 finally:
