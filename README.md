@@ -178,9 +178,10 @@ compared with the fingerprint, in the transaction that records it, which is undo
 - A hearing's saved invitations are exactly those that the saved parties call for, with the right
   rooms, standings and clients, and a canceled one has none. That holds until the hearing is marked
   closed, which it can only be once it has ended.
+- A hearing's times don't change once it has been canceled, or has ended by the time of the commit.
 - Each person's rooms in a case are all on one side, and nobody is two active parties to it.
-- Nobody is struck who is counsel, holds an invitation, lost one once its hearing had begun, is the
-  recipient of a notice, or has a party with one.
+- Nobody is struck who is counsel, holds an invitation, lost one once its hearing had begun, held one
+  to a hearing that was moved after it began, is the recipient of a notice, or has a party with one.
 - No case is opened with another's number, whichever of its letters A to Z are capitals.
 - The first clerk has no token but `ADMIN_TOKEN`.
 
@@ -191,6 +192,8 @@ compared with the fingerprint, in the transaction that records it, which is undo
 - That a preview shows what recording would do. Each of the model's substitutions is previewed first.
 - That a confirmation or a substitution in all cases acts as if a write that races it came before or
   after it, and that a fingerprint works after a restart and on another copy.
+- That a move changes nothing but that hearing's times, which refusal it gets, and that a
+  cancellation, a substitution or another move that races it acts as if it came before or after it.
 - Who may replace whose token, for every kind of caller and account.
 - Signing in, and who may see what. Every route is tried from another case. Within one case, scenes
   are played with and without a notice, a hearing or a later change, and the other side, a
