@@ -130,29 +130,44 @@ reply was over 1 MiB, a repeat gets `already_done` in place of the report. Sever
 a row can get 503 while others are working on those cases, and can then be sent again.
 
 ## What's proved, and what isn't
-**Proved,** for the code that works on one case in memory:
+The proofs are about code that works in memory. They don't cover what's loaded from the database,
+what's saved or what's sent, nor a route's own checks, such as that both accounts in a substitution
+are lawyers'. They don't say that a request finishes in time.
+
+**Proved,** of the changes to one case:
 - A party's notice recipient is one of its own lawyers, or the party itself if it has none.
-- Nobody who has a party is given another. Someone whose parties are all dismissed can always be
-  added on their side, even in a full case. Their latest then represents itself, and no other changes.
-- In a substitution, each selected party loses the outgoing lawyer, gains the incoming one and keeps
-  its other lawyers. No other party changes. If it names no parties, the outgoing lawyer is left with
-  no client in that case.
-- Its notices stay with a lawyer who stays. Otherwise they go to the incoming lawyer, or to the
-  longest serving who is left, or to the party itself.
-- A roster accepts a substitution exactly when it selects one or more parties, all active in that
-  case, any outgoing lawyer represents them all, and any incoming one wouldn't be on both sides, be
-  their own counsel, or join a party that they already represent while replacing nobody. So it always
-  lets a lawyer withdraw from any of their clients, or be replaced by one who is new to the case.
-- The invitations worked out for a hearing go to its active parties and their lawyers, one each, and
-  to nobody else. So a departing lawyer is among them only while appearing for another party in that
-  hearing. Each lists just that person's clients there, and says whether a party represents itself.
-- Each of those invitations is to the room of that person's own side, and nobody changes sides
-  without being struck first.
-- A roster strikes someone exactly when they're in the case, aren't an active party or counsel for
-  one, and aren't said to be on the record. That removes them and their dismissed parties, and
-  changes nobody else's side or party. Finding out who is on the record is only tested.
-- The deletions and additions worked out for a hearing turn its stored invitations into exactly the
-  ones that are wanted, and each is listed rightly as issued, updated or revoked.
+- Adding someone who is or was a party never makes a second party of them. A dismissed person can
+  always be added back on their side, even in a full case. Their latest party is then restored and
+  represents itself, and no other party changes.
+- A substitution is accepted exactly when all of these hold. So a lawyer may always withdraw from any
+  of their clients, or be replaced by one who is new to the case.
+  - It selects one or more parties, all active in that case.
+  - Any outgoing lawyer represents them all.
+  - Any incoming lawyer wouldn't be on both sides, or be their own counsel.
+  - A lawyer who joins, replacing nobody, doesn't already represent any of them.
+- Each selected party loses the outgoing lawyer, gains the incoming one and keeps its other lawyers.
+  No other party changes. If no parties are named, the outgoing lawyer is left with no client there.
+- A selected party keeps its recipient, if that's a lawyer who stays. Otherwise its recipient is the
+  incoming lawyer, or else the longest serving who is left, or else the party itself. Redirecting the
+  notices that are waiting isn't proved, but the database checks it.
+- Nobody changes sides without being struck first.
+- Someone can be struck exactly when they're in the case, aren't an active party or counsel for one,
+  and aren't found to be on the record. That removes them and their dismissed parties, and changes
+  nobody else's side or party. Finding out who is on the record is only tested.
+
+Dismissing a party and choosing a recipient are proved to keep the rules on recipients and sides. That
+they make the change which was asked for, and no other, is only tested.
+
+**Proved,** of a hearing's invitations whenever they're rebuilt:
+- They go to its active parties and their lawyers, one each, and to nobody else. So a departing
+  lawyer keeps one only while appearing for another party in that hearing.
+- Each is to the room of that person's own side, lists just their clients in that hearing, and says
+  whether a party represents itself.
+- The changes that are worked out turn the old invitations into exactly those, and each change is
+  listed rightly as issued, updated or revoked.
+
+Which hearings are rebuilt isn't proved. One that ends while a substitution is running can still be
+rebuilt, and so lose its record of who was invited (bug 1 in [REVIEWS.md](REVIEWS.md)).
 
 **Also proved:**
 - Among the hearings that are found for a person, every two that overlap are in one clash. A clash
@@ -160,12 +175,8 @@ a row can get 503 while others are working on those cases, and can then be sent 
 - Of the cases that are found in a lawyer's caseload, `all_cases` selects exactly those that aren't
   excepted. That selection is refused just when an exception isn't among them, or it has none or more
   than 1,000. Finding them is only tested.
-- Every route that writes is declared for clerks only, apart from recording a delivery.
-
-The proofs stop at SQL and HTTP. They don't cover what's loaded, what's saved or what's sent, nor the
-route's own checks of a substitution, such as that both accounts are lawyers'. For dismissing a
-party and choosing a recipient, they cover the rules on recipients and sides. That the change which
-was asked for is made is only tested.
+- Every route that writes is declared for clerks only, apart from recording a delivery. Telling
+  whether a caller is a clerk is only tested.
 
 **Checked by the compiler:** a preview's handler can't write to the database.
 
@@ -173,7 +184,8 @@ was asked for is made is only tested.
 compared with the fingerprint, in the transaction that records it, which is undone if they differ.
 
 **Checked by the database on every write,** and tested by sending it bad ones:
-- Every party has such a recipient, and a waiting notice is addressed to that recipient.
+- Every party's recipient is one of its lawyers, or the party itself if it has none. A waiting notice
+  is addressed to that recipient.
 - A delivered notice never changes.
 - A hearing's saved invitations are exactly those that the saved parties call for, with the right
   rooms, standings and clients, and a canceled one has none. That holds until the hearing is marked
