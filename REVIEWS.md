@@ -50,3 +50,61 @@ Two bugs were found, both with the built program on Postgres.
   lawyer replaced in a case with 1,000 parties, 4,000 other lawyers and 50 hearings (4 s).
 
 Upgrading an older database wasn't tried.
+
+## 2027-01-09, a second review, at 58fbf5a
+This looked where the review above didn't, with the built program on Postgres. One more bug was found.
+The code hasn't changed since that review, so its two are still open.
+
+### Bug
+**3. A hearing can be canceled after it has ended, which erases its record of who was invited.**
+- Input: Lee is counsel for Ann in 1,000 cases, which have five future hearings each. Noor is a
+  defendant in the last of them. In the first, schedule a hearing H that began an hour ago and ends in
+  0.6 s. At once send `{"outgoing_id": Lee, "incoming_id": Noor, "all_cases": true}`, which is refused
+  with `opposing_sides` after about 1.7 s. At 0.35 s, send `POST /hearings/H/cancellation`. Read H at
+  0.75 s, and again after both replies.
+- Right answer: once H has been shown as ended and not canceled, the cancellation gets 409
+  `hearing_ended`, and H still lists Ann and Lee. NOTES.md says that a hearing which has ended keeps
+  its invitations as a record, and can't be canceled.
+- What it did, in all of three runs: at 0.75 s H listed Ann and Lee and wasn't canceled, and both a
+  move and a second cancellation got 409 `hearing_ended`. A second later the first cancellation got
+  200. H was then canceled, had no invitations, and gave Ann and Lee 404, though it had run to its end.
+  Unlike in bug 1, the substitution saved nothing. It takes a cancellation in a hearing's last seconds.
+
+### For the owner to decide
+- **Someone left without counsel can't read the notices that their lawyer was given.** Lee
+  acknowledges "Answer due" for Bo, and then withdraws. Bo now represents himself, and his list of
+  notices for that case is empty. NOTES.md says the same of an incoming lawyer.
+- **A lawyer can read one side's notices, and then join the other.** Lee joins for Ann, reads the body
+  of her waiting notice without acknowledging it, and withdraws. He's struck (204), and joins for the
+  defendant (201). NOTES.md only puts him on the record if the notice was delivered.
+- **Older data can leave an active party out of her hearing.** Under df90311, schedule a hearing that
+  names Ann's party and issue her a notice. Dismiss her, add her again, and upgrade. The hearing
+  invites nobody, and she has no appearance. When Lee joins for her he isn't invited, and the notice
+  stays addressed to Ann. NOTES.md allows this, but nothing tells a clerk which cases to put right.
+- **One clerk in unrelated cases can make a large substitution take three times as long, or fail.**
+  With 1,000 cases of 50 hearings each, a replacement took 11 s alone. While one clerk scheduled a
+  hearing in other cases every 2 s, it took 31 s in each of three runs, and that clerk waited up to
+  9 s. One of the three got 503 and wasn't recorded. README.md only warns of 503 for several in a row,
+  while others work on those same cases. With 5 hearings each it took 9 s in place of 3.
+- **Case numbers that look the same can still be opened twice,** apart from bug 2. Each of these pairs
+  got 201 twice: `"27 CV 101"` with plain spaces and with a no-break one (U+00A0), `"27-CV-101"` with
+  plain and non-breaking hyphens (U+2011), that number with and without a blank U+2800 at its end, and
+  `"27-É-1"` with a composed and a combining accent. The first two could be pasted from a document.
+
+### Tried, and found right
+- Upgrading to this build from 37cee02, from df90311, and through both and 7c714b1 in turn, with 900
+  random writes under each build. Where README.md allows it, the old and new copies served together.
+  Everyone's cases, notices, appearances and clashes read the same after each upgrade, as did hearings
+  and histories. Tokens and idempotency keys still worked, and a stored token of the first clerk's
+  didn't. There was no 5xx.
+- `pg_dump` and `pg_restore` of those databases, followed by more writes.
+- A court of 200,000 cases, 800,000 hearings and 1.2 million notices, loaded by SQL into the first
+  build's tables. The upgrade took 34 s. Every read took under a second, even for a lawyer with 50,000
+  cases, and a substitution in 1,000 took 1 s.
+- Cutting all of the database's connections a few times a second, during 60 substitutions in 100 cases
+  that were retried under their keys. Each was recorded once, and the notices were right at the end.
+- Scheduling, reading and canceling a hearing for 1,000 parties, with 30 shared lawyers or four each.
+- Nulls, NULs, lone surrogates, extreme integers and repeated keys in the bodies of nine routes, odd
+  query strings, and one idempotency key used by two clerks and a litigant.
+
+A database whose clock differs from the server's wasn't tried, and nor was a pooler or a failover.
