@@ -77,6 +77,35 @@ test "a case number can't be blank, or be used again with something invisible be
   })
 }
 
+test "a case number can't be used again with a control character, or as it's pasted from a document" {
+  with_server(() => {
+    _ = new_case("27-CV-101")
+    for number in [
+      "27-CV-101\u{1}",
+      "27-CV-101\u{7f}",
+      "27-CV-101\u{9f}",
+      "27-CV-101\u{2800}",
+      "27-CV-101\u{3164}",
+      "27-CV-\t101",
+      "27-CV-\n101",
+      "27-CV-\u{2028}101",
+      "27\u{2011}CV\u{2011}101",
+      "27\u{2013}CV\u{2013}101",
+      "27\u{a0}CV\u{a0}101",
+      "27-E\u{301}-1",
+    ] {
+      refused = post_case(number)
+      expect refused.status() == 400 and refused.text_at("field") == "number"
+    }
+
+    for number in ["27 CV 101", "27-\u{c9}-1", "2:27-cv-00101 (A/B)"] {
+      expect post_case(number).status() == 201
+    }
+
+    expect post_case("27-cv-101").text_at("code") == "number_taken"
+  })
+}
+
 test "a new party represents itself and receives its own notices" {
   with_server(() => {
     (ann, case_id) = (add_litigant("ann"), new_case("27-CV-1"))

@@ -378,6 +378,23 @@ test "cases that already shared a number keep working after the upgrade, and no 
   })
 }
 
+const pasted_number: Sql = """
+  insert into court_case (number, title) values ('27-CV-101', 'One'), ('27\u{2011}CV\u{2011}101', 'Two')
+  """
+
+test "a case keeps working, and is found as it was typed, though its number would now be refused" {
+  test_db.run(main, database.Migrations.steps, inserts: [pasted_number], () => {
+    ann = court.add_litigant("ann")
+    for at, number in ["27-CV-101", "27\u{2011}CV\u{2011}101"] {
+      id = at + 1
+      expect court.post_party(id, ann.id, "plaintiff").status() == 201
+      expect clerk().get("/cases").text_at("items.{at}.number") == number
+      expect ann.client.get("/cases/{id}").text_at("number") == number
+      expect court.search(clerk(), number) == [id]
+    }
+  })
+}
+
 fn breaks(rule: Str, statement: Sql) -> Bool {
   with db.Pool = db.new_pool(), db.Db = test_db.of_scene() {
     _ = db.execute(db.unchecked(statement)) catch e { return "{e.detail()}".contains(rule) }
