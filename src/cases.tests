@@ -106,6 +106,21 @@ test "a case number can't be used again with a control character, or as it's pas
   })
 }
 
+// This goes by each character's category, and so shares no test of a character with the type.
+test "every character is allowed in a case number just if it's visible ASCII, a letter or a digit" {
+  for code in 0..=0x10ffff {
+    char = Char.of(u32(code)) else continue
+    label = unicode.category(char).label
+    is_allowed = 0x20 <= code <= 0x7e
+      or ((label.starts_with("L") or label == "Nd") and not unicode.is_default_ignorable(char))
+
+    expect (CaseNumber.of("27{char}1") is not none) == is_allowed
+    for at_an_end in ["{char}", "{char}1", "27{char}"] {
+      expect (CaseNumber.of(at_an_end) is not none) == (is_allowed and char != ' ')
+    }
+  }
+}
+
 test "a new party represents itself and receives its own notices" {
   with_server(() => {
     (ann, case_id) = (add_litigant("ann"), new_case("27-CV-1"))
