@@ -31,6 +31,8 @@
     changes nothing.
 15. Moving a hearing changes no invitation, no notice and no other hearing.
 16. A hearing that has ended or been canceled never moves, even while other clerks are working.
+17. No case is opened with a number that has anything but visible letters and digits, of any script,
+    and the characters from U+0020 to U+007E.
 
 ## Other rules
 - The service sends nothing itself. A notice waits until its recipient acknowledges it, or a clerk
@@ -84,9 +86,11 @@
 - An invitation is held until the change that revokes it commits, by the database's clock. So one
   that's being revoked as its hearing begins puts its holder on the record.
 - A notice for a lawyer's client only puts the lawyer on the record if it was delivered to them.
-- A case number can't have a space at either end, or an invisible character anywhere. It's shown as it
-  was typed. Cases that an older build opened under the same number keep working, each by itself.
-  A search by that number lists them all, and a search by an empty number lists none.
+- In a case number, a letter is Unicode's category L and a digit is Nd. So an accent or a vowel sign
+  that's a character of its own is refused, as is ².
+- A case number is shown as it was typed. Cases that an older build opened under the same number keep
+  working, each by itself. A search by that number lists them all, and a search by an empty number
+  lists none.
 - A request has up to 256 KiB, which is room to name about 30,000 parties in one substitution.
 - A substitution takes up to 1,000 cases, and a case has up to 1,000 parties, counting those that
   were dismissed and not struck. In characters, a name has up to 200, a case number 100, a title or

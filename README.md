@@ -98,6 +98,11 @@ selects all of their clients as they are when it's recorded, outside the excepte
 - 409 `not_counsel` if an exception isn't in the caseload, or nothing is selected.
 - 409 `too_many_cases` if more than 1,000 are selected.
 
+A new case's number may hold only letters and digits, of any script, and the characters from U+0020 to
+U+007E. Anything else gets 400, as does an invisible letter or a space at either end. Two numbers can
+still look alike, as with a Cyrillic letter or a doubled space. Older cases keep whatever numbers they
+were opened with, and a search finds them as they were typed.
+
 A hearing can be moved to any times that would do for a new one, even if it's under way or would then
 clash. It keeps its id, its `party_ids` and its invitations, and no notice is issued. A move answers
 200 with the hearing, or the first of these that applies:
@@ -206,6 +211,7 @@ compared with the fingerprint, in the transaction that records it, which is undo
   after it, and that a fingerprint works after a restart and on another copy.
 - That a move changes nothing but that hearing's times, which refusal it gets, and that a
   cancellation, a substitution or another move that races it acts as if it came before or after it.
+- Which characters a new case's number may hold. Its type is tried with every one in Unicode.
 - Who may replace whose token, for every kind of caller and account.
 - Signing in, and who may see what. Every route is tried from another case. Within one case, scenes
   are played with and without a notice, a hearing or a later change, and the other side, a

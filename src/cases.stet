@@ -25,11 +25,18 @@ pub fn add_routes(edit router: http.Router<Text>) {
   router.change("DELETE /cases/:id/people/:person_id", strike)
 }
 
-// A space or an invisible character that was pasted with a number would make it a different one.
+// A space, a dash or an invisible character that was pasted with a number would make it a different
+// one. This is for new numbers, since older cases may have any.
 type CaseNumber = Text
-  where 1 <= it.char_count() <= 100
-    and it == unicode.trim(it)
-    and not it.chars.any(unicode.is_default_ignorable)
+  where 1 <= it.char_count() <= 100 and it == it.trim() and it.chars.all(suits_a_number),
+    "must be 1 to 100 letters, digits or visible ASCII characters, with no space at either end"
+
+fn suits_a_number(char: Char) -> Bool {
+  if char is ' '..='~' { return true }
+
+  // A few letters are invisible, such as the Hangul filler.
+  (unicode.is_letter(char) or unicode.is_digit(char)) and not unicode.is_default_ignorable(char)
+}
 
 type Title = Text where it.char_count() <= 500 and not it.is_blank()
 
