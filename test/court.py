@@ -2,6 +2,7 @@
 import contextlib
 import datetime
 import http.client
+import itertools
 import json
 import os
 import socket
@@ -9,6 +10,7 @@ import subprocess
 import threading
 import time
 import urllib.parse
+from concurrent.futures import ThreadPoolExecutor, wait
 
 TOKEN = "a token that's only for this script"
 PORTS = [int(os.environ["PORT"]) + copy for copy in range(3)]
@@ -58,14 +60,17 @@ def hearing(case):
     return add(f"/cases/{case}/hearings", **hour(9))
 
 
-def caseload(lawyer):
-    path, case_ids = f"/accounts/{lawyer}/caseload", []
-    page = ok("GET", path)
+def all_items(path):
+    items, page = [], ok("GET", path)
     while True:
-        case_ids += [item["case_id"] for item in page["items"]]
+        items += page["items"]
         if not page.get("next"):
-            return case_ids
+            return items
         page = ok("GET", f"{path}?after={page['next']}")
+
+
+def caseload(lawyer):
+    return [item["case_id"] for item in all_items(f"/accounts/{lawyer}/caseload")]
 
 
 def relay(source, sink, delay):
@@ -123,3 +128,60 @@ def serving(copies):
         for server in servers:
             server.terminate()
             server.wait()
+
+
+def in_parallel(job, items):
+    with ThreadPoolExecutor(4) as pool:
+        return list(pool.map(job, items))
+
+
+def from_now(seconds):
+    return timestamp(time.time() + seconds)
+
+
+def timestamp(moment):
+    return datetime.datetime.fromtimestamp(moment, datetime.timezone.utc).isoformat(timespec="milliseconds")
+
+
+class Practice:
+    """Ann is the plaintiff in each of these cases, with Lee as her counsel. Noor is in none."""
+
+    def __init__(self, name, case_count):
+        self.ann, self.lee, self.noor = account("litigant"), account("lawyer"), account("lawyer")
+        self.cases = [add("/cases", number=f"{name}-{n}", title="In re Ann") for n in range(case_count)]
+        parties = in_parallel(lambda case: add(f"/cases/{case}/parties", person_id=self.ann, side="plaintiff"), self.cases)
+        add("/substitutions", incoming_id=self.lee,
+            cases=[{"case_id": case, "party_ids": [party]} for case, party in zip(self.cases, parties)])
+        self.slots = itertools.count()
+
+    def schedule(self, case):
+        """Adds a hearing that overlaps no other."""
+        start = 86_400 + 3_600 * next(self.slots)
+        return add(f"/cases/{case}/hearings", starts_at=from_now(start), ends_at=from_now(start + 60))
+
+    def schedule_in_each(self, count):
+        in_parallel(self.schedule, self.cases * count)
+
+    def handover(self):
+        return {"outgoing_id": self.lee, "incoming_id": self.noor, "all_cases": True}
+
+    def start_again(self):
+        """After a handover, whoever has the cases plays Lee, and there's a new Noor."""
+        self.lee, self.noor = self.noor, account("lawyer")
+
+    def time_handover(self):
+        began = time.monotonic()
+        ok("POST", "/substitutions", self.handover())
+        return time.monotonic() - began
+
+    def time_handover_beside(self, others):
+        """Meanwhile a hearing is scheduled every half second, in the other cases in turn. None may be refused."""
+        with ThreadPoolExecutor(64) as pool:
+            handover, scheduled = pool.submit(self.time_handover), []
+            for case in itertools.cycle(others.cases):
+                scheduled.append(pool.submit(others.schedule, case))
+                if wait([handover], timeout=0.5).done:
+                    break
+        for each in scheduled:
+            each.result()
+        return handover.result()
