@@ -1,8 +1,11 @@
 // Writes to one case take turns, and writes to different cases don't get in each other's way.
 import keys
 import tasks
-import server/scenarios { set_peer, wait }
-import ./court { Cast, in_all_cases, new_case, new_hearing, new_party, record, select, with_server }
+import server/scenarios { Reply, set_peer, wait }
+import ./court {
+  Cast, clerk, in_all_cases, new_case, new_hearing, new_party, record, select, substitute,
+  with_server,
+}
 
 with scenarios
 with Keys, keys.KeyChecks = court.test_keys()
@@ -18,7 +21,7 @@ test "a handover takes less than twice as long while a clerk schedules hearings 
   with_server(() => {
     Cast { ann, bo, lee, noor, .. } = court.cast()
     (own, others) = (new_case("own"), List.filled_by(4, at => new_case("{at}")))
-    _ = court.substitute(none, lee.id, [select(own, [new_party(own, ann, "plaintiff")])])
+    _ = substitute(none, lee.id, [select(own, [new_party(own, ann, "plaintiff")])])
     _ = new_hearing(own, 10, 11)
     for other in others { _ = new_party(other, bo, "plaintiff") }
 
@@ -32,5 +35,75 @@ test "a handover takes less than twice as long while a clerk schedules hearings 
     })
 
     expect times[0] < alone * 2
+  })
+}
+
+// The ids of a case, of its two parties, of Ann's waiting notice and of a hearing. Lee and Mia
+// represent Ann, and Bo has been dismissed.
+data Matter { people: Cast, id: Int, ann: Int, bo: Int, notice: Int, hearing: Int }
+
+fn new_matter(people: Cast, number: Str) -> Matter {
+  id = new_case(number)
+  (ann, bo) = (new_party(id, people.ann, "plaintiff"), new_party(id, people.bo, "defendant"))
+  _ = court.post_dismissal(id, bo)
+  for lawyer in [people.lee.id, people.mia.id] { _ = substitute(none, lawyer, [select(id, [ann])]) }
+
+  Matter {
+    people,
+    id,
+    ann,
+    bo,
+    notice: court.new_notice(id, ann),
+    hearing: new_hearing(id, 10, 11),
+  }
+}
+
+// There's one for each route that changes a case.
+type Write =
+  | replace
+  | add_party
+  | designate
+  | dismiss
+  | strike
+  | issue
+  | deliver
+  | schedule
+  | move
+  | cancel
+
+fn Matter.send(self, write: Write) -> Reply {
+  Cast { bo, lee, mia, noor, .. } = @people
+  match write {
+    :replace => substitute(lee.id, noor.id, [select(@id, [@ann])])
+    :add_party => court.post_party(@id, bo.id, "defendant")
+    :designate => court.put_recipient(@id, @ann, mia.id)
+    :dismiss => court.post_dismissal(@id, @ann)
+    :strike => court.strike(@id, bo.id)
+    :issue => court.post_notice(@id, @ann)
+    :deliver => court.deliver(lee.client, @notice, lee.id)
+    :schedule => court.post_hearing(@id, 10, 12)
+    :move => court.put_time(@hearing, court.hour(8), court.hour(12))
+    :cancel => clerk().post("/hearings/{@hearing}/cancellation", "")
+  }
+}
+
+test "no kind of write in other cases holds up a handover, or is refused because of it" {
+  write = each(Write.all)
+  with_server(() => {
+    (people, strangers) = (court.cast(), court.cast())
+    _ = new_matter(people, "own")
+    others = List.filled_by(4, at => new_matter(strangers, "{at}"))
+
+    set_peer("sql", :slow(100ms))
+    alone = time_handover(people.lee.id, people.noor.id)
+    times = tasks.map_index(5, turn => {
+      if turn == 0 { return time_handover(people.noor.id, people.lee.id) }
+      wait(600ms * (turn - 1))
+      expect others[turn - 1].send(write).status() is 200 | 201 | 204
+      0s
+    })
+
+    // This allows for opening a new connection, but not for running again.
+    expect times[0] < alone + 1s
   })
 }
