@@ -16,7 +16,7 @@ Postgres 14 or later has to be installed.
 That serves http://127.0.0.1:8080 on a development database. For one of your own, set
 `DATABASE_URL` and run the program by itself. `HOST` and `PORT` say where it listens, and `HOSTS`
 lists the names that it answers to. Any number of copies can share a database. Stop any that are
-older than the migration `add_hearing_is_closed` before you run it, since they don't close hearings.
+older than the migration `cases_are_locked` before you run it, since their writes don't wait their turn.
 
 Here Lee represents Ann and Bo, and Noor takes over for Ann alone:
 
@@ -130,9 +130,9 @@ A list has up to 100 `items`. If it has a `next`, pass that as `after` for more.
 again with the same `Idempotency-Key` header is done once, apart from a new token. A refusal has an
 `error`, and a conflict also has a `code`, such as `opposing_sides` or `not_counsel`.
 
-A substitution in hundreds of cases takes seconds, and other writes may have to wait for it. If its
-reply was over 1 MiB, a repeat gets `already_done` in place of the report. Several of the largest in
-a row can get 503 while others are working on those cases, and can then be sent again.
+A substitution in hundreds of cases takes seconds. Writes to its cases wait for it, as do other
+substitutions with either of its lawyers. Writes elsewhere wait at most for its commit, and don't make
+it start again. If its reply was over 1 MiB, a repeat gets `already_done` in place of the report.
 
 ## What's proved, and what isn't
 The proofs are about code that works in memory. They don't cover what's loaded from the database,
@@ -183,7 +183,9 @@ rebuilt, and so lose its record of who was invited (bug 1 in [REVIEWS.md](REVIEW
 - Every route that writes is declared for clerks only, apart from recording a delivery. Telling
   whether a caller is a clerk is only tested.
 
-**Checked by the compiler:** a preview's handler can't write to the database.
+**Checked by the compiler:** a preview's handler can't write to the database, and a route can't write
+to a roster, a hearing or a notice without taking a case's lock. That it locks the right case, and
+does so before it reads, is only tested.
 
 **Checked on every confirmation:** the SHA-256 of its lawyers and its reply's `cases` and `clashes` is
 compared with the fingerprint, in the transaction that records it, which is undone if they differ.
@@ -219,4 +221,6 @@ compared with the fingerprint, in the transaction that records it, which is undo
   in them do show how many notices or hearings the court has, and timing isn't tested.
 - That a substitution is all or nothing through crashes, retries and races. Built copies are run with
   racing clerks, 1,000 cases and 1,000 parties, and one has its database 2 ms away.
+- That any two writes which race in one case act as if they took turns, and that no write in another
+  case makes a substitution start again. slow/busy_court.py times that at full size.
 - That no write or preview waits for the database once for each case, party or hearing.

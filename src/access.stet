@@ -1,10 +1,12 @@
 // Who is calling, and which rows they may reach. A statement takes each table from one of these
 // functions, so a handler can't forget whose rows it may see.
 
+import error
 import json { Json }
 import keys
 import sql { Row }
 import server/auth
+import server/db { Tx }
 import server/http { MaybeStaff, Staff }
 import server/row_ids { Id }
 import server/tables
@@ -72,6 +74,13 @@ pub fn visible_accounts(user: MaybeStaff<Text>) -> sql.Rows<Accounts> {
   Accounts.readable(user.caller.owner())
 }
 
+// Keeps other substitutions from changing these lawyers' caseloads until the commit. To avoid a
+// deadlock, call it before locking any case.
+pub fn lock_lawyers(edit tx: Tx, clerk: Staff<Text>, ids: [Int]) {
+  rows = Accounts.whole().for_staff(clerk)
+  _ = tx.all<Int>("select id from {rows} where id in ({ids}) order by id for no key update")
+}
+
 // ## Cases
 
 pub type Cases {}
@@ -93,8 +102,22 @@ Parties is tables.Shared {
 }
 
 pub fn cases(_: Staff<Text>) -> sql.Writable<Cases, sql.Everyone> { Cases.rows() }
-pub fn members(_: Staff<Text>) -> sql.Writable<Members, sql.Everyone> { Members.rows() }
-pub fn parties(_: Staff<Text>) -> sql.Writable<Parties, sql.Everyone> { Parties.rows() }
+pub fn members(_: Staff<Text>) -> sql.Rows<Members> { Members.rows().read_only() }
+pub fn parties(_: Staff<Text>) -> sql.Rows<Parties> { Parties.rows().read_only() }
+
+// A clerk who has locked some cases until the commit. Writing to what's in a case takes one of
+// these, so writes to one case take turns. What was read before the lock may have changed.
+pub check Locked { pub clerk: read Staff<Text>, pub case_ids: Set<Int> }
+
+// It skips any that don't exist. They're locked in order, so that two changes can't deadlock.
+pub fn lock_cases(edit tx: Tx, clerk: Staff<Text>, ids: [Int]) -> Locked {
+  found =
+    tx.all<Int>("select id from {Cases.rows()} where id in ({ids}) order by id for no key update")
+  Locked { clerk, case_ids: Set.of(found) }
+}
+
+pub fn Locked.members(self) -> sql.Writable<Members, sql.Everyone> { Members.rows() }
+pub fn Locked.parties(self) -> sql.Writable<Parties, sql.Everyone> { Parties.rows() }
 
 // A case is seen by clerks, by its parties, and by their lawyers until they leave it.
 pub fn visible_cases(user: MaybeStaff<Text>) -> sql.Rows<Cases> {
@@ -172,12 +195,31 @@ pub Notices is row_ids.Table {
   fn column() -> row_ids.Column { Notices.whole().ids_in("id") }
 }
 
-pub fn notices(_: Staff<Text>) -> sql.Writable<Notices, sql.Everyone> { Notices.rows() }
+pub fn notices(_: Staff<Text>) -> sql.Rows<Notices> { Notices.rows().read_only() }
+pub fn Locked.notices(self) -> sql.Writable<Notices, sql.Everyone> { Notices.rows() }
 
 // Only clerks and its recipient see a notice, or may record its delivery.
-pub fn visible_notices(user: MaybeStaff<Text>) -> sql.Writable<Notices, sql.Everyone> {
+fn notices_for(user: MaybeStaff<Text>) -> sql.Writable<Notices, sql.Everyone> {
   if user.staff is not none { return Notices.rows() }
   Notices.rows().where("recipient_id = {account_id(user.caller.id)}")
+}
+
+pub fn visible_notices(user: MaybeStaff<Text>) -> sql.Rows<Notices> {
+  notices_for(user).read_only()
+}
+
+// Locks a notice's case, for its delivery. Fails with 404 unless the caller sees that notice.
+pub fn lock_notice(
+  edit tx: Tx,
+  user: MaybeStaff<Text>,
+  id: Int,
+) -> sql.Writable<Notices, sql.Everyone> {
+  _ = error.found(tx.one<Int>("""
+    select id from {Cases.rows()}
+    where id = (select notice.case_id from {notices_for(user)} where notice.id = {id})
+    for no key update
+    """))
+  notices_for(user)
 }
 
 // ## Hearings
@@ -195,9 +237,21 @@ Invitations is tables.Shared { name = "invitation" }
 pub type PastSeats {}
 PastSeats is tables.Shared { name = "past_seat" }
 
-pub fn hearings(_: Staff<Text>) -> sql.Writable<Hearings, sql.Everyone> { Hearings.rows() }
-pub fn invitations(_: Staff<Text>) -> sql.Writable<Invitations, sql.Everyone> { Invitations.rows() }
+pub fn hearings(_: Staff<Text>) -> sql.Rows<Hearings> { Hearings.rows().read_only() }
+pub fn invitations(_: Staff<Text>) -> sql.Rows<Invitations> { Invitations.rows().read_only() }
 pub fn past_seats(_: Staff<Text>) -> sql.Rows<PastSeats> { PastSeats.rows().read_only() }
+pub fn Locked.hearings(self) -> sql.Writable<Hearings, sql.Everyone> { Hearings.rows() }
+pub fn Locked.invitations(self) -> sql.Writable<Invitations, sql.Everyone> { Invitations.rows() }
+
+// Locks a hearing's case, if there's such a hearing.
+pub fn lock_hearing(edit tx: Tx, clerk: Staff<Text>, id: Int) -> Locked {
+  found = tx.all<Int>("""
+    select id from {Cases.rows()}
+    where id = (select hearing.case_id from {Hearings.rows()} where hearing.id = {id})
+    for no key update
+    """)
+  Locked { clerk, case_ids: Set.of(found) }
+}
 
 // A hearing is seen by clerks, and by those who have an invitation to it.
 pub fn visible_hearings(user: MaybeStaff<Text>) -> sql.Rows<Hearings> {

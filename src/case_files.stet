@@ -5,7 +5,7 @@ import json { Json }
 import sql { Row }
 import server/db { Tx }
 import server/http { Staff }
-import ./access
+import ./access { Locked }
 import ./invitations { Invitation, Repair }
 import ./notices { Redirected }
 import ./parties { Party, PartyView, Side }
@@ -28,14 +28,9 @@ pub fn check_exists(edit tx: Tx, clerk: Staff<Text>, case_id: Int) {
 }
 
 // The rows of some cases' rosters, by the ids of those cases.
-data Stored {
-  case_ids: List<Int>,
-  members: Map<Int, List<MemberRow>>,
-  parties: Map<Int, List<PartyRow>>,
-}
+data Stored { members: Map<Int, List<MemberRow>>, parties: Map<Int, List<PartyRow>> }
 
 fn read_stored(edit tx: Tx, clerk: Staff<Text>, case_ids: [Int]) -> Stored {
-  found = tx.all<Int>("select id from {access.cases(clerk)} where id in ({case_ids})")
   members = tx.all<MemberRow>(
     "select * from {access.members(clerk)} where case_id in ({case_ids}) order by account_id"
   )
@@ -44,21 +39,20 @@ fn read_stored(edit tx: Tx, clerk: Staff<Text>, case_ids: [Int]) -> Stored {
   )
 
   Stored {
-    case_ids: found,
     members: members.group_by(row => row.case_id),
     parties: party_rows.group_by(row => row.case_id),
   }
 }
 
 fn Stored.roster(self, case_id: Int) -> Roster {
-  if not @case_ids.has(case_id) { fail no_such_case(case_id) }
   sides = Map.of(@members.get(case_id) else [], row => (row.account_id, row.side))
   Roster.restore(sides, Map.of(@parties.get(case_id) else [], row => (row.party.id, row.party)))
     else fail error.other("case {case_id} has someone on the wrong side, or as two parties")
 }
 
-pub fn load(edit tx: Tx, clerk: Staff<Text>, case_id: Int) -> Roster {
-  read_stored(edit tx, clerk, [case_id]).roster(case_id)
+pub fn load(edit tx: Tx, locked: Locked, case_id: Int) -> Roster {
+  if not locked.case_ids.has(case_id) { fail no_such_case(case_id) }
+  read_stored(edit tx, locked.clerk, [case_id]).roster(case_id)
 }
 
 // What a change did to one case. It only lists what's different.
@@ -79,17 +73,17 @@ pub fn Report.hearings_issued_to(self, person_id: Int) -> List<Int> {
 // Applies `apply` to the case's roster, saves the difference, and repairs what depends on it.
 pub fn change(
   edit tx: Tx,
-  clerk: Staff<Text>,
+  locked: Locked,
   case_id: Int,
   apply: fn(edit Roster) fails Refusal,
 ) -> Report {
-  change_all(edit tx, clerk, [case_id], (_, roster) => apply(edit roster))[0]
+  change_all(edit tx, locked, [case_id], (_, roster) => apply(edit roster))[0]
 }
 
 // The same for several cases, in turn. `apply` is also given the case's id.
 pub fn change_all(
   edit tx: Tx,
-  clerk: Staff<Text>,
+  locked: Locked,
   case_ids: [Int],
   apply: fn(Int, edit Roster) fails Refusal,
 ) -> List<Report> {
@@ -97,17 +91,18 @@ pub fn change_all(
 
   var reports = List<Report>()
   for batch in case_ids.chunks(batch_size) {
-    stored = read_stored(edit tx, clerk, batch)
+    stored = read_stored(edit tx, locked.clerk, batch)
     var edits = Map<Int, Edit>()
     for case_id in batch {
+      if not locked.case_ids.has(case_id) { fail no_such_case(case_id) }
       before = stored.roster(case_id)
       var after = copy before
       apply(case_id, edit after) catch refusal { fail as_error(case_id, refusal) }
       edits[case_id] = Edit { before, after }
     }
 
-    plan = work_out(edit tx, clerk, edits)
-    save(edit tx, clerk, edits, plan)
+    plan = work_out(edit tx, locked.clerk, edits)
+    save(edit tx, locked, edits, plan)
     reports += take plan.reports
   }
 
@@ -123,12 +118,13 @@ pub fn preview_all(
   case_ids: [Int],
   apply: fn(Int, edit Roster) fails Refusal,
 ) -> (List<Refused>, List<Report>) {
+  found = Set.of(tx.all<Int>("select id from {access.cases(clerk)} where id in ({case_ids})"))
   var refused = List<Refused>(), reports = List<Report>()
   for batch in case_ids.chunks(batch_size) {
     stored = read_stored(edit tx, clerk, batch)
     var edits = Map<Int, Edit>()
     for case_id in batch {
-      if not stored.case_ids.has(case_id) {
+      if not found.has(case_id) {
         refused.push(Refused { case_id, code: "no_such_case" })
         continue
       }
@@ -204,54 +200,54 @@ fn find_repairs(
   repairs
 }
 
-fn save(edit tx: Tx, clerk: Staff<Text>, edits: Map<Int, Edit>, plan: Plan) {
-  for case_id, each in edits { save_roster(edit tx, clerk, case_id, each) }
-  notices.redirect(edit tx, clerk, plan.reports.flat_map(report => report.redirected_notices))
+fn save(edit tx: Tx, locked: Locked, edits: Map<Int, Edit>, plan: Plan) {
+  for case_id, each in edits { save_roster(edit tx, locked, case_id, each) }
+  notices.redirect(edit tx, locked, plan.reports.flat_map(report => report.redirected_notices))
   for id in plan.ended_hearing_ids {
-    tx.must_change("update {access.hearings(clerk)} set is_closed = true where id = {id}")
+    tx.must_change("update {locked.hearings()} set is_closed = true where id = {id}")
   }
 
   for report in plan.reports {
-    for repair in report.invitations { save_repair(edit tx, clerk, report.case_id, repair) }
+    for repair in report.invitations { save_repair(edit tx, locked, report.case_id, repair) }
   }
 }
 
-fn save_roster(edit tx: Tx, clerk: Staff<Text>, case_id: Int, edited: Edit) {
+fn save_roster(edit tx: Tx, locked: Locked, case_id: Int, edited: Edit) {
   Edit { before, after } = edited
   for account_id, side in after.sides {
     if before.sides.has(account_id) { continue }
-    tx.insert(access.members(clerk), MemberRow { case_id, account_id, side })
+    tx.insert(locked.members(), MemberRow { case_id, account_id, side })
   }
 
   for party in edited.changed() {
     if before.parties.get(party.id) is some(earlier) {
-      tx.save(access.parties(clerk), earlier, party)
+      tx.save(locked.parties(), earlier, party)
     } else {
-      tx.insert(access.parties(clerk), PartyRow { case_id, party })
+      tx.insert(locked.parties(), PartyRow { case_id, party })
     }
   }
 
   for id, party in before.parties {
-    if not after.parties.has(id) { tx.delete(access.parties(clerk), party) }
+    if not after.parties.has(id) { tx.delete(locked.parties(), party) }
   }
 
   for account_id, _ in before.sides {
     if after.sides.has(account_id) { continue }
     tx.must_change(
-      "delete from {access.members(clerk)} where case_id = {case_id} and account_id = {account_id}"
+      "delete from {locked.members()} where case_id = {case_id} and account_id = {account_id}"
     )
   }
 }
 
 pub fn set_invitations(
   edit tx: Tx,
-  clerk: Staff<Text>,
+  locked: Locked,
   case_id: Int,
   hearing_id: Int,
   wanted: [Invitation],
 ) {
-  stored = read_invitations(edit tx, clerk, [hearing_id]).get(hearing_id) else []
-  save_repair(edit tx, clerk, case_id, invitations.repair(hearing_id, stored, wanted))
+  stored = read_invitations(edit tx, locked.clerk, [hearing_id]).get(hearing_id) else []
+  save_repair(edit tx, locked, case_id, invitations.repair(hearing_id, stored, wanted))
 }
 
 // Returns them by the ids of their hearings.
@@ -273,8 +269,8 @@ fn read_invitations(
   stored
 }
 
-fn save_repair(edit tx: Tx, clerk: Staff<Text>, case_id: Int, repair: Repair) {
-  (rows, hearing_id, stale) = (access.invitations(clerk), repair.hearing_id, repair.stale_ids())
+fn save_repair(edit tx: Tx, locked: Locked, case_id: Int, repair: Repair) {
+  (rows, hearing_id, stale) = (locked.invitations(), repair.hearing_id, repair.stale_ids())
   if not stale.is_empty() {
     tx.execute("delete from {rows} where hearing_id = {hearing_id} and person_id = any({stale})")
   }

@@ -159,7 +159,7 @@ test "a lawyer who joins a case while leaving them all only keeps it if that was
     _ = substitute(none, mia, [select(1, [1])])
     bodies = [court.substitution(none, mia, [select(500, [500])]), in_all_cases(mia, none)]
 
-    set_peer("sql", :slow(100ms))
+    court.slow_database()
     ids = tasks.map_index(2, at => {
       if at != first { wait(head_start) }
       record(bodies[at]).int_at("id")

@@ -92,8 +92,9 @@ data NewParty is Json { person_id: Int, side: Side }
 // A new or restored party represents itself until a lawyer joins.
 fn add_party(clerk: Staff<Text>, edit tx: Tx, id: Int, new: NewParty) -> Created<PartyView> {
   accounts.check_role(edit tx, clerk, "person_id", new.person_id, [:litigant, :lawyer])
+  locked = access.lock_cases(edit tx, clerk, [id])
   party_id = db_group.next_id(edit tx, "party (id)")
-  report = case_files.change(edit tx, clerk, id, roster => {
+  report = case_files.change(edit tx, locked, id, roster => {
     roster.add_party(party_id, new.person_id, new.side)
   })
 
@@ -104,16 +105,19 @@ fn add_party(clerk: Staff<Text>, edit tx: Tx, id: Int, new: NewParty) -> Created
 data Designation is Json { lawyer_id: Int }
 
 fn designate(clerk: Staff<Text>, edit tx: Tx, id: Int, party_id: Int, new: Designation) -> Report {
-  case_files.change(edit tx, clerk, id, roster => roster.designate(party_id, new.lawyer_id))
+  locked = access.lock_cases(edit tx, clerk, [id])
+  case_files.change(edit tx, locked, id, roster => roster.designate(party_id, new.lawyer_id))
 }
 
 fn dismiss(clerk: Staff<Text>, edit tx: Tx, id: Int, party_id: Int) -> Report {
-  case_files.change(edit tx, clerk, id, roster => roster.dismiss(party_id))
+  locked = access.lock_cases(edit tx, clerk, [id])
+  case_files.change(edit tx, locked, id, roster => roster.dismiss(party_id))
 }
 
 fn strike(clerk: Staff<Text>, edit tx: Tx, id: Int, person_id: Int) {
+  locked = access.lock_cases(edit tx, clerk, [id])
   is_recorded = is_on_the_record(edit tx, clerk, id, person_id)
-  _ = case_files.change(edit tx, clerk, id, roster => roster.strike(person_id, is_recorded))
+  _ = case_files.change(edit tx, locked, id, roster => roster.strike(person_id, is_recorded))
 }
 
 // This is for someone who has left the case, so any invitation that they still hold is to a hearing

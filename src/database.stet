@@ -281,9 +281,8 @@ pub Migrations is db.Schema {
     ),
 
     // Once a hearing that has begun is put off, its start no longer shows that its people were
-    // seated, so they're recorded as it moves. This too runs at the commit. The `perform` makes a
-    // move conflict with a change that's revoking a seat, which would otherwise go by the old
-    // start.
+    // seated, so they're recorded as it moves. This too runs at the commit. The `perform` only
+    // matters to a serializable build, where it makes a move conflict with a revoked seat.
     db.step(
       "record_seats_before_move",
       """
@@ -318,5 +317,8 @@ pub Migrations is db.Schema {
         """,
       message: "that hearing has ended",
     ),
+
+    // An older build locks no cases, so its writes wouldn't take turns with this one's.
+    db.step("cases_are_locked", "select 1 as cases_are_locked").block_rollback(),
   ]
 }

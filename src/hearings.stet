@@ -43,8 +43,9 @@ fn check_times(starts_at: Moment, ends_at: Moment) {
 }
 
 fn schedule(clerk: Staff<Text>, edit tx: Tx, id: Int, new: NewHearing) -> Created<Hearing> {
+  locked = access.lock_cases(edit tx, clerk, [id])
   check_times(new.starts_at, new.ends_at)
-  roster = case_files.load(edit tx, clerk, id)
+  roster = case_files.load(edit tx, locked, id)
   for party_id in new.party_ids else [] {
     _ = roster.active_party(party_id) catch refusal { fail case_files.as_error(id, refusal) }
   }
@@ -58,9 +59,9 @@ fn schedule(clerk: Staff<Text>, edit tx: Tx, id: Int, new: NewHearing) -> Create
     is_canceled: false,
   }
 
-  tx.insert(access.hearings(clerk), hearing)
+  tx.insert(locked.hearings(), hearing)
   wanted = invitations.for_hearing(roster, hearing.party_ids)
-  case_files.set_invitations(edit tx, clerk, id, hearing.id, wanted)
+  case_files.set_invitations(edit tx, locked, id, hearing.id, wanted)
   Created(hearing)
 }
 
@@ -68,6 +69,7 @@ data NewTimes is Json { starts_at: Moment, ends_at: Moment }
 
 // Its invitations follow from the roster and not from its times, so there's nothing to repair.
 fn move(clerk: Staff<Text>, edit tx: Tx, id: Int, new: NewTimes) -> Hearing {
+  locked = access.lock_hearing(edit tx, clerk, id)
   check_times(new.starts_at, new.ends_at)
   hearing = error.found(tx.find<Hearing>(access.hearings(clerk), id))
   if hearing.is_canceled {
@@ -80,7 +82,7 @@ fn move(clerk: Staff<Text>, edit tx: Tx, id: Int, new: NewTimes) -> Hearing {
   }
 
   moved = Hearing { ..hearing, starts_at: new.starts_at, ends_at: new.ends_at }
-  tx.save(access.hearings(clerk), hearing, moved)
+  tx.save(locked.hearings(), hearing, moved)
   moved
 }
 
@@ -97,13 +99,14 @@ fn hearing_ended() -> error.Error {
 }
 
 fn cancel(clerk: Staff<Text>, edit tx: Tx, id: Int) -> Hearing {
+  locked = access.lock_hearing(edit tx, clerk, id)
   hearing = error.found(tx.find<Hearing>(access.hearings(clerk), id))
   if hearing.is_canceled { return hearing }
   if hearing.ends_at <= Clock.now() { fail hearing_ended() }
 
   canceled = Hearing { ..hearing, is_canceled: true }
-  tx.save(access.hearings(clerk), hearing, canceled)
-  case_files.set_invitations(edit tx, clerk, hearing.case_id, id, [])
+  tx.save(locked.hearings(), hearing, canceled)
+  case_files.set_invitations(edit tx, locked, hearing.case_id, id, [])
   canceled
 }
 

@@ -55,13 +55,10 @@ fn main() {
   // Check the settings first, since a migration can't be undone.
   http_config.validate(host)
 
-  // Transactions behave as if they ran one at a time, across all copies of the server. So what a
-  // handler has checked is still true when it commits.
-  var opened = db.open_from_settings(db.all_serializable())
-
-  // A substitution in 1,000 cases takes seconds, and would keep losing to smaller writes unless
-  // they waited for it.
-  opened.max_write_pause = 10s
+  // A handler locks its cases before it reads them (`access.Locked`), so what it has checked is
+  // still true when it commits. If it were serializable, a long substitution would keep losing to
+  // writes in other cases, since they all take turns at the rule `invitations_follow_roster`.
+  var opened = db.open_from_settings(db.all_read_committed())
   opened.migrate<database.Migrations>()
 
   // Up to four cores serve requests. They share what's created above, and the database's

@@ -239,7 +239,7 @@ test "a hearing that ends while it's being moved stays ended" {
     b = new_calendar().b
     set_peer("sql", :slow(100ms))
     var statuses = Set<Int>()
-    for lead in 1..=12 {
+    for lead in 1..=20 {
       (began, ends_at) = (from_now(-1m), Clock.now() + 10s)
       id = new_hearing_at(b, began, time.format(ends_at))
       wait(ends_at - Clock.now() - 50ms * lead)

@@ -8,7 +8,7 @@ import server/owned
 import server/row
 import server/row_ids { Id }
 import server/verbs { Verbs }
-import ./access { Notices }
+import ./access { Locked, Notices }
 import ./parties { Party }
 
 pub fn add_routes(edit router: http.Router<Text>) {
@@ -42,11 +42,12 @@ type Body = Text where it.char_count() <= 10_000
 data NewNotice is Json { party_id: Int, subject: Subject, body: Body = "" }
 
 fn issue(clerk: Staff<Text>, edit tx: Tx, id: Int, new: NewNotice) -> Created<Notice> {
+  locked = access.lock_cases(edit tx, clerk, [id])
   party = tx.find<Party>(access.parties(clerk).where("case_id = {id}"), new.party_id)
     else fail error.new(404, "case {id} has no such party", code: "no_such_party")
 
   Created(row.required(tx.execute_one<Notice>("""
-    insert into {access.notices(clerk)} (case_id, party_id, recipient_id, subject, body)
+    insert into {locked.notices()} (case_id, party_id, recipient_id, subject, body)
     values ({id}, {party.id}, {party.recipient}, {new.subject}, {new.body}) returning *
     """)))
 }
@@ -54,7 +55,7 @@ fn issue(clerk: Staff<Text>, edit tx: Tx, id: Int, new: NewNotice) -> Created<No
 data Filter is http.Query { case_id: Int? = none, status: Status? = none }
 
 fn list_notices(user: MaybeStaff<Text>, filter: Filter, paging: owned.Wanted<100>) -> Page<Notice> {
-  var rows = access.visible_notices(user).read_only()
+  var rows = access.visible_notices(user)
   if filter.case_id is some(case_id) { rows = rows.where("case_id = {case_id}") }
   if filter.status is some(status) { rows = rows.where("status = {status}") }
   db.page<Notice>(rows, "id", paging.page())
@@ -65,7 +66,7 @@ data Delivery is Json { recipient_id: Int }
 // The caller says who was given the notice, because a substitution may have redirected it since
 // they read it. It then still has to reach its new recipient.
 fn record_delivery(user: MaybeStaff<Text>, edit tx: Tx, id: Int, delivery: Delivery) -> Notice {
-  notices = access.visible_notices(user)
+  notices = access.lock_notice(edit tx, user, id)
   notice = error.found(tx.find<Notice>(notices, id))
   if notice.recipient_id != delivery.recipient_id {
     fail error.conflict("the notice is addressed to someone else", code: "wrong_recipient")
@@ -104,12 +105,12 @@ pub fn misdirected(
 }
 
 // Addresses these notices to the recipients that are saved for their parties.
-pub fn redirect(edit tx: Tx, clerk: Staff<Text>, moved: [Redirected]) {
+pub fn redirect(edit tx: Tx, locked: Locked, moved: [Redirected]) {
   if moved.is_empty() { return }
   tx.must_change("""
-    update {access.notices(clerk)}
+    update {locked.notices()}
     set recipient_id = (
-      select party.recipient_id from {access.parties(clerk)} where party.id = notice.party_id)
+      select party.recipient_id from {locked.parties()} where party.id = notice.party_id)
     where id = any({moved.map(notice => notice.notice_id)})
     """)
 }

@@ -77,14 +77,18 @@ fn carry_out(
   handover: Handover,
   new: NewSubstitution,
 ) -> Recorded {
+  // No caseload grows while its lawyer is locked. But a dismissal can shrink one until its cases
+  // are locked too, so they're selected again.
+  access.lock_lawyers(edit tx, clerk, [handover.outgoing, handover.incoming].filter_map(id => id))
+  locked = access.lock_cases(edit tx, clerk, selected_parties(edit tx, clerk, new).keys())
+  selected = selected_parties(edit tx, clerk, new)
+
   id = row.required(tx.execute_one<Int>("""
     insert into {access.substitutions(clerk)} (outgoing_id, incoming_id, clerk_id)
     values ({new.outgoing_id}, {new.incoming_id}, {access.account_id(clerk.id)}) returning id
     """))
 
-  // Two substitutions that took the same cases in different orders would deadlock.
-  selected = selected_parties(edit tx, clerk, new)
-  reports = case_files.change_all(edit tx, clerk, selected.keys().sorted(), (case_id, roster) => {
+  reports = case_files.change_all(edit tx, locked, selected.keys().sorted(), (case_id, roster) => {
     roster.substitute(handover, selected[case_id])
   })
 
@@ -145,9 +149,9 @@ fn incoming_clashes(
   unsaved: [Report] = [],
 ) -> List<Clash> {
   lawyer = handover.incoming else return []
-  theirs = access.invitations(clerk).read_only().where("person_id = {lawyer}")
+  theirs = access.invitations(clerk).where("person_id = {lawyer}")
   added = unsaved.flat_map(report => report.hearings_issued_to(lawyer))
-  appearances.clashes_in(edit tx, theirs, access.hearings(clerk).read_only(), added)
+  appearances.clashes_in(edit tx, theirs, access.hearings(clerk), added)
 }
 
 fn checked_handover(edit tx: Tx, clerk: Staff<Text>, new: NewSubstitution) -> Handover {

@@ -2,6 +2,7 @@
 import keys
 import tasks
 import server/scenarios { Reply, set_peer, wait }
+import server/test_db
 import ./court {
   Cast, clerk, in_all_cases, new_case, new_hearing, new_party, record, select, substitute,
   with_server,
@@ -25,7 +26,7 @@ test "a handover takes less than twice as long while a clerk schedules hearings 
     _ = new_hearing(own, 10, 11)
     for other in others { _ = new_party(other, bo, "plaintiff") }
 
-    set_peer("sql", :slow(100ms))
+    court.slow_database()
     alone = time_handover(lee.id, noor.id)
     times = tasks.map_index(12, turn => {
       if turn == 0 { return time_handover(noor.id, lee.id) }
@@ -87,14 +88,14 @@ fn Matter.send(self, write: Write) -> Reply {
   }
 }
 
-test "no kind of write in other cases holds up a handover, or is refused because of it" {
+test "no kind of write in other cases makes a handover run again, or is refused because of it" {
   write = each(Write.all)
   with_server(() => {
     (people, strangers) = (court.cast(), court.cast())
     _ = new_matter(people, "own")
     others = List.filled_by(4, at => new_matter(strangers, "{at}"))
 
-    set_peer("sql", :slow(100ms))
+    court.slow_database()
     alone = time_handover(people.lee.id, people.noor.id)
     times = tasks.map_index(5, turn => {
       if turn == 0 { return time_handover(people.noor.id, people.lee.id) }
@@ -103,7 +104,72 @@ test "no kind of write in other cases holds up a handover, or is refused because
       0s
     })
 
-    // This allows for opening a new connection, but not for running again.
-    expect times[0] < alone + 1s
+    expect times[0] < alone * 2
+
+    // One that had been run again would have left a gap in the ids.
+    expect test_db.rows("select max(id) - min(id) + 1 - count(*) from substitution") == [["0"]]
+  })
+}
+
+// Each reply, and then every row. A notice's times depend on when its request began.
+fn outcome(replies: [Reply]) -> List<Text> {
+  said = replies.map(reply => "{reply.status()} {reply.body.cut_text("issued_at").0}")
+  said
+    + test_db.rows("""
+      select t::text from party t
+      union all select t::text from case_member t
+      union all select (id, party_id, recipient_id, status)::text from notice
+      union all select t::text from hearing t
+      union all select t::text from invitation t
+      union all select t::text from past_seat t
+      union all select t::text from substituted_case t
+      order by 1
+      """)
+      .filter_map(row => row[0])
+}
+
+// The database is 100 ms away, so without a lock one would write between the other's read and its
+// commit.
+test "two writes that race in one case do just what they would have done in turn" {
+  set_time_limit(5m)
+  at = each(0..Write.all.size)
+  writes = [Write.all[at], Write.all[each(at..Write.all.size)]]
+  delay = 400ms * each(0..3)
+  var raced = List<Text>(), order = [0, 1]
+  with_server(() => {
+    matter = new_matter(court.cast(), "1")
+    court.slow_database()
+    answered = tasks.map_index(2, turn => {
+      wait(delay * turn)
+      (matter.send(writes[turn]), Clock.monotonic())
+    })
+
+    if answered[1].1 < answered[0].1 { order = [1, 0] }
+    raced = outcome(order.map(turn => copy answered[turn].0))
+  })
+
+  with_server(() => {
+    matter = new_matter(court.cast(), "1")
+    expect outcome(order.map(turn => matter.send(writes[turn]))) == raced
+  })
+}
+
+test "a handover of all cases that races a dismissal takes those that are still the lawyer's" {
+  delay = 200ms * each(-3..=3)
+  with_server(() => {
+    people = court.cast()
+    (kept, lost) = (new_matter(people, "1"), new_matter(people, "2"))
+    court.slow_database()
+    [handover, dismissal] = tasks.map_index(2, turn => {
+      wait(if turn == 0 { 1s } else { 1s + delay })
+      if turn == 0 {
+        record(in_all_cases(people.lee.id, people.noor.id))
+      } else {
+        lost.send(:dismiss)
+      }
+    }) else panic("there were two")
+
+    expect handover.status() == 201 and dismissal.status() == 200
+    expect court.caseload(people.lee.id) == [] and court.caseload(people.noor.id) == [kept.id]
   })
 }
