@@ -1,0 +1,102 @@
+// Hearings that end while a change to them is running.
+import keys
+import tasks
+import time
+import server/scenarios { Reply, wait }
+import ./court {
+  Cast, clerk, in_all_cases, new_case, new_hearing, new_hearing_at, new_party, record, rooms,
+  select, strike, substitute, with_server,
+}
+import ./replies { Preview, Recorded, decoded }
+
+with scenarios
+with Keys, keys.KeyChecks = court.test_keys()
+
+// The ids of a case in which Lee represents Ann, and of a hearing to come.
+data Practice { people: Cast, case_id: Int, later: Int }
+
+fn new_practice() -> Practice {
+  (people, case_id) = (court.cast(), new_case("1"))
+  party_id = new_party(case_id, people.ann, "plaintiff")
+  _ = substitute(none, people.lee.id, [select(case_id, [party_id])])
+  Practice { people, case_id, later: new_hearing(case_id, 10, 11) }
+}
+
+fn Practice.handover(self) -> Text { in_all_cases(@people.lee.id, @people.noor.id) }
+
+fn under_way(case_id: Int, ends_at: Moment) -> Int {
+  new_hearing_at(case_id, court.hour(8), time.format(ends_at))
+}
+
+// The ids of the hearings that a substitution's one case reports.
+fn rebuilt(cases: [replies.Report]) -> List<Int> {
+  cases[0].invitations.map(repair => repair.hearing_id)
+}
+
+// The database is 100 ms away from here on, so a substitution takes over a second.
+fn slow_until(moment: Moment) {
+  court.slow_database()
+  wait(moment - Clock.now())
+}
+
+test "a hearing that ends during a substitution keeps its invitations, and isn't reported" {
+  with_server(() => {
+    (practice, ends_at) = (new_practice(), Clock.now() + 1m)
+    (Cast { ann, lee, noor, .. }, case_id) = (practice.people, practice.case_id)
+    id = under_way(case_id, ends_at)
+    slow_until(ends_at - 1200ms)
+
+    reply = record(practice.handover())
+    expect reply.status() == 201 and Clock.now() > ends_at
+    expect rebuilt(decoded<Recorded>(reply).cases) == [practice.later]
+    expect rooms(id).0 == [ann.id, lee.id] and rooms(practice.later).0 == [ann.id, noor.id]
+    expect lee.client.get("/hearings/{id}").status() == 200
+    expect noor.client.get("/hearings/{id}").status() == 404
+
+    expect strike(case_id, lee.id).text_at("code") == "on_the_record"
+    expect record(in_all_cases(noor.id, none)).status() == 201
+    expect strike(case_id, noor.id).status() == 204
+  })
+}
+
+test "a preview is stale if one of its hearings ends during the confirmation" {
+  with_server(() => {
+    (practice, ends_at) = (new_practice(), Clock.now() + 1m)
+    Cast { ann, lee, .. } = practice.people
+    id = under_way(practice.case_id, ends_at)
+    expect rebuilt(decoded<Preview>(court.preview(practice.handover())).cases)
+      == [id, practice.later]
+    body = court.previewed(practice.handover())
+    slow_until(ends_at - 1200ms)
+
+    expect record(body).text_at("code") == "preview_is_stale"
+    expect court.caseload(lee.id) == [practice.case_id] and rooms(id).0 == [ann.id, lee.id]
+
+    confirmed = decoded<Recorded>(record(court.previewed(practice.handover())))
+    expect rebuilt(confirmed.cases) == [practice.later]
+  })
+}
+
+// Each cancellation begins in time, and reaches a different step by the end.
+test "a hearing is only canceled if that takes effect before it ends" {
+  with_server(() => {
+    practice = new_practice()
+    Cast { ann, lee, .. } = practice.people
+    var statuses = Set<Int>()
+    for lead in 1..=15 {
+      ends_at = Clock.now() + 1m
+      id = under_way(practice.case_id, ends_at)
+      slow_until(ends_at - 100ms * lead)
+
+      reply = clerk().post("/hearings/{id}/cancellation", "")
+      statuses.add(reply.status())
+      if reply.status() == 200 {
+        expect Clock.now() < ends_at + 10ms  // The reply follows the commit by a moment.
+      } else {
+        expect reply.text_at("code") == "hearing_ended" and rooms(id).0 == [ann.id, lee.id]
+      }
+    }
+
+    expect statuses == Set.of([200, 409])
+  })
+}
