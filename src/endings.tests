@@ -2,11 +2,13 @@
 import keys
 import tasks
 import time
-import server/scenarios { Reply, wait }
+import server/scenarios { Reply, set_peer, wait }
+import server/test_db
 import ./court {
   Cast, clerk, in_all_cases, new_case, new_hearing, new_hearing_at, new_party, record, rooms,
   select, strike, substitute, with_server,
 }
+import ./matters { Write, new_matter }
 import ./replies { Preview, Recorded, decoded }
 
 with scenarios
@@ -98,5 +100,42 @@ test "a hearing is only canceled if that takes effect before it ends" {
     }
 
     expect statuses == Set.of([200, 409])
+  })
+}
+
+fn record_of(hearing_id: Int) -> List<List<Text?>> {
+  test_db.rows("""
+    select (starts_at, ends_at, is_canceled)::text from hearing where id = {hearing_id}
+    union all select t::text from invitation t where hearing_id = {hearing_id}
+    order by 1
+    """)
+}
+
+// Each write begins before the end, and the leads let it reach every one of its steps by then.
+test "whatever write is running as a hearing ends, its record stays as it was at the end" {
+  set_time_limit(5m)
+  write = each(Write.all)
+  with_server(() => {
+    people = court.cast()
+    for lead in 0..16 {
+      (matter, ends_at) = (new_matter(people, "{lead}"), Clock.now() + 1m)
+      _ = court.put_time(matter.hearing, court.hour(8), time.format(ends_at))
+      slow_until(ends_at - 50ms - 100ms * lead)
+
+      [at_the_end, _] = tasks.map_index(2, turn => {
+        if turn == 0 {
+          wait(ends_at - Clock.now())
+          return record_of(matter.hearing)
+        }
+
+        reply = matter.send(write)
+        expect reply.status() is 200 | 201 | 204
+          or (write is :move | :cancel and reply.text_at("code") == "hearing_ended")
+        []
+      }) else panic("there were two")
+
+      set_peer("sql", :ok)
+      expect record_of(matter.hearing) == at_the_end
+    }
   })
 }

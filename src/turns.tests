@@ -7,6 +7,7 @@ import ./court {
   Cast, clerk, in_all_cases, new_case, new_hearing, new_party, record, select, substitute,
   with_server,
 }
+import ./matters { Write, new_matter }
 
 with scenarios
 with Keys, keys.KeyChecks = court.test_keys()
@@ -37,55 +38,6 @@ test "a handover takes less than twice as long while a clerk schedules hearings 
 
     expect times[0] < alone * 2
   })
-}
-
-// The ids of a case, of its two parties, of Ann's waiting notice and of a hearing. Lee and Mia
-// represent Ann, and Bo has been dismissed.
-data Matter { people: Cast, id: Int, ann: Int, bo: Int, notice: Int, hearing: Int }
-
-fn new_matter(people: Cast, number: Str) -> Matter {
-  id = new_case(number)
-  (ann, bo) = (new_party(id, people.ann, "plaintiff"), new_party(id, people.bo, "defendant"))
-  _ = court.post_dismissal(id, bo)
-  for lawyer in [people.lee.id, people.mia.id] { _ = substitute(none, lawyer, [select(id, [ann])]) }
-
-  Matter {
-    people,
-    id,
-    ann,
-    bo,
-    notice: court.new_notice(id, ann),
-    hearing: new_hearing(id, 10, 11),
-  }
-}
-
-// There's one for each route that changes a case.
-type Write =
-  | replace
-  | add_party
-  | designate
-  | dismiss
-  | strike
-  | issue
-  | deliver
-  | schedule
-  | move
-  | cancel
-
-fn Matter.send(self, write: Write) -> Reply {
-  Cast { bo, lee, mia, noor, .. } = @people
-  match write {
-    :replace => substitute(lee.id, noor.id, [select(@id, [@ann])])
-    :add_party => court.post_party(@id, bo.id, "defendant")
-    :designate => court.put_recipient(@id, @ann, mia.id)
-    :dismiss => court.post_dismissal(@id, @ann)
-    :strike => court.strike(@id, bo.id)
-    :issue => court.post_notice(@id, @ann)
-    :deliver => court.deliver(lee.client, @notice, lee.id)
-    :schedule => court.post_hearing(@id, 10, 12)
-    :move => court.put_time(@hearing, court.hour(8), court.hour(12))
-    :cancel => clerk().post("/hearings/{@hearing}/cancellation", "")
-  }
 }
 
 test "no kind of write in other cases makes a handover run again, or is refused because of it" {
