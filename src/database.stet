@@ -2,6 +2,11 @@
 import server/db
 import server/db_rules
 import server/idempotency_sql
+import server/row
+
+// The database's clock is the one that says whether a hearing has ended. Unlike `now()` in SQL,
+// this isn't the time at which the transaction began.
+pub fn now(edit tx: db.Tx) -> Moment { row.required(tx.one<Moment>("select clock_timestamp()")) }
 
 pub type Migrations {}
 
@@ -320,5 +325,38 @@ pub Migrations is db.Schema {
 
     // An older build locks no cases, so its writes wouldn't take turns with this one's.
     db.step("cases_are_locked", "select 1 as cases_are_locked").block_rollback(),
+
+    // If the hearing ends during the transaction, that fails as a conflict does, and so is run
+    // again. A row's triggers run in order of name, which puts these after the rules above, and so
+    // after any wait for their turn.
+    db.step(
+      "unchanged_once_ended",
+      """
+        create function unchanged_once_ended() returns trigger language plpgsql as $$
+        declare
+          its_end timestamptz;
+        begin
+          if tg_table_name = 'hearing' then
+            its_end := old.ends_at;
+          else
+            its_end := least(
+              (select ends_at from hearing where id = old.hearing_id),
+              (select ends_at from hearing where id = new.hearing_id));
+          end if;
+
+          if its_end <= now() then
+            raise check_violation using constraint = 'unchanged_once_ended';
+          elsif its_end <= clock_timestamp() then
+            raise serialization_failure using message = 'a hearing has ended meanwhile';
+          end if;
+          return null;
+        end $$;
+
+        create constraint trigger unchanged_once_ended after update of is_canceled on hearing
+          deferrable initially deferred for each row execute function unchanged_once_ended();
+        create constraint trigger unchanged_once_ended after insert or update or delete on invitation
+          deferrable initially deferred for each row execute function unchanged_once_ended()
+        """,
+    ),
   ]
 }

@@ -6,10 +6,10 @@ import server/db { Page, Tx }
 import server/db_group
 import server/http { Created, MaybeStaff, Staff }
 import server/owned
-import server/row
 import server/verbs { Verbs }
 import ./access { Cases }
 import ./case_files
+import ./database
 import ./invitations { Invitation }
 import ./parties { Side }
 
@@ -33,8 +33,8 @@ data Hearing is Json, Row {
 // Without `party_ids`, it's for every party to the case, including those who are added later.
 data NewHearing is Json { starts_at: Moment, ends_at: Moment, party_ids: parties.Ids? = none }
 
-fn check_times(starts_at: Moment, ends_at: Moment) {
-  if ends_at <= max(starts_at, Clock.now()) {
+fn check_times(starts_at: Moment, ends_at: Moment, now: Moment) {
+  if ends_at <= max(starts_at, now) {
     fail error.with_field(
       error.bad_request("must be after starts_at, and in the future"),
       "ends_at",
@@ -44,7 +44,7 @@ fn check_times(starts_at: Moment, ends_at: Moment) {
 
 fn schedule(clerk: Staff<Text>, edit tx: Tx, id: Int, new: NewHearing) -> Created<Hearing> {
   locked = access.lock_cases(edit tx, clerk, [id])
-  check_times(new.starts_at, new.ends_at)
+  check_times(new.starts_at, new.ends_at, database.now(edit tx))
   roster = case_files.load(edit tx, locked, id)
   for party_id in new.party_ids else [] {
     _ = roster.active_party(party_id) catch refusal { fail case_files.as_error(id, refusal) }
@@ -70,16 +70,14 @@ data NewTimes is Json { starts_at: Moment, ends_at: Moment }
 // Its invitations follow from the roster and not from its times, so there's nothing to repair.
 fn move(clerk: Staff<Text>, edit tx: Tx, id: Int, new: NewTimes) -> Hearing {
   locked = access.lock_hearing(edit tx, clerk, id)
-  check_times(new.starts_at, new.ends_at)
+  now = database.now(edit tx)
+  check_times(new.starts_at, new.ends_at, now)
   hearing = error.found(tx.find<Hearing>(access.hearings(clerk), id))
   if hearing.is_canceled {
     fail error.conflict("that hearing has been canceled", code: "hearing_canceled")
   }
 
-  // This goes by the database's clock, which is the one that closes a hearing.
-  if row.required(tx.one<Bool>("select {hearing.ends_at} <= clock_timestamp()")) {
-    fail hearing_ended()
-  }
+  if hearing.ends_at <= now { fail hearing_ended() }
 
   moved = Hearing { ..hearing, starts_at: new.starts_at, ends_at: new.ends_at }
   tx.save(locked.hearings(), hearing, moved)
@@ -102,7 +100,7 @@ fn cancel(clerk: Staff<Text>, edit tx: Tx, id: Int) -> Hearing {
   locked = access.lock_hearing(edit tx, clerk, id)
   hearing = error.found(tx.find<Hearing>(access.hearings(clerk), id))
   if hearing.is_canceled { return hearing }
-  if hearing.ends_at <= Clock.now() { fail hearing_ended() }
+  if hearing.ends_at <= database.now(edit tx) { fail hearing_ended() }
 
   canceled = Hearing { ..hearing, is_canceled: true }
   tx.save(locked.hearings(), hearing, canceled)

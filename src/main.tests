@@ -207,6 +207,28 @@ test "the database refuses to move a hearing that has ended or been canceled" {
   })
 }
 
+test "the database refuses to change who was invited to a hearing that has ended, or to cancel it" {
+  with_server(() => {
+    people = cast()
+    (lee, suit) = (people.lee.id, new_lawsuit(people, "1"))
+    (id, _) = (new_hearing(suit.id, 9, 10, [suit.ann]), wait(1h))
+    _ = substitute(lee, people.noor.id, [suit.whole()])
+    expect closed_hearings() == ["{id}"]
+
+    rule = "unchanged_once_ended"
+    expect breaks(rule, "delete from invitation where person_id = {lee}")
+    expect breaks(
+      rule,
+      "update invitation set person_id = {people.noor.id} where person_id = {lee}",
+    )
+    expect breaks(
+      rule,
+      "insert into invitation values ({id}, {people.bo.id}, {suit.id}, 'plaintiff', 'represented', '\{}')",
+    )
+    expect breaks(rule, "update hearing set is_canceled = true")
+  })
+}
+
 fn closed_hearings() -> List<Text> {
   test_db.rows("select id from hearing where is_closed order by id").filter_map(row => row[0])
 }
