@@ -243,6 +243,11 @@ pub fn past_seats(_: Staff<Text>) -> sql.Rows<PastSeats> { PastSeats.rows().read
 pub fn Locked.hearings(self) -> sql.Writable<Hearings, sql.Everyone> { Hearings.rows() }
 pub fn Locked.invitations(self) -> sql.Writable<Invitations, sql.Everyone> { Invitations.rows() }
 
+pub type Windows {}
+Windows is tables.Shared { name = "commit_window" }
+
+pub fn Locked.windows(self) -> sql.Writable<Windows, sql.Everyone> { Windows.rows() }
+
 // Locks a hearing's case, if there's such a hearing.
 pub fn lock_hearing(edit tx: Tx, clerk: Staff<Text>, id: Int) -> Locked {
   found = tx.all<Int>("""

@@ -2,13 +2,14 @@
 import json { Json }
 import sql { Row }
 import server/db { Page, Tx }
-import server/http { MaybeStaff }
+import server/http { MaybeStaff, Staff }
 import server/owned
 import server/verbs { Verbs }
 import ./access { Hearings, Invitations }
 import ./accounts
 import ./clashes { Booking, Clash }
 import ./parties { Side, Standing }
+import ./windows
 
 pub fn add_routes(edit router: http.Router<Text>) {
   router.query("GET /accounts/:id/appearances", list_appearances)
@@ -55,17 +56,28 @@ fn list_clashes(user: MaybeStaff<Text>, edit tx: Tx, id: Int) -> Clashes {
 }
 
 // Returns the clashes among one person's invitations, leaving out hearings that have ended. `added`
-// has the ids of hearings that they're yet to be invited to.
+// has the ids of hearings that they're yet to be invited to. `as_of` is for a time other than
+// the transaction's start.
 pub fn clashes_in(
   edit tx: Tx,
   invitations: sql.Rows<Invitations>,
   hearings: sql.Rows<Hearings>,
   added: [Int] = [],
+  as_of: Moment? = none,
 ) -> List<Clash> {
   clashes.among(tx.all<Booking>("""
     select hearing.id as hearing_id, case_id, starts_at, ends_at
     from (select hearing_id from {invitations} union all select unnest({added}::bigint[])) invited
       join {hearings} on hearing.id = hearing_id
-    where ends_at > now()
+    where ends_at > coalesce({as_of}, now())
     """))
+}
+
+// Returns the ends of those of a person's hearings that could end before this transaction commits.
+pub fn imminent_ends(edit tx: Tx, clerk: Staff<Text>, person_id: Int) -> List<Moment> {
+  tx.all<Moment>("""
+    select ends_at from {access.invitations(clerk)}
+      join {access.hearings(clerk)} on hearing.id = hearing_id
+    where person_id = {person_id} and ends_at > now() and ends_at <= now() + {windows.horizon}
+    """)
 }

@@ -6,10 +6,12 @@ import sql { Row }
 import server/db { Tx }
 import server/http { Staff }
 import ./access { Locked }
+import ./database
 import ./invitations { Invitation, Repair }
 import ./notices { Redirected }
 import ./parties { Party, PartyView, Side }
 import ./rosters { Refusal, Roster }
+import ./windows
 
 // Each read is a round trip to the database, while writes are sent along with the next read. So one
 // read covers many cases or hearings, but not so many that the largest would fill memory.
@@ -18,7 +20,16 @@ const batch_size = 50
 data MemberRow is Row { case_id: Int, account_id: Int, side: Side }
 data PartyRow is Row { case_id: Int, party: Party }
 data InvitationRow is Row { case_id: Int, hearing_id: Int, invitation: Invitation }
-data OpenHearing is Row { id: Int, case_id: Int, party_ids: List<Int>?, has_ended: Bool }
+
+data OpenHearing is Row {
+  id: Int,
+  case_id: Int,
+  party_ids: List<Int>?,
+  starts_at: Moment,
+  ends_at: Moment,
+  has_ended: Bool,
+  is_imminent: Bool,  // It could start or end before the change commits.
+}
 
 fn no_such_case(case_id: Int) -> error.Error { error.not_found("there's no case {case_id}") }
 
@@ -77,19 +88,25 @@ pub fn change(
   case_id: Int,
   apply: fn(edit Roster) fails Refusal,
 ) -> Report {
-  change_all(edit tx, locked, [case_id], (_, roster) => apply(edit roster))[0]
+  change_all(edit tx, locked, [case_id], (_, roster) => apply(edit roster)).reports[0]
 }
 
-// The same for several cases, in turn. `apply` is also given the case's id.
+// If hearings are about to end, the reports are right for a commit that's no earlier than `as_of`.
+pub data Changed { reports: List<Report>, as_of: Moment? }
+
+// The same for several cases, in turn. `apply` is also given the case's id. `other_ends` are those
+// of any other imminent hearings that the caller will report.
 pub fn change_all(
   edit tx: Tx,
   locked: Locked,
   case_ids: [Int],
   apply: fn(Int, edit Roster) fails Refusal,
-) -> List<Report> {
+  other_ends: [Moment] = [],
+) -> Changed {
   require Set.of(case_ids).size == case_ids.size
 
-  var reports = List<Report>()
+  began = Clock.monotonic()
+  var reports = List<Report>(), held = List<HeldBack>()
   for batch in case_ids.chunks(batch_size) {
     stored = read_stored(edit tx, locked.clerk, batch)
     var edits = Map<Int, Edit>()
@@ -102,11 +119,21 @@ pub fn change_all(
     }
 
     plan = work_out(edit tx, locked.clerk, edits)
-    save(edit tx, locked, edits, plan)
+    held += save(edit tx, locked, edits, plan)
     reports += take plan.reports
   }
 
-  reports
+  ends = held.map(each => each.hearing.ends_at) + other_ends
+  if ends.is_empty() { return Changed { reports, as_of: none } }
+
+  now = database.now(edit tx)
+  window = windows.among(ends, now, now + windows.allowance(Clock.monotonic() - began))
+  ended = save_held_back(edit tx, locked, held, now, window)
+  for edit report in reports {
+    report.invitations.retain(repair => not ended.has(repair.hearing_id))
+  }
+
+  Changed { reports, as_of: window.opens_at }
 }
 
 pub data Refused is Json { case_id: Int, code: Text }
@@ -155,16 +182,18 @@ fn Edit.changed(self) -> List<Party> {
 
 // What follows from some cases' edits. A hearing that has ended is closed, and keeps its
 // invitations as the record of who was invited.
-data Plan { reports: List<Report>, ended_hearing_ids: List<Int> }
+data Plan { reports: List<Report>, hearings: List<OpenHearing> }
 
 // Takes edits by the ids of their cases. It only reads.
 fn work_out(edit tx: Tx, clerk: Staff<Text>, edits: Map<Int, Edit>) -> Plan {
   changed = Map.of_pairs(edits.map((case_id, each) => (case_id, each.changed())))
   redirected = notices.misdirected(edit tx, clerk, changed.values().join([]))
 
-  // This goes by the database's clock, as the rule `closed_hearing_has_ended` does.
   open = tx.all<OpenHearing>("""
-    select id, case_id, party_ids, ends_at <= now() as has_ended from {access.hearings(clerk)}
+    select id, case_id, party_ids, starts_at, ends_at, ends_at <= now() as has_ended,
+      case when starts_at > now() then starts_at else ends_at end
+        <= now() + {windows.horizon} as is_imminent
+    from {access.hearings(clerk)}
     where case_id in ({edits.keys()}) and not is_canceled and not is_closed order by starts_at, id
     """)
 
@@ -176,7 +205,7 @@ fn work_out(edit tx: Tx, clerk: Staff<Text>, edits: Map<Int, Edit>) -> Plan {
       redirected_notices: parties.flat_map(party => redirected.get(party.id) else []),
       invitations: repairs.get(case_id) else [],
     }),
-    ended_hearing_ids: open.filter(hearing => hearing.has_ended).map(hearing => hearing.id),
+    hearings: open,
   }
 }
 
@@ -200,16 +229,64 @@ fn find_repairs(
   repairs
 }
 
-fn save(edit tx: Tx, locked: Locked, edits: Map<Int, Edit>, plan: Plan) {
+data HeldBack { hearing: OpenHearing, repair: Repair }
+
+// Saves all but the repairs to imminent hearings, and returns those.
+fn save(edit tx: Tx, locked: Locked, edits: Map<Int, Edit>, plan: Plan) -> List<HeldBack> {
   for case_id, each in edits { save_roster(edit tx, locked, case_id, each) }
   notices.redirect(edit tx, locked, plan.reports.flat_map(report => report.redirected_notices))
-  for id in plan.ended_hearing_ids {
-    tx.must_change("update {locked.hearings()} set is_closed = true where id = {id}")
+  for hearing in plan.hearings {
+    if hearing.has_ended { close(edit tx, locked, hearing.id) }
   }
 
+  imminent = Map.of(plan.hearings.filter(each => each.is_imminent), each => (each.id, each))
+  var held = List<HeldBack>()
   for report in plan.reports {
-    for repair in report.invitations { save_repair(edit tx, locked, report.case_id, repair) }
+    for repair in report.invitations {
+      if imminent.get(repair.hearing_id) is some(hearing) {
+        held.push(HeldBack { hearing, repair })
+      } else {
+        save_repair(edit tx, locked, report.case_id, repair)
+      }
+    }
   }
+
+  held
+}
+
+// Closes the hearings that end before the window opens, and returns their ids. The rest are
+// rebuilt.
+fn save_held_back(
+  edit tx: Tx,
+  locked: Locked,
+  held: [HeldBack],
+  now: Moment,
+  window: windows.Window,
+) -> Set<Int> {
+  var ended = Set<Int>(), to_come = List<HeldBack>()
+  for each in held {
+    if each.hearing.ends_at <= window.opens_at {
+      ended.add(each.hearing.id)
+    } else if each.hearing.starts_at > now {
+      to_come.push(each)
+    } else {
+      save_repair(edit tx, locked, each.hearing.case_id, each.repair)
+    }
+  }
+
+  // These come after the wait, since it's then that a closed hearing has ended. Another may have
+  // begun by then, and so put whoever loses a seat in it on the record.
+  window.keep_to(edit tx, locked)
+  for id in ended { close(edit tx, locked, id) }
+  for each in to_come {
+    save_repair(edit tx, locked, each.hearing.case_id, each.repair)
+  }
+
+  ended
+}
+
+fn close(edit tx: Tx, locked: Locked, hearing_id: Int) {
+  tx.must_change("update {locked.hearings()} set is_closed = true where id = {hearing_id}")
 }
 
 fn save_roster(edit tx: Tx, locked: Locked, case_id: Int, edited: Edit) {

@@ -8,6 +8,12 @@ import server/row
 // this isn't the time at which the transaction began.
 pub fn now(edit tx: db.Tx) -> Moment { row.required(tx.one<Moment>("select clock_timestamp()")) }
 
+pub fn wait_until(edit tx: db.Tx, moment: Moment) {
+  _ = tx.one<Int>(
+    "select 1 from pg_sleep(extract(epoch from {moment}::timestamptz - clock_timestamp()))"
+  )
+}
+
 pub type Migrations {}
 
 // At startup the server runs any of these that it hasn't run before. To change a table, add a step
@@ -358,5 +364,53 @@ pub Migrations is db.Schema {
           deferrable initially deferred for each row execute function unchanged_once_ended()
         """,
     ),
+
+    // A transaction that adds a row here commits within that window, or is run again. The first
+    // trigger deletes the row, which sets off the second once all of the other triggers have run.
+    db.step(
+      "create_commit_window",
+      """
+        create table commit_window (
+          id bigserial primary key,
+          opens_at timestamptz not null,
+          closes_at timestamptz);
+
+        create function keep_to_window() returns trigger language plpgsql as $$
+        begin
+          if tg_op = 'INSERT' then
+            perform pg_sleep(extract(epoch from new.opens_at - clock_timestamp()));
+            delete from commit_window where id = new.id;
+          end if;
+
+          if clock_timestamp() < new.opens_at or clock_timestamp() >= old.closes_at then
+            raise serialization_failure using message = 'the commit has missed its window';
+          end if;
+          return null;
+        end $$;
+
+        create constraint trigger keep_to_window after insert or delete on commit_window
+          deferrable initially deferred for each row execute function keep_to_window()
+        """,
+    ),
+
+    // A hearing may now end during the change that closes it. A trigger takes over from the rule,
+    // which would be checked before the wait for a window.
+    db.step(
+      "closed_once_ended",
+      """
+        create function closed_hearing_has_ended() returns trigger language plpgsql as $$
+        begin
+          if new.ends_at > clock_timestamp() then
+            raise check_violation using constraint = 'closed_hearing_has_ended';
+          end if;
+          return null;
+        end $$;
+
+        create constraint trigger closed_hearing_has_ended after update on hearing
+          deferrable initially deferred for each row when (new.is_closed)
+          execute function closed_hearing_has_ended()
+        """,
+    ),
+    db_rules.drop("closed_hearing_has_ended"),
   ]
 }

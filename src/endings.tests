@@ -61,6 +61,29 @@ test "a hearing that ends during a substitution keeps its invitations, and isn't
   })
 }
 
+// Noor is a party to the other case, whose hearing overlaps the first case's.
+test "a substitution doesn't report a clash with a hearing that ends while it's running" {
+  with_server(() => {
+    (practice, other) = (new_practice(), new_case("2"))
+    Cast { lee, noor, .. } = practice.people
+    _ = (new_party(other, noor, "plaintiff"), new_hearing(practice.case_id, 8, 10))
+    var counts = Set<Int>()
+    for lead in 1..=15 {
+      ends_at = Clock.now() + 1m
+      _ = under_way(other, ends_at)
+      slow_until(ends_at - 300ms * lead)
+
+      count = record(practice.handover()).int_at("clashes.size")
+      counts.add(count)
+      expect if count == 1 { Clock.now() < ends_at + 10ms } else { Clock.now() >= ends_at }
+      expect record(in_all_cases(noor.id, lee.id)).status() == 201
+      wait(5s)
+    }
+
+    expect counts == Set.of([0, 1])
+  })
+}
+
 test "a preview is stale if one of its hearings ends during the confirmation" {
   with_server(() => {
     (practice, ends_at) = (new_practice(), Clock.now() + 1m)

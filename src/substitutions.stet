@@ -13,6 +13,7 @@ import ./appearances
 import ./case_files { Refused, Report }
 import ./caseloads { max_cases }
 import ./clashes { Clash }
+import ./database
 import ./fingerprints
 import ./parties { Handover }
 
@@ -47,9 +48,9 @@ data CaseRow is Row { substitution_id: Int, case_id: Int, party_ids: List<Int> }
 // fingerprint.
 fn record(clerk: Staff<Text>, edit tx: Tx, new: NewSubstitution) -> Created<Recorded> {
   handover = checked_handover(edit tx, clerk, new)
-  previewed = new.fingerprint else return Created(carry_out(edit tx, clerk, handover, new))
+  previewed = new.fingerprint else return Created(carry_out(edit tx, clerk, handover, new).0)
 
-  recorded = carry_out(edit tx, clerk, handover, new) catch error.Error {
+  (recorded, as_of) = carry_out(edit tx, clerk, handover, new) catch error.Error {
     status: 404 | 409,
     source: :app,
     ..,
@@ -58,6 +59,8 @@ fn record(clerk: Staff<Text>, edit tx: Tx, new: NewSubstitution) -> Created<Reco
   }
 
   if fingerprints.of(handover, recorded.cases, recorded.clashes) != previewed {
+    // If that's because a hearing is about to end, a new preview has to find it ended.
+    database.wait_until(edit tx, as_of)
     fail stale_preview()
   }
 
@@ -71,12 +74,13 @@ fn stale_preview() -> error.Error {
   )
 }
 
+// Also returns the time at which its reply is right.
 fn carry_out(
   edit tx: Tx,
   clerk: Staff<Text>,
   handover: Handover,
   new: NewSubstitution,
-) -> Recorded {
+) -> (Recorded, Moment) {
   // No caseload grows while its lawyer is locked. But a dismissal can shrink one until its cases
   // are locked too, so they're selected again.
   access.lock_lawyers(edit tx, clerk, [handover.outgoing, handover.incoming].filter_map(id => id))
@@ -88,11 +92,19 @@ fn carry_out(
     values ({new.outgoing_id}, {new.incoming_id}, {access.account_id(clerk.id)}) returning id
     """))
 
-  reports = case_files.change_all(edit tx, locked, selected.keys().sorted(), (case_id, roster) => {
-    roster.substitute(handover, selected[case_id])
-  })
+  changed = case_files.change_all(
+    edit tx,
+    locked,
+    selected.keys().sorted(),
+    (case_id, roster) => { roster.substitute(handover, selected[case_id]) },
+    other_ends: if handover.incoming is some(lawyer) {
+      appearances.imminent_ends(edit tx, clerk, lawyer)
+    } else {
+      []
+    },
+  )
 
-  for report in reports {
+  for report in changed.reports {
     tx.insert(access.substituted_cases(clerk), CaseRow {
       substitution_id: id,
       case_id: report.case_id,
@@ -100,7 +112,9 @@ fn carry_out(
     })
   }
 
-  Recorded { id, cases: reports, clashes: incoming_clashes(edit tx, clerk, handover) }
+  as_of = changed.as_of else database.now(edit tx)
+  clashes = incoming_clashes(edit tx, clerk, handover, as_of: as_of)
+  (Recorded { id, cases: take changed.reports, clashes }, as_of)
 }
 
 data Preview is Json {
@@ -147,11 +161,12 @@ fn incoming_clashes(
   clerk: Staff<Text>,
   handover: Handover,
   unsaved: [Report] = [],
+  as_of: Moment? = none,
 ) -> List<Clash> {
   lawyer = handover.incoming else return []
   theirs = access.invitations(clerk).where("person_id = {lawyer}")
   added = unsaved.flat_map(report => report.hearings_issued_to(lawyer))
-  appearances.clashes_in(edit tx, theirs, access.hearings(clerk), added)
+  appearances.clashes_in(edit tx, theirs, access.hearings(clerk), added, as_of)
 }
 
 fn checked_handover(edit tx: Tx, clerk: Staff<Text>, new: NewSubstitution) -> Handover {

@@ -7,7 +7,7 @@ from court import Practice, add, all_items, call, caseload, from_now, ok, servin
 
 # A read that's sent this long after a hearing's end has to be final. It allows for a commit that was
 # made in time, and is still being written to a busy disk.
-SETTLED = 0.1
+SETTLED = 0.2
 
 
 def beside_another_clerk(practice):
@@ -34,10 +34,11 @@ def rebuilt(report):
     return {repair["hearing_id"] for case in report["cases"] for repair in case["invitations"]}
 
 
-def hand_over_among_endings(practice, ends):
+def hand_over_among_endings(practice, ends, sent_at=0):
     """The first cases each have a hearing with one of these ends, and each is watched from then on."""
     hearings = {under_way(case, end): end for case, end in zip(practice.cases, ends)}
     seen = {hearing: set() for hearing in hearings}
+    sleep_until(sent_at)
     with ThreadPoolExecutor(1) as pool:
         handover = pool.submit(ok, "POST", "/substitutions", practice.handover())
         while not handover.done():
@@ -70,13 +71,32 @@ def ten_endings(practice, usual):
     hand_over_among_endings(practice, [first + n / 4 for n in range(10)])
 
 
+def constant_endings(practice, usual):
+    """There's no lull for the handover to wait for, and running it again wouldn't help."""
+    first = time.time() + 2
+    hand_over_among_endings(practice, [first + n / 10 for n in range(320)], sent_at=first)
+
+
+def back_to_back(practice, usual):
+    """One hearing starts as another ends. If the handover waits for that, Lee has sat in the second."""
+    changeover, case = time.time() + usual * 1.1, practice.cases[-2]
+    ending = under_way(practice.cases[0], changeover)
+    starting = add(f"/cases/{case}/hearings", starts_at=timestamp(changeover), ends_at=from_now(3600))
+
+    is_in_time = ending in rebuilt(ok("POST", "/substitutions", practice.handover()))
+    assert call("DELETE", f"/cases/{case}/people/{practice.lee}")[0] == (204 if is_in_time else 409)
+    for hearing in [ending, starting]:
+        call("POST", f"/hearings/{hearing}/cancellation")
+    practice.start_again()
+
+
 def stale_confirmation(practice, usual):
     ends_at = time.time() + 3 * usual
     hearing = under_way(practice.cases[0], ends_at)
     shown = ok("POST", "/substitutions/preview", practice.handover())
     assert hearing in rebuilt(shown)
 
-    sleep_until(ends_at - usual / 4)
+    sleep_until(ends_at - usual / 10)
     status, reply = call("POST", "/substitutions", {**practice.handover(), "fingerprint": shown["fingerprint"]})
     assert (status, reply.get("code")) == (409, "preview_is_stale"), status
     shown = ok("POST", "/substitutions/preview", practice.handover())
@@ -113,7 +133,7 @@ with serving(copies=1):
     practice = Practice("ann", 1000)
     practice.schedule_in_each(5)
     beside_another_clerk(practice)
-    for scene in [one_ending, ten_endings, stale_confirmation, late_cancellation]:
+    for scene in [one_ending, ten_endings, constant_endings, back_to_back, stale_confirmation, late_cancellation]:
         usual = practice.time_handover()
         practice.start_again()
         scene(practice, usual)
