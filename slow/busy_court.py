@@ -7,16 +7,26 @@ It takes minutes, so the gate leaves it out. After `stet build`, run it on an em
 """
 import pathlib
 import sys
+import time
 
 sys.path.insert(0, str(pathlib.Path(__file__).resolve().parent.parent / "test"))
-from court import Practice, serving
+from court import Practice, call, caseload, serving
 
 with serving(copies=1):
     practice, others, so_far = Practice("ann", 1000), Practice("other", 20), 0
     for count in map(int, sys.argv[1:] or [20, 50]):
         practice.schedule_in_each(count - so_far)
         so_far = count
-        alone = practice.time_handover()
+        began = time.monotonic()
+        status, _ = call("POST", "/substitutions", practice.handover())
+        alone = time.monotonic() - began
+        if status == 503 and count > 50:
+            practice.schedule(practice.cases[0])  # This waits for whatever the handover left running.
+            assert caseload(practice.lee) == practice.cases
+            print(f"{count} hearings each: 503 after {alone:.1f} s, and nothing was recorded")
+            break
+
+        assert status == 201
         practice.start_again()
         print(f"{count} hearings each: {alone:.1f} s alone", flush=True)
         beside = practice.time_handover_beside(others)
