@@ -229,6 +229,16 @@ test "the database refuses to change who was invited to a hearing that has ended
   })
 }
 
+test "the database only commits a transaction within its window" {
+  with_server(() => {
+    for (closes_in, is_kept) in [(-1s, false), (0s, false), (1s, true)] {
+      statement: Sql = "insert into commit_window values (1, now() - {1h}::interval, now() + {closes_in}::interval)"
+      expect breaks("it can't be done now", statement) == not is_kept
+      expect test_db.rows("select 1 from commit_window") == []
+    }
+  })
+}
+
 fn closed_hearings() -> List<Text> {
   test_db.rows("select id from hearing where is_closed order by id").filter_map(row => row[0])
 }

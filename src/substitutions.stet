@@ -16,6 +16,7 @@ import ./clashes { Clash }
 import ./database
 import ./fingerprints
 import ./parties { Handover }
+import ./windows
 
 pub fn add_routes(edit router: http.Router<Text>) {
   router.change("POST /substitutions", record)
@@ -86,6 +87,7 @@ fn carry_out(
   access.lock_lawyers(edit tx, clerk, [handover.outgoing, handover.incoming].filter_map(id => id))
   locked = access.lock_cases(edit tx, clerk, selected_parties(edit tx, clerk, new).keys())
   selected = selected_parties(edit tx, clerk, new)
+  windows.keep_to_time_limit(edit tx, locked)
 
   id = row.required(tx.execute_one<Int>("""
     insert into {access.substitutions(clerk)} (outgoing_id, incoming_id, clerk_id)

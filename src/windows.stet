@@ -5,8 +5,10 @@ import sql { Row }
 import server/db { Tx }
 import ./access { Locked }
 
-// A request has 30 seconds, so a start or an end that's further off than this won't come during
-// one.
+// A request has 30 seconds, and this leaves one of them for the reply.
+const time_limit = 29s
+
+// A start or an end that's further off than this won't come during a request.
 pub const horizon = 1m
 
 pub data Window is Row { opens_at: Moment, closes_at: Moment? }
@@ -44,3 +46,11 @@ pub fn among(ends: [Moment], now: Moment, ready_at: Moment) -> Window {
 // The commit checks each write in the order it was made. It waits for the window to open after
 // checking the earlier ones, and before the later ones.
 pub fn Window.keep_to(self, edit tx: Tx, locked: Locked) { tx.insert(locked.windows(), self) }
+
+// A commit goes on after its request has run out of time and been given 503. This undoes it
+// instead.
+pub fn keep_to_time_limit(edit tx: Tx, locked: Locked) {
+  tx.execute(
+    "insert into {locked.windows()} (opens_at, closes_at) values (now(), now() + {time_limit})"
+  )
+}
