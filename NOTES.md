@@ -1,9 +1,9 @@
 # Notes
 
 ## Open questions
-- Should putting off a hearing that has begun take its people off the record? After a move,
-  "everything goes by the new times", but they may have sat in their side's room already. Rule 5 is
-  kept, so they can't be struck, even if the start had only passed by mistake.
+- Should a case number take the marks that some scripts can't be written without? "Letters and
+  digits" is read as Unicode's categories L and Nd, and the ticket refuses a separate accent. So a
+  Devanagari or Thai vowel sign is refused too.
 
 ## Rules that must always hold
 1. Every active party has someone to receive its notices: one of its own lawyers, or the party
@@ -15,7 +15,7 @@
 5. Nobody has seats on both sides of a case at once, and whoever had a seat once a hearing began
    never joins the other side, even if that hearing is then moved.
 6. A substitution happens in all of the selected cases or in none, and leaves every other party's
-   lawyers alone.
+   lawyers alone. Its report says exactly what it did.
 7. Only clerks change a case, and nobody else sees another person's notices, appearances or
    caseload.
 8. A restored party has the invitations and waiting notices of any other active party.
@@ -33,6 +33,8 @@
 16. A hearing that has ended or been canceled never moves, even while other clerks are working.
 17. No case is opened with a number that has anything but visible letters and digits, of any script,
     and the characters from U+0020 to U+007E.
+18. Once a hearing has ended, nothing changes who was invited to it or whether it was canceled, even
+    a request that was already running.
 
 ## Other rules
 - The service sends nothing itself. A notice waits until its recipient acknowledges it, or a clerk
@@ -57,13 +59,19 @@
 - A departed lawyer still sees the hearings that ended while they were invited, and not the case.
 - A hearing that's under way is rebuilt like any other. One that has ended keeps its invitations as
   a record, drops off lists of appearances, and can't be canceled.
-- The database's clock says which hearings are rebuilt, and which are listed as appearances.
+- The database's clock says whether a hearing has ended, for every route.
+- A hearing that ends before a change commits is left out of its report, and out of a substitution's
+  `clashes`. A change may wait for a hearing that's about to end, for as long as it has been working
+  and at most 10 seconds. That hearing is then left out too, and a preview that had it is stale.
+- A new hearing gets 400 if it ends before it can be saved.
 - A hearing has to end in the future, whether it's scheduled or moved, but may start in the past.
   Canceling revokes its invitations, so only clerks see it afterward. None of these issues a notice.
 - A move only changes a hearing's times, and everything goes by the new ones from then on. It's
   refused if, by the database's clock, the hearing ends before the move commits.
 - A move to a start that has passed puts those who are invited now on the record, and nobody who left
   before the move.
+- Putting off a hearing that has begun takes nobody off the record, even if its start had only passed
+  by mistake.
 - A move only makes a preview stale if it changes that preview's `clashes`, or which hearings its
   `cases` list, or their order.
 - Hearings and appearances are paged by time, so one that's moved between two pages can be missed or
@@ -86,8 +94,6 @@
 - An invitation is held until the change that revokes it commits, by the database's clock. So one
   that's being revoked as its hearing begins puts its holder on the record.
 - A notice for a lawyer's client only puts the lawyer on the record if it was delivered to them.
-- In a case number, a letter is Unicode's category L and a digit is Nd. So an accent or a vowel sign
-  that's a character of its own is refused, as is ².
 - A case number is shown as it was typed. Cases that an older build opened under the same number keep
   working, each by itself. A search by that number lists them all, and a search by an empty number
   lists none.

@@ -134,6 +134,25 @@ A substitution in hundreds of cases takes seconds. Writes to its cases wait for 
 substitutions with either of its lawyers. Writes elsewhere wait at most for its commit, and don't make
 it start again. If its reply was over 1 MiB, a repeat gets `already_done` in place of the report.
 
+A substitution has 29 seconds, including any wait for another one. One that's too large for that gets
+503 and records nothing, so send it in parts, with fewer cases or parties. These times are from a
+machine with four cores that also ran the database, and varied by up to a half between runs:
+
+| Substitution | Hearings to come in each case | Alone | While a clerk schedules two hearings a second elsewhere |
+|-|-|-|-|
+| A replacement in 1,000 cases of one party | 5 | 1.4 s | 1.5 s |
+| | 20 | 5.3 s | 5.4 s |
+| | 50 | 10 s | 10 s |
+| | 150 | 25 s | 26 s |
+| | 200 | 503 | |
+| A first lawyer for 1,000 parties in one case | 50 | 5 s | |
+| | 200 | 20 s | |
+| | 400 | 503 | |
+
+A hearing that ends before a change is recorded keeps its invitations, and is left out of that
+change's report. The change is still recorded, unless that makes its fingerprint stale. A cancellation
+that doesn't take effect before the hearing ends gets 409 `hearing_ended`.
+
 ## What's proved, and what isn't
 The proofs are about code that works in memory. They don't cover what's loaded from the database,
 what's saved or what's sent, nor a route's own checks, such as that both accounts in a substitution
@@ -171,10 +190,12 @@ they make the change which was asked for, and no other, is only tested.
 - The changes that are worked out turn the old invitations into exactly those, and each change is
   listed rightly as issued, updated or revoked.
 
-Which hearings are rebuilt isn't proved. One that ends while a substitution is running can still be
-rebuilt, and so lose its record of who was invited (bug 1 in [REVIEWS.md](REVIEWS.md)).
+Which hearings are rebuilt isn't proved, but the database checks it.
 
 **Also proved:**
+- A change picks a window of time to commit in. None of the hearings that are found to be about to end
+  does so inside it, and it's open at the time when the change expects to be ready. Finding those
+  hearings, and committing within the window, are only tested.
 - Among the hearings that are found for a person, every two that overlap are in one clash. A clash
   has two or more different hearings, and each after its first overlaps an earlier one of them.
 - Of the cases that are found in a lawyer's caseload, `all_cases` selects exactly those that aren't
@@ -198,6 +219,9 @@ compared with the fingerprint, in the transaction that records it, which is undo
   rooms, standings and clients, and a canceled one has none. That holds until the hearing is marked
   closed, which it can only be once it has ended.
 - A hearing's times don't change once it has been canceled, or has ended by the time of the commit.
+- A hearing's invitations don't change, and it isn't canceled, if it has ended by the time of the
+  commit. For this rule and the last, the clock is read just before the commit is written to disk. So
+  a change that was in time can first show a moment after the end, for as long as that write takes.
 - Each person's rooms in a case are all on one side, and nobody is two active parties to it.
 - Nobody is struck who is counsel, holds an invitation, lost one once its hearing had begun, held one
   to a hearing that was moved after it began, is the recipient of a notice, or has a party with one.
@@ -205,9 +229,11 @@ compared with the fingerprint, in the transaction that records it, which is undo
 - The first clerk has no token but `ADMIN_TOKEN`.
 
 **Only tested:**
-- Loading and saving a case, putting the report together, the history, finding a person's hearings,
-  and that a hearing which has ended keeps its invitations. The server is compared with a plain model
-  over generated steps, in its reports and in what clerks, parties and lawyers are shown.
+- Loading and saving a case, putting the report together, the history and finding a person's hearings.
+  The server is compared with a plain model over generated steps, in its reports and in what clerks,
+  parties and lawyers are shown.
+- That a change during which a hearing ends is still recorded, and leaves that hearing out of its
+  report. A hearing is ended at each step of every kind of write, and during built handovers.
 - That a preview shows what recording would do. Each of the model's substitutions is previewed first.
 - That a confirmation or a substitution in all cases acts as if a write that races it came before or
   after it, and that a fingerprint works after a restart and on another copy.

@@ -1,4 +1,6 @@
 # Reviews
+Each says what was so at its commit. Bugs 1 to 3 have since been mended, as have the slow substitution
+and the pasted case numbers that the second review lists.
 
 ## 2027-01-09, at 048343e
 Two bugs were found, both with the built program on Postgres.

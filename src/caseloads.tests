@@ -149,8 +149,8 @@ test "a caseload of 1,001 cases can only be handed over with an exception" {
   })
 }
 
-// Each takes about a second here. The tables are large, since a scan of a small one would make the
-// two conflict whatever they did.
+// Each takes about a second here. They share no case, so only the lawyer's lock makes them take
+// turns.
 test "a lawyer who joins a case while leaving them all only keeps it if that was recorded later" {
   (first, head_start) = (each(0, 1), each(0ms, 300ms, 600ms, 900ms))
   inserts: List<Sql> = [too_large_a_caseload, "analyze"]
