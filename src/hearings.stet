@@ -7,7 +7,7 @@ import server/db_group
 import server/http { Created, MaybeStaff, Staff }
 import server/owned
 import server/verbs { Verbs }
-import ./access { Cases }
+import ./access { Cases, Locked }
 import ./case_files
 import ./database
 import ./invitations { Invitation }
@@ -65,6 +65,14 @@ fn schedule(clerk: Staff<Text>, edit tx: Tx, id: Int, new: NewHearing) -> Create
   Created(hearing)
 }
 
+// One that was scheduled just after the lock was asked for isn't found, since its case isn't
+// locked.
+fn find_locked(edit tx: Tx, locked: Locked, id: Int) -> Hearing {
+  error.found(
+    tx.find<Hearing>(locked.hearings().where("case_id in ({locked.case_ids.keys()})"), id)
+  )
+}
+
 data NewTimes is Json { starts_at: Moment, ends_at: Moment }
 
 // Its invitations follow from the roster and not from its times, so there's nothing to repair.
@@ -72,7 +80,7 @@ fn move(clerk: Staff<Text>, edit tx: Tx, id: Int, new: NewTimes) -> Hearing {
   locked = access.lock_hearing(edit tx, clerk, id)
   now = database.now(edit tx)
   check_times(new.starts_at, new.ends_at, now)
-  hearing = error.found(tx.find<Hearing>(access.hearings(clerk), id))
+  hearing = find_locked(edit tx, locked, id)
   if hearing.is_canceled {
     fail error.conflict("that hearing has been canceled", code: "hearing_canceled")
   }
@@ -98,7 +106,7 @@ fn hearing_ended() -> error.Error {
 
 fn cancel(clerk: Staff<Text>, edit tx: Tx, id: Int) -> Hearing {
   locked = access.lock_hearing(edit tx, clerk, id)
-  hearing = error.found(tx.find<Hearing>(access.hearings(clerk), id))
+  hearing = find_locked(edit tx, locked, id)
   if hearing.is_canceled { return hearing }
   if hearing.ends_at <= database.now(edit tx) { fail hearing_ended() }
 
