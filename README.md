@@ -99,7 +99,8 @@ selects all of their clients as they are when it's recorded, outside the excepte
 - 409 `too_many_cases` if more than 1,000 are selected.
 
 A new case's number may hold only letters and digits, of any script, and the characters from U+0020 to
-U+007E. Anything else gets 400, as does an invisible letter or a space at either end. Two numbers can
+U+007E. Letters and digits are Unicode's categories L and Nd, so a vowel sign or a separate accent isn't
+one. Anything else gets 400, as does an invisible letter or a space at either end. Two numbers can
 still look alike, as with a Cyrillic letter or a doubled space. Older cases keep whatever numbers they
 were opened with, and a search finds them as they were typed.
 
