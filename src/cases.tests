@@ -106,6 +106,19 @@ test "a case number can't be used again with a control character, or as it's pas
   })
 }
 
+test "a case number takes any script's letters and digits, but no vowel sign or superscript" {
+  with_server(() => {
+    for number in ["27-\u{915}-1", "\u{662}\u{667}-CV-1"] {
+      expect post_case(number).status() == 201
+    }
+
+    for number in ["27-\u{915}\u{93f}-1", "27-CV-\u{b2}"] {
+      refused = post_case(number)
+      expect refused.status() == 400 and refused.text_at("field") == "number"
+    }
+  })
+}
+
 // This goes by each character's category, and so shares no test of a character with the type.
 test "every character is allowed in a case number just if it's visible ASCII, a letter or a digit" {
   for code in 0..=0x10ffff {

@@ -140,10 +140,15 @@ pub fn new_docket() -> Docket {
   Docket { people, a, b, c, ann, bo, cy, di, ed, notice, hearing_a, hearing_c }
 }
 
-// The ids of the cases on the first page of a lawyer's caseload.
+// The ids of the cases in a lawyer's caseload, from all of its pages.
 pub fn caseload(lawyer_id: Int) -> List<Int> {
-  listed = clerk().get("/accounts/{lawyer_id}/caseload")
-  List.filled_by(listed.int_at("items.size"), at => listed.int_at("items.{at}.case_id"))
+  var ids = List<Int>(), query = ""
+  loop {
+    page = json.parse(clerk().get("/accounts/{lawyer_id}/caseload{query}").body)
+    for item in page.at("items").items() { ids.push(item.at("case_id").int()) }
+    next = page.at("next").opt_text() else return ids
+    query = "?after={next}"
+  }
 }
 
 pub data Selected is Json { case_id: Int, party_ids: List<Int>? }

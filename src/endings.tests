@@ -30,7 +30,7 @@ fn under_way(case_id: Int, ends_at: Moment) -> Int {
   new_hearing_at(case_id, court.hour(8), time.format(ends_at))
 }
 
-// The ids of the hearings that a substitution's one case reports.
+// The ids of the hearings that a substitution's first case reports.
 fn rebuilt(cases: [replies.Report]) -> List<Int> {
   cases[0].invitations.map(repair => repair.hearing_id)
 }
@@ -58,6 +58,29 @@ test "a hearing that ends during a substitution keeps its invitations, and isn't
     expect strike(case_id, lee.id).text_at("code") == "on_the_record"
     expect record(in_all_cases(noor.id, none)).status() == 201
     expect strike(case_id, noor.id).status() == 204
+  })
+}
+
+test "a substitution doesn't wait for a start or an end that's 40 seconds away" {
+  with_server(() => {
+    Cast { ann, lee, noor, .. } = court.cast()
+    (first, second) = (new_case("1"), new_case("2"))
+    selected = [first, second].map(id => select(id, [new_party(id, ann, "plaintiff")]))
+    _ = substitute(none, lee.id, selected)
+
+    soon = Clock.now() + 40s
+    tomorrow = new_hearing_at(first, time.format(soon + 24h), time.format(soon + 25h))
+    starting = new_hearing_at(first, time.format(soon), time.format(Clock.now() + 1h))
+    ending = under_way(second, soon)
+
+    reply = record(in_all_cases(lee.id, noor.id))
+    expect reply.status() == 201 and Clock.now() < soon - 39s
+    cases = decoded<Recorded>(reply).cases
+    expect rebuilt(cases) == [starting, tomorrow] and rebuilt(cases[1..]) == [ending]
+
+    expect strike(first, lee.id).status() == 204
+    refused = strike(second, lee.id)
+    expect refused.status() == 409 and refused.text_at("code") == "on_the_record"
   })
 }
 

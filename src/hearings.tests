@@ -96,6 +96,18 @@ test "a hearing ends in the future, after it starts, and calls its own case's pa
   })
 }
 
+test "a hearing or a case that doesn't exist gets 404, but times that won't do get 400 first" {
+  with_server(() => {
+    expect clerk().post("/hearings/99/cancellation", "").status() == 404
+    too_late = post_hearing(99, 7, 8)
+    expect too_late.status() == 400 and too_late.text_at("field") == "ends_at"
+    expect post_hearing(99, 10, 11).status() == 404
+    expect court.post_dismissal(99, 1).status() == 404
+    notice = court.post_notice(99, 1)
+    expect notice.status() == 404 and notice.text_at("code") == "no_such_party"
+  })
+}
+
 test "a hearing that's scheduled during a substitution invites the incoming lawyer" {
   with_server(() => {
     people = cast()

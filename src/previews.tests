@@ -3,7 +3,7 @@ import keys
 import tasks
 import server/scenarios { Reply, kill, set_peer, start, wait }
 import ./court {
-  Docket, Selected, caseload, clerk, in_all_cases, new_docket, new_party, preview, previewed,
+  Cast, Docket, Selected, caseload, clerk, in_all_cases, new_docket, new_party, preview, previewed,
   record, saved_rows, select, substitute, substitution, with_field, with_server,
 }
 import ./replies { Preview, Recorded, Redirected, Refused, decoded }
@@ -51,6 +51,44 @@ test "a preview lists every refused case in order of id, each with its own code"
     expect shown.refused.map(each => (each.case_id, each.code))
       == [(docket.a, "no_such_party"), (docket.c, "opposing_sides"), (9999, "no_such_case")]
     expect shown.cases.map(report => report.case_id) == [docket.b] and shown.clashes == []
+  })
+}
+
+// Cases are worked out 50 at a time, so each refusal is in a different batch from the last.
+test "a preview of 120 cases refuses those that recording them does, and reports the rest alike" {
+  set_time_limit(2m)
+  with_server(() => {
+    Cast { ann, lee, noor, .. } = court.cast()
+    ids = List.filled_by(120, at => court.new_case("{at}"))
+    party_ids = ids.map(id => new_party(id, ann, "plaintiff"))
+    _ = substitute(none, lee.id, List.filled_by(120, at => select(ids[at], [party_ids[at]])))
+    (opposed, dismissed, unknown) = (ids[50], ids[100], 9999)
+    _ = (new_party(opposed, noor, "defendant"), court.post_dismissal(dismissed, party_ids[100]))
+
+    var cases = ([unknown] + ids.reversed()).map(id => whole(id))
+    reply = preview(substitution(lee.id, noor.id, cases))
+    shown = decoded<Preview>(reply)
+    expect reply.status() == 200 and shown.fingerprint is none
+    expect shown.refused.map(each => (each.case_id, each.code))
+      == [(opposed, "opposing_sides"), (dismissed, "not_counsel"), (unknown, "no_such_case")]
+    expect shown.cases.map(report => report.case_id)
+      == ids.filter(id => id != opposed and id != dismissed)
+
+    for Refused { case_id, code } in shown.refused {
+      refused = substitute(lee.id, noor.id, cases)
+      if case_id == unknown {
+        expect refused.status() == 404 and refused.body == `{"error":"there's no case 9999"}`
+      } else {
+        expect refused.status() == 409 and refused.text_at("code") == code
+      }
+
+      expect caseload(lee.id) == ids.filter(id => id != dismissed) and caseload(noor.id) == []
+      cases.retain(selected => selected.case_id != case_id)
+    }
+
+    recorded = substitute(lee.id, noor.id, cases)
+    expect recorded.status() == 201 and decoded<Recorded>(recorded).cases == shown.cases
+    expect caseload(lee.id) == [opposed]
   })
 }
 

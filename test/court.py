@@ -18,9 +18,11 @@ DISTANT = 2  # This copy's database is 2 ms away, as it would be across a networ
 HEARING_DAY = datetime.date.today() + datetime.timedelta(days=2)
 
 
-def call(method, path, body=None, copy=0):
+def call(method, path, body=None, copy=0, key=None):
     connection = http.client.HTTPConnection("127.0.0.1", PORTS[copy], timeout=60)
     headers = {"authorization": f"Bearer {TOKEN}", "content-type": "application/json"}
+    if key is not None:
+        headers["idempotency-key"] = key
     try:
         connection.request(method, path, None if body is None else json.dumps(body), headers)
         reply = connection.getresponse()
