@@ -12,6 +12,7 @@ import ./notices { Redirected }
 import ./parties { Party, PartyView, Side }
 import ./rosters { Refusal, Roster }
 import ./windows
+import ./refusals { Refused }
 
 // Each read is a round trip to the database, while writes are sent along with the next read. So one
 // read covers many cases or hearings, but not so many that the largest would fill memory.
@@ -31,11 +32,9 @@ data OpenHearing is Row {
   is_imminent: Bool,  // It could start or end before the change commits.
 }
 
-fn no_such_case(case_id: Int) -> error.Error { error.not_found("there's no case {case_id}") }
-
 pub fn check_exists(edit tx: Tx, clerk: Staff<Text>, case_id: Int) {
   _ = tx.one<Int>("select id from {access.cases(clerk)} where id = {case_id}")
-    else fail no_such_case(case_id)
+    else fail refusals.as_error(case_id, :no_such_case)
 }
 
 // The rows of some cases' rosters, by the ids of those cases.
@@ -62,7 +61,7 @@ fn Stored.roster(self, case_id: Int) -> Roster {
 }
 
 pub fn load(edit tx: Tx, locked: Locked, case_id: Int) -> Roster {
-  if not locked.case_ids.has(case_id) { fail no_such_case(case_id) }
+  if not locked.case_ids.has(case_id) { fail refusals.as_error(case_id, :no_such_case) }
   read_stored(edit tx, locked.clerk, [case_id]).roster(case_id)
 }
 
@@ -111,10 +110,10 @@ pub fn change_all(
     stored = read_stored(edit tx, locked.clerk, batch)
     var edits = Map<Int, Edit>()
     for case_id in batch {
-      if not locked.case_ids.has(case_id) { fail no_such_case(case_id) }
+      if not locked.case_ids.has(case_id) { fail refusals.as_error(case_id, :no_such_case) }
       before = stored.roster(case_id)
       var after = copy before
-      apply(case_id, edit after) catch refusal { fail as_error(case_id, refusal) }
+      apply(case_id, edit after) catch refusal { fail refusals.as_error(case_id, refusal) }
       edits[case_id] = Edit { before, after }
     }
 
@@ -136,8 +135,6 @@ pub fn change_all(
   Changed { reports, as_of: window.opens_at }
 }
 
-pub data Refused is Json { case_id: Int, code: Text }
-
 // Returns the cases that `change_all` would refuse, and what it would report for the rest.
 pub fn preview_all(
   edit tx: Tx,
@@ -152,14 +149,14 @@ pub fn preview_all(
     var edits = Map<Int, Edit>()
     for case_id in batch {
       if not found.has(case_id) {
-        refused.push(Refused { case_id, code: "no_such_case" })
+        refused.push(refusals.as_listed(case_id, :no_such_case))
         continue
       }
 
       before = stored.roster(case_id)
       var after = copy before
       apply(case_id, edit after) catch refusal {
-        refused.push(Refused { case_id, code: "{refusal}" })
+        refused.push(refusals.as_listed(case_id, refusal))
         continue
       }
 
@@ -355,26 +352,4 @@ fn save_repair(edit tx: Tx, locked: Locked, case_id: Int, repair: Repair) {
   for invitation in repair.fresh() {
     tx.insert(rows, InvitationRow { case_id, hearing_id, invitation })
   }
-}
-
-pub fn as_error(case_id: Int, refusal: Refusal) -> error.Error {
-  reason: error.Sentence = match refusal {
-    :no_such_party => "case {case_id} has no such party"
-    :already_a_party => "that person is already a party to case {case_id}"
-    :too_many_parties => "case {case_id} can't have any more parties"
-    :opposing_sides => "that would put someone on both sides of case {case_id}"
-    :not_counsel => "the lawyer doesn't represent the selected party in case {case_id}"
-    :already_counsel => "the lawyer already represents the selected party in case {case_id}"
-    :own_counsel => "a party to case {case_id} would be its own counsel"
-    :party_dismissed => "the selected party has been dismissed from case {case_id}"
-    :no_such_person => "case {case_id} has no such person"
-    :still_in_case => "that person is still a party or counsel in case {case_id}"
-    :on_the_record => "a hearing or a notice has put that person on the record of case {case_id}"
-  }
-
-  error.new(
-    if refusal is :no_such_party | :no_such_person { 404 } else { 409 },
-    reason,
-    code: "{refusal}",
-  )
 }

@@ -12,6 +12,7 @@ import ./case_files
 import ./database
 import ./invitations { Invitation }
 import ./parties { Side }
+import ./refusals
 
 pub fn add_routes(edit router: http.Router<Text>) {
   router.change("POST /cases/:id/hearings", schedule)
@@ -47,7 +48,7 @@ fn schedule(clerk: Staff<Text>, edit tx: Tx, id: Int, new: NewHearing) -> Create
   check_times(new.starts_at, new.ends_at, database.now(edit tx))
   roster = case_files.load(edit tx, locked, id)
   for party_id in new.party_ids else [] {
-    _ = roster.active_party(party_id) catch refusal { fail case_files.as_error(id, refusal) }
+    _ = roster.active_party(party_id) catch refusal { fail refusals.as_error(id, refusal) }
   }
 
   hearing = Hearing {

@@ -3,7 +3,9 @@ import ./parties { Handover, Party, Side, is_handed_over }
 
 pub const max_parties = 1000
 
+// Clients are sent these names as codes. The first is for a case that has no roster to ask.
 pub type Refusal =
+  | no_such_case
   | no_such_party
   | already_a_party
   | too_many_parties

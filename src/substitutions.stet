@@ -10,12 +10,13 @@ import server/verbs { Verbs }
 import ./access
 import ./accounts
 import ./appearances
-import ./case_files { Refused, Report }
+import ./case_files { Report }
 import ./caseloads { max_cases }
 import ./clashes { Clash }
 import ./database
 import ./fingerprints
 import ./parties { Handover }
+import ./refusals { Refused }
 import ./windows
 
 pub fn add_routes(edit router: http.Router<Text>) {
