@@ -105,22 +105,16 @@ pub fn change_all(
   require Set.of(case_ids).size == case_ids.size
 
   began = Clock.monotonic()
-  var reports = List<Report>(), held = List<HeldBack>()
-  for batch in case_ids.chunks(batch_size) {
-    stored = read_stored(edit tx, locked.clerk, batch)
-    var edits = Map<Int, Edit>()
-    for case_id in batch {
-      if not locked.case_ids.has(case_id) { fail refusals.as_error(case_id, :no_such_case) }
-      before = stored.roster(case_id)
-      var after = copy before
-      apply(case_id, edit after) catch refusal { fail refusals.as_error(case_id, refusal) }
-      edits[case_id] = Edit { before, after }
-    }
-
-    plan = work_out(edit tx, locked.clerk, edits)
-    held += save(edit tx, locked, edits, plan)
-    reports += take plan.reports
-  }
+  var held = List<HeldBack>()
+  var reports = work_out(
+    edit tx,
+    locked.clerk,
+    case_ids,
+    locked.case_ids,
+    apply,
+    on_refusal: (case_id, refusal) => fail refusals.as_error(case_id, refusal),
+    on_plan: (same, plan) => held += save(edit same, locked, plan),
+  )
 
   ends = held.map(each => each.hearing.ends_at) + other_ends
   if ends.is_empty() { return Changed { reports, as_of: none } }
@@ -142,31 +136,58 @@ pub fn preview_all(
   case_ids: [Int],
   apply: fn(Int, edit Roster) fails Refusal,
 ) -> (List<Refused>, List<Report>) {
-  found = Set.of(tx.all<Int>("select id from {access.cases(clerk)} where id in ({case_ids})"))
-  var refused = List<Refused>(), reports = List<Report>()
+  existing = Set.of(tx.all<Int>("select id from {access.cases(clerk)} where id in ({case_ids})"))
+  var refused = List<Refused>()
+  reports = work_out(
+    edit tx,
+    clerk,
+    case_ids,
+    existing,
+    apply,
+    on_refusal: (case_id, refusal) => refused.push(refusals.as_listed(case_id, refusal)),
+    on_plan: (_, _) => {},
+  )
+
+  (refused, reports)
+}
+
+// A change and its preview both come from here, so they agree. It only reads, a batch of cases at a
+// time, and gives each batch's plan to `on_plan`. A case that's refused is left out.
+fn work_out(
+  edit tx: Tx,
+  clerk: Staff<Text>,
+  case_ids: [Int],
+  existing: Set<Int>,
+  apply: fn(Int, edit Roster) fails Refusal,
+  on_refusal: fn(Int, Refusal) fails error.Error,
+  on_plan: fn(edit Tx, Plan) fails error.Error,
+) -> List<Report> {
+  var reports = List<Report>()
   for batch in case_ids.chunks(batch_size) {
     stored = read_stored(edit tx, clerk, batch)
     var edits = Map<Int, Edit>()
     for case_id in batch {
-      if not found.has(case_id) {
-        refused.push(refusals.as_listed(case_id, :no_such_case))
+      if not existing.has(case_id) {
+        on_refusal(case_id, :no_such_case)
         continue
       }
 
       before = stored.roster(case_id)
       var after = copy before
       apply(case_id, edit after) catch refusal {
-        refused.push(refusals.as_listed(case_id, refusal))
+        on_refusal(case_id, refusal)
         continue
       }
 
       edits[case_id] = Edit { before, after }
     }
 
-    reports += work_out(edit tx, clerk, edits).reports
+    plan = plan_for(edit tx, clerk, edits)
+    on_plan(edit tx, plan)
+    reports += take plan.reports
   }
 
-  (refused, reports)
+  reports
 }
 
 // A case's roster as it's stored, and as a change leaves it.
@@ -177,12 +198,11 @@ fn Edit.changed(self) -> List<Party> {
   @after.parties.values().filter(party => @before.parties.get(party.id) != party)
 }
 
-// What follows from some cases' edits. A hearing that has ended is closed, and keeps its
-// invitations as the record of who was invited.
-data Plan { reports: List<Report>, hearings: List<OpenHearing> }
+// Some cases' edits, by the ids of those cases, and what follows from them. A hearing that has
+// ended is closed, and keeps its invitations as the record of who was invited.
+data Plan { edits: Map<Int, Edit>, reports: List<Report>, hearings: List<OpenHearing> }
 
-// Takes edits by the ids of their cases. It only reads.
-fn work_out(edit tx: Tx, clerk: Staff<Text>, edits: Map<Int, Edit>) -> Plan {
+fn plan_for(edit tx: Tx, clerk: Staff<Text>, take edits: Map<Int, Edit>) -> Plan {
   changed = Map.of_pairs(edits.map((case_id, each) => (case_id, each.changed())))
   redirected = notices.misdirected(edit tx, clerk, changed.values().join([]))
 
@@ -196,6 +216,7 @@ fn work_out(edit tx: Tx, clerk: Staff<Text>, edits: Map<Int, Edit>) -> Plan {
 
   repairs = find_repairs(edit tx, clerk, edits, open.filter(hearing => not hearing.has_ended))
   Plan {
+    edits,
     reports: changed.map((case_id, parties) => Report {
       case_id,
       parties: parties.map(party => party.view()),
@@ -229,8 +250,8 @@ fn find_repairs(
 data HeldBack { hearing: OpenHearing, repair: Repair }
 
 // Saves all but the repairs to imminent hearings, and returns those.
-fn save(edit tx: Tx, locked: Locked, edits: Map<Int, Edit>, plan: Plan) -> List<HeldBack> {
-  for case_id, each in edits { save_roster(edit tx, locked, case_id, each) }
+fn save(edit tx: Tx, locked: Locked, plan: Plan) -> List<HeldBack> {
+  for case_id, each in plan.edits { save_roster(edit tx, locked, case_id, each) }
   notices.redirect(edit tx, locked, plan.reports.flat_map(report => report.redirected_notices))
   for hearing in plan.hearings {
     if hearing.has_ended { close(edit tx, locked, hearing.id) }
