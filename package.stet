@@ -8,3 +8,6 @@ limits src/main.stet
   // One file says which rows a statement can reach. Plain SQL can reach any (stet doc POSTGRES).
   only src/access may use server/tables
   nobody may use db.unchecked
+
+  // Saving a roster by itself would leave its notices and invitations behind.
+  only src/changes may use src/case_files.save_roster

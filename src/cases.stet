@@ -12,8 +12,8 @@ import server/row_ids { Id }
 import server/verbs { Verbs }
 import ./access { Cases, Person }
 import ./accounts
-import ./case_files { Report }
 import ./parties { Party, PartyView, Side }
+import ./changes { Report }
 
 pub fn add_routes(edit router: http.Router<Text>) {
   router.change("POST /cases", open_case)
@@ -94,7 +94,7 @@ fn add_party(clerk: Staff<Text>, edit tx: Tx, id: Int, new: NewParty) -> Created
   accounts.check_role(edit tx, clerk, "person_id", new.person_id, [:litigant, :lawyer])
   locked = access.lock_cases(edit tx, clerk, [id])
   party_id = db_group.next_id(edit tx, "party (id)")
-  report = case_files.change(edit tx, locked, id, roster => {
+  report = changes.make(edit tx, locked, id, roster => {
     roster.add_party(party_id, new.person_id, new.side)
   })
 
@@ -106,18 +106,18 @@ data Designation is Json { lawyer_id: Int }
 
 fn designate(clerk: Staff<Text>, edit tx: Tx, id: Int, party_id: Int, new: Designation) -> Report {
   locked = access.lock_cases(edit tx, clerk, [id])
-  case_files.change(edit tx, locked, id, roster => roster.designate(party_id, new.lawyer_id))
+  changes.make(edit tx, locked, id, roster => roster.designate(party_id, new.lawyer_id))
 }
 
 fn dismiss(clerk: Staff<Text>, edit tx: Tx, id: Int, party_id: Int) -> Report {
   locked = access.lock_cases(edit tx, clerk, [id])
-  case_files.change(edit tx, locked, id, roster => roster.dismiss(party_id))
+  changes.make(edit tx, locked, id, roster => roster.dismiss(party_id))
 }
 
 fn strike(clerk: Staff<Text>, edit tx: Tx, id: Int, person_id: Int) {
   locked = access.lock_cases(edit tx, clerk, [id])
   is_recorded = is_on_the_record(edit tx, clerk, id, person_id)
-  _ = case_files.change(edit tx, locked, id, roster => roster.strike(person_id, is_recorded))
+  _ = changes.make(edit tx, locked, id, roster => roster.strike(person_id, is_recorded))
 }
 
 // This is for someone who has left the case, so any invitation that they still hold is to a hearing

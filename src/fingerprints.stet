@@ -3,9 +3,9 @@
 import codec
 import json { Json }
 import sha256
-import ./case_files { Report }
 import ./clashes { Clash }
 import ./parties { Handover }
+import ./changes { Report }
 
 // Fingerprints don't expire, so a change to how this is written would make them all stale.
 data Outcome is Json {

@@ -10,7 +10,7 @@ import server/verbs { Verbs }
 import ./access
 import ./accounts
 import ./appearances
-import ./case_files { Report }
+import ./case_files
 import ./caseloads { max_cases }
 import ./clashes { Clash }
 import ./database
@@ -18,6 +18,7 @@ import ./fingerprints
 import ./parties { Handover }
 import ./refusals { Refused }
 import ./windows
+import ./changes { Report }
 
 pub fn add_routes(edit router: http.Router<Text>) {
   router.change("POST /substitutions", record)
@@ -95,7 +96,7 @@ fn carry_out(
     values ({new.outgoing_id}, {new.incoming_id}, {access.account_id(clerk.id)}) returning id
     """))
 
-  changed = case_files.change_all(
+  changed = changes.make_all(
     edit tx,
     locked,
     selected.keys().sorted(),
@@ -130,7 +131,7 @@ data Preview is Json {
 fn preview(clerk: Staff<Text>, edit tx: Tx, new: NewSubstitution) -> Preview {
   handover = checked_handover(edit tx, clerk, new)
   selected = selected_parties(edit tx, clerk, new)
-  (refused, reports) = case_files.preview_all(
+  (refused, reports) = changes.preview_all(
     edit tx,
     clerk,
     selected.keys().sorted(),
