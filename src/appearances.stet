@@ -9,7 +9,6 @@ import ./access { Hearings, Invitations }
 import ./accounts
 import ./clashes { Booking, Clash }
 import ./parties { Side, Standing }
-import ./windows
 
 pub fn add_routes(edit router: http.Router<Text>) {
   router.query("GET /accounts/:id/appearances", list_appearances)
@@ -71,13 +70,4 @@ pub fn clashes_in(
       join {hearings} on hearing.id = hearing_id
     where ends_at > coalesce({as_of}, now())
     """))
-}
-
-// Returns the ends of those of a person's hearings that could end before this transaction commits.
-pub fn imminent_ends(edit tx: Tx, clerk: Staff<Text>, person_id: Int) -> List<Moment> {
-  tx.all<Moment>("""
-    select ends_at from {access.invitations(clerk)}
-      join {access.hearings(clerk)} on hearing.id = hearing_id
-    where person_id = {person_id} and ends_at > now() and ends_at <= now() + {windows.horizon}
-    """)
 }

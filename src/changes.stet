@@ -2,32 +2,20 @@
 // change to a roster goes through `make_all`, which keeps notices and invitations in step with it.
 import error
 import json { Json }
-import sql { Row }
 import server/db { Tx }
 import server/http { Staff }
 import ./access { Locked }
 import ./case_files { Edit }
-import ./database
+import ./endings { OpenHearing, Timing }
 import ./invitations { Repair }
 import ./notices { Redirected }
 import ./parties { PartyView }
 import ./refusals { Refused }
 import ./rosters { Refusal, Roster }
-import ./windows
 
 // Each read is a round trip to the database, while writes are sent along with the next read. So one
 // read covers many cases or hearings, but not so many that the largest would fill memory.
 const batch_size = 50
-
-data OpenHearing is Row {
-  id: Int,
-  case_id: Int,
-  party_ids: List<Int>?,
-  starts_at: Moment,
-  ends_at: Moment,
-  has_ended: Bool,
-  is_imminent: Bool,  // It could start or end before the change commits.
-}
 
 // What a change did to one case. It only lists what's different.
 pub data Report is Json {
@@ -51,25 +39,20 @@ pub fn make(
   case_id: Int,
   apply: fn(edit Roster) fails Refusal,
 ) -> Report {
-  make_all(edit tx, locked, [case_id], (_, roster) => apply(edit roster)).reports[0]
+  var timing = Timing()
+  make_all(edit tx, locked, [case_id], (_, roster) => apply(edit roster), edit timing)[0]
 }
 
-// If hearings are about to end, the reports are right for a commit that's no earlier than `as_of`.
-pub data Changed { reports: List<Report>, as_of: Moment? }
-
-// The same for several cases, in turn. `apply` is also given the case's id. `other_ends` are those
-// of any other imminent hearings that the caller will report.
+// The same for several cases, in turn. `apply` is also given the case's id.
 pub fn make_all(
   edit tx: Tx,
   locked: Locked,
   case_ids: [Int],
   apply: fn(Int, edit Roster) fails Refusal,
-  other_ends: [Moment] = [],
-) -> Changed {
+  edit timing: Timing,
+) -> List<Report> {
   require Set.of(case_ids).size == case_ids.size
 
-  began = Clock.monotonic()
-  var held = List<HeldBack>()
   var reports = work_out(
     edit tx,
     locked.clerk,
@@ -77,20 +60,30 @@ pub fn make_all(
     locked.case_ids,
     apply,
     on_refusal: (case_id, refusal) => fail refusals.as_error(case_id, refusal),
-    on_plan: (same, plan) => held += save(edit same, locked, plan),
+    on_plan: (same, plan) => save(edit same, locked, plan, edit timing),
   )
 
-  ends = held.map(each => each.hearing.ends_at) + other_ends
-  if ends.is_empty() { return Changed { reports, as_of: none } }
-
-  now = database.now(edit tx)
-  window = windows.among(ends, now, now + windows.allowance(Clock.monotonic() - began))
-  ended = save_held_back(edit tx, locked, held, now, window)
+  // A hearing that will end before the commit isn't rebuilt after all (src/endings.stet).
+  ended = timing.settle(edit tx, locked)
   for edit report in reports {
     report.invitations.retain(repair => not ended.has(repair.hearing_id))
   }
 
-  Changed { reports, as_of: window.opens_at }
+  reports
+}
+
+fn save(edit tx: Tx, locked: Locked, plan: Plan, edit timing: Timing) {
+  for case_id, each in plan.edits { case_files.save_roster(edit tx, locked, case_id, each) }
+  notices.redirect(edit tx, locked, plan.reports.flat_map(report => report.redirected_notices))
+  for id, hearing in plan.hearings {
+    if hearing.has_ended { endings.close(edit tx, locked, id) }
+  }
+
+  for report in plan.reports {
+    for repair in report.invitations {
+      timing.save(edit tx, locked, plan.hearings[repair.hearing_id], repair)
+    }
+  }
 }
 
 // Returns the cases that `make_all` would refuse, and what it would report for the rest.
@@ -154,32 +147,24 @@ fn work_out(
   reports
 }
 
-// Some cases' edits, by the ids of those cases, and what follows from them. A hearing that has
-// ended is closed, and keeps its invitations as the record of who was invited.
-data Plan { edits: Map<Int, Edit>, reports: List<Report>, hearings: List<OpenHearing> }
+// Some cases' edits and open hearings, each by id, and what follows from those edits.
+data Plan { edits: Map<Int, Edit>, hearings: Map<Int, OpenHearing>, reports: List<Report> }
 
 fn plan_for(edit tx: Tx, clerk: Staff<Text>, take edits: Map<Int, Edit>) -> Plan {
   changed = Map.of_pairs(edits.map((case_id, each) => (case_id, each.changed())))
   redirected = notices.misdirected(edit tx, clerk, changed.values().join([]))
 
-  open = tx.all<OpenHearing>("""
-    select id, case_id, party_ids, starts_at, ends_at, ends_at <= now() as has_ended,
-      case when starts_at > now() then starts_at else ends_at end
-        <= now() + {windows.horizon} as is_imminent
-    from {access.hearings(clerk)}
-    where case_id in ({edits.keys()}) and not is_canceled and not is_closed order by starts_at, id
-    """)
-
+  open = endings.open_hearings(edit tx, clerk, edits.keys())
   repairs = find_repairs(edit tx, clerk, edits, open.filter(hearing => not hearing.has_ended))
   Plan {
     edits,
+    hearings: Map.of(open, hearing => (hearing.id, hearing)),
     reports: changed.map((case_id, parties) => Report {
       case_id,
       parties: parties.map(party => party.view()),
       redirected_notices: parties.flat_map(party => redirected.get(party.id) else []),
       invitations: repairs.get(case_id) else [],
     }),
-    hearings: open,
   }
 }
 
@@ -201,64 +186,4 @@ fn find_repairs(
   }
 
   repairs
-}
-
-data HeldBack { hearing: OpenHearing, repair: Repair }
-
-// Saves all but the repairs to imminent hearings, and returns those.
-fn save(edit tx: Tx, locked: Locked, plan: Plan) -> List<HeldBack> {
-  for case_id, each in plan.edits { case_files.save_roster(edit tx, locked, case_id, each) }
-  notices.redirect(edit tx, locked, plan.reports.flat_map(report => report.redirected_notices))
-  for hearing in plan.hearings {
-    if hearing.has_ended { close(edit tx, locked, hearing.id) }
-  }
-
-  imminent = Map.of(plan.hearings.filter(each => each.is_imminent), each => (each.id, each))
-  var held = List<HeldBack>()
-  for report in plan.reports {
-    for repair in report.invitations {
-      if imminent.get(repair.hearing_id) is some(hearing) {
-        held.push(HeldBack { hearing, repair })
-      } else {
-        case_files.save_repair(edit tx, locked, report.case_id, repair)
-      }
-    }
-  }
-
-  held
-}
-
-// Closes the hearings that end before the window opens, and returns their ids. The rest are
-// rebuilt.
-fn save_held_back(
-  edit tx: Tx,
-  locked: Locked,
-  held: [HeldBack],
-  now: Moment,
-  window: windows.Window,
-) -> Set<Int> {
-  var ended = Set<Int>(), to_come = List<HeldBack>()
-  for each in held {
-    if each.hearing.ends_at <= window.opens_at {
-      ended.add(each.hearing.id)
-    } else if each.hearing.starts_at > now {
-      to_come.push(each)
-    } else {
-      case_files.save_repair(edit tx, locked, each.hearing.case_id, each.repair)
-    }
-  }
-
-  // These come after the wait, since it's then that a closed hearing has ended. Another may have
-  // begun by then, and so put whoever loses a seat in it on the record.
-  window.keep_to(edit tx, locked)
-  for id in ended { close(edit tx, locked, id) }
-  for each in to_come {
-    case_files.save_repair(edit tx, locked, each.hearing.case_id, each.repair)
-  }
-
-  ended
-}
-
-fn close(edit tx: Tx, locked: Locked, hearing_id: Int) {
-  tx.must_change("update {locked.hearings()} set is_closed = true where id = {hearing_id}")
 }

@@ -8,12 +8,6 @@ import server/row
 // this isn't the time at which the transaction began.
 pub fn now(edit tx: db.Tx) -> Moment { row.required(tx.one<Moment>("select clock_timestamp()")) }
 
-pub fn wait_until(edit tx: db.Tx, moment: Moment) {
-  _ = tx.one<Int>(
-    "select 1 from pg_sleep(extract(epoch from {moment}::timestamptz - clock_timestamp()))"
-  )
-}
-
 pub type Migrations {}
 
 // At startup the server runs any of these that it hasn't run before. To change a table, add a step

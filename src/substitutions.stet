@@ -13,11 +13,10 @@ import ./appearances
 import ./case_files
 import ./caseloads { max_cases }
 import ./clashes { Clash }
-import ./database
+import ./endings { Timing }
 import ./fingerprints
 import ./parties { Handover }
 import ./refusals { Refused }
-import ./windows
 import ./changes { Report }
 
 pub fn add_routes(edit router: http.Router<Text>) {
@@ -62,8 +61,7 @@ fn record(clerk: Staff<Text>, edit tx: Tx, new: NewSubstitution) -> Created<Reco
   }
 
   if fingerprints.of(handover, recorded.cases, recorded.clashes) != previewed {
-    // If that's because a hearing is about to end, a new preview has to find it ended.
-    database.wait_until(edit tx, as_of)
+    endings.wait_until(edit tx, as_of)
     fail stale_preview()
   }
 
@@ -89,26 +87,24 @@ fn carry_out(
   access.lock_lawyers(edit tx, clerk, [handover.outgoing, handover.incoming].filter_map(id => id))
   locked = access.lock_cases(edit tx, clerk, selected_parties(edit tx, clerk, new).keys())
   selected = selected_parties(edit tx, clerk, new)
-  windows.keep_to_time_limit(edit tx, locked)
+  endings.keep_to_time_limit(edit tx, locked)
 
   id = row.required(tx.execute_one<Int>("""
     insert into {access.substitutions(clerk)} (outgoing_id, incoming_id, clerk_id)
     values ({new.outgoing_id}, {new.incoming_id}, {access.account_id(clerk.id)}) returning id
     """))
 
-  changed = changes.make_all(
-    edit tx,
-    locked,
-    selected.keys().sorted(),
-    (case_id, roster) => { roster.substitute(handover, selected[case_id]) },
-    other_ends: if handover.incoming is some(lawyer) {
-      appearances.imminent_ends(edit tx, clerk, lawyer)
-    } else {
-      []
-    },
-  )
+  var timing = if handover.incoming is some(lawyer) {
+    Timing.with_clashes_of(edit tx, clerk, lawyer)
+  } else {
+    Timing()
+  }
 
-  for report in changed.reports {
+  reports = changes.make_all(edit tx, locked, selected.keys().sorted(), (case_id, roster) => {
+    roster.substitute(handover, selected[case_id])
+  }, edit timing)
+
+  for report in reports {
     tx.insert(access.substituted_cases(clerk), CaseRow {
       substitution_id: id,
       case_id: report.case_id,
@@ -116,9 +112,9 @@ fn carry_out(
     })
   }
 
-  as_of = changed.as_of else database.now(edit tx)
+  as_of = timing.as_of(edit tx)
   clashes = incoming_clashes(edit tx, clerk, handover, as_of: as_of)
-  (Recorded { id, cases: take changed.reports, clashes }, as_of)
+  (Recorded { id, cases: reports, clashes }, as_of)
 }
 
 data Preview is Json {
