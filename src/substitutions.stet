@@ -25,6 +25,8 @@ pub fn add_routes(edit router: http.Router<Text>) {
   router.query("GET /cases/:id/substitutions", list_for_case)
 }
 
+// ## The request
+
 // Without `party_ids`, it selects every party that the outgoing lawyer represents in the case.
 data Selection is Json { case_id: Int, party_ids: parties.Ids? = none }
 
@@ -33,7 +35,7 @@ type Selections = List<Selection>
       and Set.of(it.map(selection => selection.case_id)).size == it.size,
     "must name 1 to 1000 cases, and each only once"
 
-// It has either `cases`, or `all_cases` and any exceptions.
+// A request as it's sent. Only `checked` looks inside one.
 data NewSubstitution is Json {
   outgoing_id: Int? = none,
   incoming_id: Int? = none,
@@ -43,16 +45,76 @@ data NewSubstitution is Json {
   fingerprint: Text? = none,
 }
 
+// Either the cases that are named, or a lawyer's whole caseload apart from some.
+type Scope = named([Selection]) | caseload(lawyer: Int, excepted: [Int])
+
+data Substitution { handover: Handover, scope: Scope, fingerprint: Str? }
+
+fn checked(edit tx: Tx, clerk: Staff<Text>, new: NewSubstitution) -> Substitution {
+  if new.outgoing_id == new.incoming_id {
+    fail error.bad_request("name an outgoing lawyer, an incoming lawyer, or two different lawyers")
+  }
+
+  scope: Scope = if new.cases is some(named) {
+    if new.all_cases or new.except_case_ids is not none {
+      fail error.bad_request("cases can't be sent with all_cases or except_case_ids")
+    }
+
+    if new.outgoing_id is none and named.any(selection => selection.party_ids is none) {
+      fail error.bad_request("with no outgoing lawyer, each case needs its party_ids")
+    }
+
+    :named(named)
+  } else if new.all_cases {
+    lawyer = new.outgoing_id else fail error.bad_request("all_cases needs an outgoing lawyer")
+    :caseload(lawyer, new.except_case_ids else [])
+  } else {
+    fail error.with_field(error.bad_request("is needed, unless all_cases is true"), "cases")
+  }
+
+  for (field, named) in [("outgoing_id", new.outgoing_id), ("incoming_id", new.incoming_id)] {
+    if named is some(lawyer) {
+      accounts.check_role(edit tx, clerk, field, lawyer, [:lawyer])
+    }
+  }
+
+  handover = Handover { outgoing: new.outgoing_id, incoming: new.incoming_id }
+  Substitution { handover, scope, fingerprint: new.fingerprint }
+}
+
+// Returns them by the ids of their cases. None stands for all of the outgoing lawyer's clients.
+fn selected_parties(edit tx: Tx, clerk: Staff<Text>, scope: Scope) -> Map<Int, parties.Ids?> {
+  match scope {
+    :named(cases) => Map.of(cases, selection => (selection.case_id, selection.party_ids))
+    :caseload(lawyer, excepted) => {
+      Map.of(caseloads.select_all(edit tx, clerk, lawyer, excepted), case_id => (case_id, none))
+    }
+  }
+}
+
+// ## Recording
+
 data Recorded is Json { id: Int, cases: List<Report>, clashes: List<Clash> }
-data CaseRow is Row { substitution_id: Int, case_id: Int, party_ids: List<Int> }
 
 // This is one transaction, so a refusal in any case undoes them all, and so does a stale
 // fingerprint.
 fn record(clerk: Staff<Text>, edit tx: Tx, new: NewSubstitution) -> Created<Recorded> {
-  handover = checked_handover(edit tx, clerk, new)
-  previewed = new.fingerprint else return Created(carry_out(edit tx, clerk, handover, new).0)
+  Substitution { handover, scope, fingerprint } = checked(edit tx, clerk, new)
+  Created(match fingerprint {
+    some(previewed) => confirm(edit tx, clerk, handover, scope, previewed)
+    none => carry_out(edit tx, clerk, handover, scope).reply
+  })
+}
 
-  (recorded, as_of) = carry_out(edit tx, clerk, handover, new) catch error.Error {
+// Carries it out, and then fails unless it did just what was previewed.
+fn confirm(
+  edit tx: Tx,
+  clerk: Staff<Text>,
+  handover: Handover,
+  scope: Scope,
+  previewed: Str,
+) -> Recorded {
+  done = carry_out(edit tx, clerk, handover, scope) catch error.Error {
     status: 404 | 409,
     source: :app,
     ..,
@@ -60,12 +122,12 @@ fn record(clerk: Staff<Text>, edit tx: Tx, new: NewSubstitution) -> Created<Reco
     fail stale_preview()
   }
 
-  if fingerprints.of(handover, recorded.cases, recorded.clashes) != previewed {
-    endings.wait_until(edit tx, as_of)
+  if fingerprints.of(handover, done.reply.cases, done.reply.clashes) != previewed {
+    endings.wait_until(edit tx, done.as_of)
     fail stale_preview()
   }
 
-  Created(recorded)
+  done.reply
 }
 
 fn stale_preview() -> error.Error {
@@ -75,23 +137,22 @@ fn stale_preview() -> error.Error {
   )
 }
 
-// Also returns the time at which its reply is right.
-fn carry_out(
-  edit tx: Tx,
-  clerk: Staff<Text>,
-  handover: Handover,
-  new: NewSubstitution,
-) -> (Recorded, Moment) {
+// The reply leaves out the hearings that end by `as_of`.
+data Done { reply: Recorded, as_of: Moment }
+
+data CaseRow is Row { substitution_id: Int, case_id: Int, party_ids: List<Int> }
+
+fn carry_out(edit tx: Tx, clerk: Staff<Text>, handover: Handover, scope: Scope) -> Done {
   // No caseload grows while its lawyer is locked. But a dismissal can shrink one until its cases
   // are locked too, so they're selected again.
   access.lock_lawyers(edit tx, clerk, [handover.outgoing, handover.incoming].filter_map(id => id))
-  locked = access.lock_cases(edit tx, clerk, selected_parties(edit tx, clerk, new).keys())
-  selected = selected_parties(edit tx, clerk, new)
+  locked = access.lock_cases(edit tx, clerk, selected_parties(edit tx, clerk, scope).keys())
+  selected = selected_parties(edit tx, clerk, scope)
   endings.keep_to_time_limit(edit tx, locked)
 
   id = row.required(tx.execute_one<Int>("""
     insert into {access.substitutions(clerk)} (outgoing_id, incoming_id, clerk_id)
-    values ({new.outgoing_id}, {new.incoming_id}, {access.account_id(clerk.id)}) returning id
+    values ({handover.outgoing}, {handover.incoming}, {access.account_id(clerk.id)}) returning id
     """))
 
   var timing = if handover.incoming is some(lawyer) {
@@ -114,8 +175,10 @@ fn carry_out(
 
   as_of = timing.as_of(edit tx)
   clashes = incoming_clashes(edit tx, clerk, handover, as_of: as_of)
-  (Recorded { id, cases: reports, clashes }, as_of)
+  Done { reply: Recorded { id, cases: reports, clashes }, as_of }
 }
+
+// ## Previewing
 
 data Preview is Json {
   refused: List<Refused>,
@@ -125,8 +188,8 @@ data Preview is Json {
 }
 
 fn preview(clerk: Staff<Text>, edit tx: Tx, new: NewSubstitution) -> Preview {
-  handover = checked_handover(edit tx, clerk, new)
-  selected = selected_parties(edit tx, clerk, new)
+  Substitution { handover, scope, .. } = checked(edit tx, clerk, new)
+  selected = selected_parties(edit tx, clerk, scope)
   (refused, reports) = changes.preview_all(
     edit tx,
     clerk,
@@ -137,21 +200,6 @@ fn preview(clerk: Staff<Text>, edit tx: Tx, new: NewSubstitution) -> Preview {
   clashes = incoming_clashes(edit tx, clerk, handover, unsaved: reports)
   fingerprint = if refused.is_empty() { fingerprints.of(handover, reports, clashes) } else { none }
   Preview { refused, cases: reports, clashes, fingerprint }
-}
-
-// Returns them by the ids of their cases. None stands for all of the outgoing lawyer's clients.
-fn selected_parties(
-  edit tx: Tx,
-  clerk: Staff<Text>,
-  new: NewSubstitution,
-) -> Map<Int, parties.Ids?> {
-  if new.cases is some(named) {
-    return Map.of(named, selection => (selection.case_id, selection.party_ids))
-  }
-
-  lawyer = new.outgoing_id else panic("all_cases is refused without an outgoing lawyer")
-  case_ids = caseloads.select_all(edit tx, clerk, lawyer, new.except_case_ids else [])
-  Map.of(case_ids, case_id => (case_id, none))
 }
 
 // These are in all of the lawyer's cases, selected or not. They're reported, and refuse nothing.
@@ -169,33 +217,7 @@ fn incoming_clashes(
   appearances.clashes_in(edit tx, theirs, access.hearings(clerk), added, as_of)
 }
 
-fn checked_handover(edit tx: Tx, clerk: Staff<Text>, new: NewSubstitution) -> Handover {
-  if new.outgoing_id == new.incoming_id {
-    fail error.bad_request("name an outgoing lawyer, an incoming lawyer, or two different lawyers")
-  }
-
-  if new.cases is some(named) {
-    if new.all_cases or new.except_case_ids is not none {
-      fail error.bad_request("cases can't be sent with all_cases or except_case_ids")
-    }
-
-    if new.outgoing_id is none and named.any(selection => selection.party_ids is none) {
-      fail error.bad_request("with no outgoing lawyer, each case needs its party_ids")
-    }
-  } else if not new.all_cases {
-    fail error.with_field(error.bad_request("is needed, unless all_cases is true"), "cases")
-  } else if new.outgoing_id is none {
-    fail error.bad_request("all_cases needs an outgoing lawyer")
-  }
-
-  for (field, named) in [("outgoing_id", new.outgoing_id), ("incoming_id", new.incoming_id)] {
-    if named is some(lawyer) {
-      accounts.check_role(edit tx, clerk, field, lawyer, [:lawyer])
-    }
-  }
-
-  Handover { outgoing: new.outgoing_id, incoming: new.incoming_id }
-}
+// ## A case's history
 
 data Entry is Row {
   id: Int,
