@@ -49,25 +49,44 @@ data Clashes is Json { clashes: List<Clash> }
 
 fn list_clashes(user: MaybeStaff<Text>, edit tx: Tx, id: Int) -> Clashes {
   accounts.check_may_see(edit tx, user, id)
-  Clashes {
-    clashes: clashes_in(edit tx, access.invitations_of(user, id), access.visible_hearings(user)),
-  }
+  invited = invited_to(access.invitations_of(user, id))
+  hearings = access.visible_hearings(user).where("ends_at > now()")
+  Clashes { clashes: clashes_in(edit tx, invited, hearings) }
 }
 
-// Returns the clashes among one person's invitations, leaving out hearings that have ended. `added`
-// has the ids of hearings that they're yet to be invited to. `as_of` is for a time other than
-// the transaction's start.
-pub fn clashes_in(
+// A person's clashes among the hearings that won't have ended by `as_of`.
+pub fn clashes_as_of(
   edit tx: Tx,
-  invitations: sql.Rows<Invitations>,
+  clerk: Staff<Text>,
+  person_id: Int,
+  as_of: Moment,
+) -> List<Clash> {
+  invited = invited_to(access.invitations(clerk).where("person_id = {person_id}"))
+  clashes_in(edit tx, invited, access.hearings(clerk).where("ends_at > {as_of}"))
+}
+
+// The clashes that a person would have now, if they were also invited to the hearings in `added`.
+pub fn clashes_with(edit tx: Tx, clerk: Staff<Text>, person_id: Int, added: [Int]) -> List<Clash> {
+  invited: sql.Rows<Invited> = """
+    select hearing_id from {access.invitations(clerk)} where person_id = {person_id}
+    union all select unnest({added}::bigint[])
+    """
+  clashes_in(edit tx, invited, access.hearings(clerk).where("ends_at > now()"))
+}
+
+data Invited is Row { hearing_id: Int }
+
+fn invited_to(invitations: sql.Rows<Invitations>) -> sql.Rows<Invited> {
+  "select hearing_id from {invitations}"
+}
+
+fn clashes_in(
+  edit tx: Tx,
+  invited: sql.Rows<Invited>,
   hearings: sql.Rows<Hearings>,
-  added: [Int] = [],
-  as_of: Moment? = none,
 ) -> List<Clash> {
   clashes.among(tx.all<Booking>("""
-    select hearing.id as hearing_id, case_id, starts_at, ends_at
-    from (select hearing_id from {invitations} union all select unnest({added}::bigint[])) invited
-      join {hearings} on hearing.id = hearing_id
-    where ends_at > coalesce({as_of}, now())
+    select hearing_id, case_id, starts_at, ends_at
+    from {invited} join {hearings} on hearing.id = hearing_id
     """))
 }

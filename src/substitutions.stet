@@ -94,6 +94,7 @@ fn selected_parties(edit tx: Tx, clerk: Staff<Text>, scope: Scope) -> Map<Int, p
 
 // ## Recording
 
+// `clashes` are the incoming lawyer's in all of their cases, selected or not. They refuse nothing.
 data Recorded is Json { id: Int, cases: List<Report>, clashes: List<Clash> }
 
 // This is one transaction, so a refusal in any case undoes them all, and so does a stale
@@ -155,10 +156,9 @@ fn carry_out(edit tx: Tx, clerk: Staff<Text>, handover: Handover, scope: Scope) 
     values ({handover.outgoing}, {handover.incoming}, {access.account_id(clerk.id)}) returning id
     """))
 
-  var timing = if handover.incoming is some(lawyer) {
-    Timing.with_clashes_of(edit tx, clerk, lawyer)
-  } else {
-    Timing()
+  var timing = match handover.incoming {
+    some(lawyer) => Timing.with_clashes_of(edit tx, clerk, lawyer)
+    none => Timing()
   }
 
   reports = changes.make_all(edit tx, locked, selected.keys().sorted(), (case_id, roster) => {
@@ -174,7 +174,11 @@ fn carry_out(edit tx: Tx, clerk: Staff<Text>, handover: Handover, scope: Scope) 
   }
 
   as_of = timing.as_of(edit tx)
-  clashes = incoming_clashes(edit tx, clerk, handover, as_of: as_of)
+  clashes = match handover.incoming {
+    some(lawyer) => appearances.clashes_as_of(edit tx, clerk, lawyer, as_of)
+    none => []
+  }
+
   Done { reply: Recorded { id, cases: reports, clashes }, as_of }
 }
 
@@ -197,24 +201,17 @@ fn preview(clerk: Staff<Text>, edit tx: Tx, new: NewSubstitution) -> Preview {
     (case_id, roster) => { roster.substitute(handover, selected[case_id]) },
   )
 
-  clashes = incoming_clashes(edit tx, clerk, handover, unsaved: reports)
+  // An incoming lawyer never loses an invitation, so the reports can only add to theirs.
+  clashes = match handover.incoming {
+    some(lawyer) => {
+      added = reports.flat_map(report => report.hearings_issued_to(lawyer))
+      appearances.clashes_with(edit tx, clerk, lawyer, added)
+    }
+    none => []
+  }
+
   fingerprint = if refused.is_empty() { fingerprints.of(handover, reports, clashes) } else { none }
   Preview { refused, cases: reports, clashes, fingerprint }
-}
-
-// These are in all of the lawyer's cases, selected or not. They're reported, and refuse nothing.
-// An incoming lawyer never loses an invitation, so `unsaved` can only add to theirs.
-fn incoming_clashes(
-  edit tx: Tx,
-  clerk: Staff<Text>,
-  handover: Handover,
-  unsaved: [Report] = [],
-  as_of: Moment? = none,
-) -> List<Clash> {
-  lawyer = handover.incoming else return []
-  theirs = access.invitations(clerk).where("person_id = {lawyer}")
-  added = unsaved.flat_map(report => report.hearings_issued_to(lawyer))
-  appearances.clashes_in(edit tx, theirs, access.hearings(clerk), added, as_of)
 }
 
 // ## A case's history
