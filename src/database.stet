@@ -8,6 +8,10 @@ import server/row
 // this isn't the time at which the transaction began.
 pub fn now(edit tx: db.Tx) -> Moment { row.required(tx.one<Moment>("select clock_timestamp()")) }
 
+// A rule's refusal doesn't name the rule, so src/hearings.stet knows this one by its message. It's
+// part of a migration that has run, and so can't be reworded.
+pub const hearing_ended_message: Literal = "that hearing has ended"
+
 pub type Migrations {}
 
 // At startup the server runs any of these that it hasn't run before. To change a table, add a step
@@ -320,7 +324,7 @@ pub Migrations is db.Schema {
         old.ends_at > clock_timestamp()
           or (new.starts_at, new.ends_at) = (old.starts_at, old.ends_at)
         """,
-      message: "that hearing has ended",
+      message: hearing_ended_message,
     ),
 
     // An older build locks no cases, so its writes wouldn't take turns with this one's.

@@ -18,7 +18,7 @@ pub fn add_routes(edit router: http.Router<Text>) {
   router.change("POST /cases/:id/hearings", schedule)
   router.query("GET /cases/:id/hearings", list_for_case)
   router.query("GET /hearings/:id", show_hearing)
-  router.with_errors(move_errors, group => group.change("PUT /hearings/:id/time", move))
+  router.with_errors(add_ended_code, group => group.change("PUT /hearings/:id/time", move))
   router.change("POST /hearings/:id/cancellation", cancel)
 }
 
@@ -30,6 +30,8 @@ data Hearing is Json, Row {
   party_ids: List<Int>?,
   is_canceled: Bool,
 }
+
+// ## Scheduling
 
 // Without `party_ids`, it's for every party to the case, including those who are added later.
 data NewHearing is Json { starts_at: Moment, ends_at: Moment, party_ids: parties.Ids? = none }
@@ -66,56 +68,72 @@ fn schedule(clerk: Staff<Text>, edit tx: Tx, id: Int, new: NewHearing) -> Create
   Created(hearing)
 }
 
-// One that was scheduled just after the lock was asked for isn't found, since its case isn't
-// locked.
-fn find_locked(edit tx: Tx, locked: Locked, id: Int) -> Hearing {
-  error.found(
-    tx.find<Hearing>(locked.hearings().where("case_id in ({locked.case_ids.keys()})"), id)
-  )
+// ## Moving and canceling
+
+// A hearing as it is once its case is locked, and the database's clock at that moment.
+data Current is Row { hearing: Hearing, now: Moment }
+
+fn lock(edit tx: Tx, clerk: Staff<Text>, id: Int) -> (Locked, Current?) {
+  locked = access.lock_hearing(edit tx, clerk, id)
+
+  // It may have been scheduled since, but its case wouldn't be locked.
+  if locked.case_ids.is_empty() { return (locked, none) }
+  current =
+    tx.one<Current>("select *, clock_timestamp() as now from {locked.hearings()} where id = {id}")
+  (locked, current)
+}
+
+// A hearing can pass this check and still end before the commit. The database then refuses that,
+// and either way the clerk is told `hearing_ended`:
+// - A cancellation is run again, as after a conflict (`unchanged_once_ended`), and stops here.
+// - A move fails with a message but no code (`ended_hearing_stays_put`), which `add_ended_code`
+//   adds.
+fn Current.check_not_ended(self) {
+  if @hearing.ends_at <= @now { fail hearing_ended() }
+}
+
+fn hearing_ended() -> error.Error {
+  error.conflict("{database.hearing_ended_message}", code: "hearing_ended")
+}
+
+fn add_ended_code(request: http.Request, e: error.Error) -> http.Response {
+  ended = hearing_ended()
+  if e.reason != ended.reason { fail e }
+  http.json_errors(request, ended)
 }
 
 data NewTimes is Json { starts_at: Moment, ends_at: Moment }
 
 // Its invitations follow from the roster and not from its times, so there's nothing to repair.
 fn move(clerk: Staff<Text>, edit tx: Tx, id: Int, new: NewTimes) -> Hearing {
-  locked = access.lock_hearing(edit tx, clerk, id)
-  now = database.now(edit tx)
-  check_times(new.starts_at, new.ends_at, now)
-  hearing = find_locked(edit tx, locked, id)
-  if hearing.is_canceled {
+  (locked, found) = lock(edit tx, clerk, id)
+
+  // Times that won't do get 400, even if there's no such hearing.
+  check_times(new.starts_at, new.ends_at, found?.now else database.now(edit tx))
+  current = error.found(found)
+  if current.hearing.is_canceled {
     fail error.conflict("that hearing has been canceled", code: "hearing_canceled")
   }
 
-  if hearing.ends_at <= now { fail hearing_ended() }
-
-  moved = Hearing { ..hearing, starts_at: new.starts_at, ends_at: new.ends_at }
-  tx.save(locked.hearings(), hearing, moved)
+  current.check_not_ended()
+  moved = Hearing { ..current.hearing, starts_at: new.starts_at, ends_at: new.ends_at }
+  tx.save(locked.hearings(), current.hearing, moved)
   moved
 }
 
-// If a hearing ends between that check and the commit, the database refuses the move with the same
-// words, but with no code.
-fn move_errors(request: http.Request, e: error.Error) -> http.Response {
-  ended = hearing_ended()
-  if e.reason != ended.reason { fail e }
-  http.json_errors(request, ended)
-}
-
-fn hearing_ended() -> error.Error {
-  error.conflict("that hearing has ended", code: "hearing_ended")
-}
-
 fn cancel(clerk: Staff<Text>, edit tx: Tx, id: Int) -> Hearing {
-  locked = access.lock_hearing(edit tx, clerk, id)
-  hearing = find_locked(edit tx, locked, id)
-  if hearing.is_canceled { return hearing }
-  if hearing.ends_at <= database.now(edit tx) { fail hearing_ended() }
+  (locked, found) = lock(edit tx, clerk, id)
+  current = error.found(found)
+  if current.hearing.is_canceled { return current.hearing }
 
-  canceled = Hearing { ..hearing, is_canceled: true }
-  tx.save(locked.hearings(), hearing, canceled)
-  case_files.set_invitations(edit tx, locked, hearing.case_id, id, [])
+  current.check_not_ended()
+  canceled = Hearing { ..current.hearing, is_canceled: true }
+  tx.save(locked.hearings(), current.hearing, canceled)
+  case_files.set_invitations(edit tx, locked, canceled.case_id, id, [])
   canceled
 }
+
+// ## Reading
 
 fn list_for_case(
   user: MaybeStaff<Text>,
