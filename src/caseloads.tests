@@ -1,9 +1,8 @@
 import json
 import keys
 import sql
-import tasks
 import server/db { Schema }
-import server/scenarios { Reply, TestClient, set_peer, wait }
+import server/scenarios { Reply, TestClient }
 import server/test_db
 import ./court {
   caseload, clerk, in_all_cases, new_docket, post_dismissal, record, select, substitute, with_field,
@@ -11,6 +10,7 @@ import ./court {
 }
 import ./database
 import ./main
+import ./races { race }
 import ./replies { CaseloadItem, Page, Recorded, decoded }
 
 with scenarios
@@ -159,12 +159,8 @@ test "a lawyer who joins a case while leaving them all only keeps it if that was
     _ = substitute(none, mia, [select(1, [1])])
     bodies = [court.substitution(none, mia, [select(500, [500])]), in_all_cases(mia, none)]
 
-    court.slow_database()
-    ids = tasks.map_index(2, at => {
-      if at != first { wait(head_start) }
-      record(bodies[at]).int_at("id")
-    })
-
-    expect caseload(mia) == if ids[0] > ids[1] { [500] } else { [] }
+    (a, b, _) = race(head_start, () => record(bodies[first]), () => record(bodies[1 - first]))
+    (joined, left) = if first == 0 { (a, b) } else { (b, a) }
+    expect caseload(mia) == if joined.int_at("id") > left.int_at("id") { [500] } else { [] }
   })
 }

@@ -2,9 +2,8 @@
 import json { Json }
 import keys { FakeKeys }
 import sql
-import tasks
 import server/db { Schema }
-import server/scenarios { Reply, TestClient, as_user, set_peer }
+import server/scenarios { Reply, TestClient, as_user }
 import server/test_db
 import ./database
 import ./main
@@ -24,13 +23,6 @@ const separate_ids: Sql = """
 
 pub fn with_server(scene: fn()) {
   test_db.run(main.main, database.Migrations.steps, inserts: [separate_ids], scene)
-}
-
-// Puts the database 100 ms away. It opens several connections to it too, or else the second of two
-// racing writes would be a second late.
-pub fn slow_database() {
-  set_peer("sql", :slow(100ms))
-  _ = tasks.map_index(8, _ => post_party(0, 0, "plaintiff"))
 }
 
 fn with_token(name: Str, token: Str) -> TestClient {

@@ -9,6 +9,7 @@ import ./court {
   select, strike, substitute, with_server,
 }
 import ./matters { Write, new_matter }
+import ./races { slow_until }
 import ./replies { Preview, Recorded, decoded }
 
 with scenarios
@@ -33,12 +34,6 @@ fn under_way(case_id: Int, ends_at: Moment) -> Int {
 // The ids of the hearings that a substitution's first case reports.
 fn rebuilt(cases: [replies.Report]) -> List<Int> {
   cases[0].invitations.map(repair => repair.hearing_id)
-}
-
-// The database is 100 ms away from here on, so a substitution takes over a second.
-fn slow_until(moment: Moment) {
-  court.slow_database()
-  wait(moment - Clock.now())
 }
 
 test "a hearing that ends during a substitution keeps its invitations, and isn't reported" {

@@ -4,9 +4,10 @@ import sql
 import time
 import server/access_test { Customer }
 import server/db { Schema }
-import server/scenarios { Reply, set_peer, wait }
+import server/scenarios { Reply, wait }
 import server/test_db
 import ./court { Cast, cast, clerk, new_hearing, new_lawsuit, new_notice, substitute, with_server }
+import ./races
 
 with scenarios
 with Keys, keys.KeyChecks = court.test_keys()
@@ -336,8 +337,7 @@ test "a seat is held until the change that revokes it commits, though that began
     suit = new_lawsuit(people, "1")
     starts_at = time.parse(court.hour(10)) else panic("that isn't an hour")
     _ = new_hearing(suit.id, 10, 11, [suit.cy])
-    wait(starts_at - Clock.now() - 500ms)
-    set_peer("sql", :slow(100ms))
+    races.slow_until(starts_at - 500ms)
     expect substitute(people.mia.id, none, [suit.whole()]).status() == 201
 
     expect test_db.rows("select 1 from substitution where recorded_at >= '2027-03-01 10:00Z'") == []
@@ -498,7 +498,7 @@ test "no write waits for the database once for each case, party or hearing" {
       court.select(id, party_ids)
     })
 
-    set_peer("sql", :slow(100ms))
+    races.slow_database()
     _ = promptly(() => substitute(none, lee.id, cases))
     _ = promptly(() => court.preview(court.in_all_cases(lee.id, noor.id)))
     _ = promptly(() => court.preview(court.substitution(noor.id, lee.id, cases)))

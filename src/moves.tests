@@ -1,13 +1,13 @@
 // Moving a hearing to another time.
 import json
 import keys
-import tasks
 import time
-import server/scenarios { Reply, kill, set_peer, start, wait }
+import server/scenarios { kill, start, wait }
 import ./court {
   Cast, Person, Selected, clerk, hearings_of, new_hearing_at, new_party, put_time, rooms,
   saved_rows, select, substitute, times, with_field, with_server,
 }
+import ./races { race }
 import ./replies { Clashes, HearingView, Page, Recorded, Scheduled, decoded }
 
 with scenarios
@@ -237,12 +237,11 @@ test "a move takes just the times that a new hearing does, however odd, and can 
 test "a hearing that ends while it's being moved stays ended" {
   with_server(() => {
     b = new_calendar().b
-    set_peer("sql", :slow(100ms))
     var statuses = Set<Int>()
     for lead in 1..=20 {
       (began, ends_at) = (from_now(-1m), Clock.now() + 10s)
       id = new_hearing_at(b, began, time.format(ends_at))
-      wait(ends_at - Clock.now() - 50ms * lead)
+      races.slow_until(ends_at - 50ms * lead)
       reply = put_time(id, began, from_now(1h))
       statuses.add(reply.status())
       if reply.status() == 200 {
@@ -290,23 +289,6 @@ test "a move to a start that has passed seats those who are invited, and nobody 
   })
 }
 
-// The database is 100 ms away, and `rival` starts this long after the move, or before it. Returns
-// their replies, and whether the move's came first.
-fn race(
-  delay: Duration,
-  move: concurrent fn() -> Reply,
-  rival: concurrent fn() -> Reply,
-) -> (Reply, Reply, Bool) {
-  set_peer("sql", :slow(100ms))
-  [(moved, moved_at), (other, other_at)] = tasks.map_index(2, turn => {
-    wait(if turn == 0 { 2s } else { 2s + delay })
-    (if turn == 0 { move() } else { rival() }, Clock.now())
-  }) else panic("there were two")
-
-  set_peer("sql", :ok)
-  (moved, other, moved_at < other_at)
-}
-
 test "a move that races a cancellation comes before it or is refused" {
   delay = 200ms * each(-4..=3)
   with_server(() => {
@@ -347,16 +329,17 @@ test "of two moves that race, the later one's times are kept whole" {
 
 // H is about to end as the move is sent, and a substitution that comes after that would close it.
 test "a hearing that's extended during a substitution either follows it, or has ended" {
-  (delay, left) = (400ms * each(-2..=2), each(300ms, 700ms, 1100ms))
+  (delay, left) = (400ms * each(-3..=2), each(300ms, 700ms, 1100ms))
   with_server(() => {
     calendar = new_calendar()
     Cast { lee, noor, .. } = calendar.people
-    began = from_now(-1m)
-    _ = put_time(calendar.h, began, from_now(2s + left))
+    (began, sent_at) = (from_now(-1m), races.soon())
+    _ = put_time(calendar.h, began, time.format(sent_at + left))
     (moved, replaced, _) = race(
       delay,
       () => put_time(calendar.h, began, from_now(1h)),
       () => substitute(lee.id, noor.id, [select(calendar.a, [calendar.ann])]),
+      start: sent_at,
     )
 
     expect replaced.status() == 201
@@ -369,14 +352,16 @@ test "a hearing that's extended during a substitution either follows it, or has 
 }
 
 test "a lawyer whose seat is revoked during a move is on the record if he still had it at the start" {
-  (delay, starts_in) = (300ms * each(-5..=1), each(-1m, 700ms))
+  (delay, starts_in) = (300ms * each(-8..=1), each(-1m, 700ms))
   with_server(() => {
     calendar = new_calendar()
-    starts_at = Clock.now() + 2s + starts_in
+    sent_at = races.soon()
+    starts_at = sent_at + starts_in
     (moved, replaced, is_first) = race(
       delay,
       () => put_time(calendar.h, time.format(starts_at), from_now(1h)),
       () => substitute(calendar.people.lee.id, none, [select(calendar.a, [calendar.ann])]),
+      start: sent_at,
     )
 
     expect moved.status() == 200 and replaced.status() == 201

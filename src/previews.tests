@@ -1,11 +1,11 @@
 // Previewing a substitution, and confirming it by its fingerprint.
 import keys
-import tasks
-import server/scenarios { Reply, kill, set_peer, start, wait }
+import server/scenarios { Reply, kill, start, wait }
 import ./court {
   Cast, Docket, Selected, caseload, clerk, in_all_cases, new_docket, new_party, preview, previewed,
   record, saved_rows, select, substitute, substitution, with_field, with_server,
 }
+import ./races { race }
 import ./replies { Preview, Recorded, Redirected, Refused, decoded }
 
 with scenarios
@@ -275,31 +275,30 @@ test "a withdrawal from all cases is previewed and confirmed" {
 
 type Rival = notice | delivery | second_confirmation | change_elsewhere | closing_a_hearing | move
 
-// Each takes a second or more here, and the rival starts before, with or during the confirmation.
+// The confirmation takes about three seconds, and has its cases locked by the last two delays.
 test "a confirmation that races another write does just what was previewed, or nothing" {
-  (rival, delay) = (each(Rival.all), each(0ms, 600ms, 1200ms))
+  (rival, delay) = (each(Rival.all), 600ms * each(-1..=3))
   with_server(() => {
     docket = new_docket()
     (lee, noor) = (docket.people.lee.id, docket.people.noor.id)
 
-    // Any change to A's roster closes this, so two conflict midway even if one alters nothing else.
+    // This has ended by the race, so whichever change to A's roster has its turn first closes it.
     _ = court.new_hearing(docket.a, 9, 10)
     wait(1h)
     (shown, body) = (decoded<Preview>(preview(handover(docket))), previewed(handover(docket)))
 
-    set_peer("sql", :slow(100ms))
-    [reply, other] = tasks.map_index(2, turn => {
-      wait(if turn == 0 { 600ms } else { delay })
-      if turn == 0 { return record(body) }
-      match rival {
+    (reply, other, _) = race(
+      delay,
+      () => record(body),
+      () => match rival {
         :notice => court.post_notice(docket.a, docket.bo)
         :delivery => court.deliver(clerk(), docket.notice, lee)
         :second_confirmation => record(body)
         :change_elsewhere => substitute(none, docket.people.mia.id, [select(docket.c, [docket.di])])
         :closing_a_hearing => court.put_recipient(docket.a, docket.ann, lee)
         :move => court.put_time(docket.hearing_c, court.hour(14), court.hour(15))
-      }
-    }) else panic("there were two")
+      },
+    )
 
     is_done = not is_stale(reply)
     if is_done {

@@ -1,13 +1,14 @@
 // Writes to one case take turns, and writes to different cases don't get in each other's way.
 import keys
 import tasks
-import server/scenarios { Reply, set_peer, wait }
+import server/scenarios { Reply, wait }
 import server/test_db
 import ./court {
   Cast, clerk, in_all_cases, new_case, new_hearing, new_party, record, select, substitute,
   with_server,
 }
 import ./matters { Write, new_matter }
+import ./races { race, slow_database }
 
 with scenarios
 with Keys, keys.KeyChecks = court.test_keys()
@@ -27,7 +28,7 @@ test "a handover takes less than twice as long while a clerk schedules hearings 
     _ = new_hearing(own, 10, 11)
     for other in others { _ = new_party(other, bo, "plaintiff") }
 
-    court.slow_database()
+    slow_database()
     alone = time_handover(lee.id, noor.id)
     times = tasks.map_index(12, turn => {
       if turn == 0 { return time_handover(noor.id, lee.id) }
@@ -47,7 +48,7 @@ test "no kind of write in other cases makes a handover run again, or is refused 
     _ = new_matter(people, "own")
     others = List.filled_by(4, at => new_matter(strangers, "{at}"))
 
-    court.slow_database()
+    slow_database()
     alone = time_handover(people.lee.id, people.noor.id)
     times = tasks.map_index(5, turn => {
       if turn == 0 { return time_handover(people.noor.id, people.lee.id) }
@@ -90,14 +91,10 @@ test "two writes that race in one case do just what they would have done in turn
   var raced = List<Text>(), order = [0, 1]
   with_server(() => {
     matter = new_matter(court.cast(), "1")
-    court.slow_database()
-    answered = tasks.map_index(2, turn => {
-      wait(delay * turn)
-      (matter.send(writes[turn]), Clock.monotonic())
-    })
-
-    if answered[1].1 < answered[0].1 { order = [1, 0] }
-    raced = outcome(order.map(turn => copy answered[turn].0))
+    (reply, other, is_first) =
+      race(delay, () => matter.send(writes[0]), () => matter.send(writes[1]))
+    if not is_first { order = [1, 0] }
+    raced = outcome(if is_first { [reply, other] } else { [other, reply] })
   })
 
   with_server(() => {
@@ -111,15 +108,8 @@ test "a handover of all cases that races a dismissal takes those that are still 
   with_server(() => {
     people = court.cast()
     (kept, lost) = (new_matter(people, "1"), new_matter(people, "2"))
-    court.slow_database()
-    [handover, dismissal] = tasks.map_index(2, turn => {
-      wait(if turn == 0 { 1s } else { 1s + delay })
-      if turn == 0 {
-        record(in_all_cases(people.lee.id, people.noor.id))
-      } else {
-        lost.send(:dismiss)
-      }
-    }) else panic("there were two")
+    body = in_all_cases(people.lee.id, people.noor.id)
+    (handover, dismissal, _) = race(delay, () => record(body), () => lost.send(:dismiss))
 
     expect handover.status() == 201 and dismissal.status() == 200
     expect court.caseload(people.lee.id) == [] and court.caseload(people.noor.id) == [kept.id]
