@@ -1,6 +1,8 @@
 import keys
 import server/scenarios { wait }
-import ./court { cast, clerk, hearings_of, new_hearing, new_lawsuit, substitute, with_server }
+import ./court {
+  cast, clerk, hearings_of, new_hearing, new_lawsuit, substitute, whole, with_server,
+}
 
 with scenarios
 with Keys, keys.KeyChecks = court.test_keys()
@@ -12,13 +14,13 @@ test "appearances are in order of time, and follow a substitution, a cancellatio
     (late, early) = (new_hearing(first.id, 14, 15), new_hearing(second.id, 10, 11))
     expect hearings_of(people.lee) == [early, late] and hearings_of(people.noor) == []
 
-    _ = substitute(people.lee.id, people.noor.id, [first.whole()])
+    _ = substitute(people.lee.id, people.noor.id, [whole(first.id)])
     expect hearings_of(people.lee) == [early] and hearings_of(people.noor) == [late]
     expect hearings_of(people.ann) == [early, late]
 
     wait(2h)
     expect hearings_of(people.ann) == [late]
-    _ = clerk().post("/hearings/{late}/cancellation", "")
+    _ = court.post_cancellation(late)
     expect hearings_of(people.ann) == []
   })
 }

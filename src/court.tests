@@ -7,6 +7,7 @@ import server/scenarios { Reply, TestClient, as_user }
 import server/test_db
 import ./database
 import ./main
+import ./replies { Clashes, decoded, hearing_ids }
 
 const admin_token: Str = "the admin's token for tests"
 
@@ -147,7 +148,7 @@ pub data Selected is Json { case_id: Int, party_ids: List<Int>? }
 data Substitution is Json { outgoing_id: Int?, incoming_id: Int?, cases: List<Selected> }
 
 pub fn select(case_id: Int, party_ids: List<Int>) -> Selected { Selected { case_id, party_ids } }
-pub fn Lawsuit.whole(self) -> Selected { Selected { case_id: @id, party_ids: none } }
+pub fn whole(case_id: Int) -> Selected { Selected { case_id, party_ids: none } }
 pub fn Lawsuit.only(self, party_id: Int) -> Selected { select(@id, [party_id]) }
 
 pub fn substitution(outgoing_id: Int?, incoming_id: Int?, cases: List<Selected>) -> Text {
@@ -224,6 +225,10 @@ pub fn put_time(hearing_id: Int, starts_at: Str, ends_at: Str) -> Reply {
   clerk().put("/hearings/{hearing_id}/time", times(starts_at, ends_at))
 }
 
+pub fn post_cancellation(hearing_id: Int) -> Reply {
+  clerk().post("/hearings/{hearing_id}/cancellation", "")
+}
+
 pub fn ids_at(reply: Reply, path: Str) -> List<Int> {
   json.try_decode<List<Int>>(reply.json_at(path)) else panic("that isn't a list of ids")
 }
@@ -238,6 +243,11 @@ pub fn rooms(hearing_id: Int) -> (List<Int>, List<Int>) {
 pub fn hearings_of(person: Person) -> List<Int> {
   listed = person.client.get("/accounts/{person.id}/appearances")
   List.filled_by(listed.int_at("items.size"), at => listed.int_at("items.{at}.hearing_id"))
+}
+
+// The ids of the hearings in each of a person's clashes.
+pub fn clashes_of(person: Person) -> List<List<Int>> {
+  hearing_ids(decoded<Clashes>(person.client.get("/accounts/{person.id}/clashes")).clashes)
 }
 
 pub fn put_recipient(case_id: Int, party_id: Int, lawyer_id: Int) -> Reply {

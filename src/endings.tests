@@ -131,7 +131,7 @@ test "a hearing is only canceled if that takes effect before it ends" {
       id = under_way(practice.case_id, ends_at)
       slow_until(ends_at - 100ms * lead)
 
-      reply = clerk().post("/hearings/{id}/cancellation", "")
+      reply = court.post_cancellation(id)
       statuses.add(reply.status())
       if reply.status() == 200 {
         expect Clock.now() < ends_at + 10ms  // The reply follows the commit by a moment.

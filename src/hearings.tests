@@ -2,7 +2,7 @@ import keys
 import tasks
 import server/scenarios { wait }
 import ./court {
-  cast, clerk, new_hearing, new_lawsuit, post_hearing, rooms, substitute, with_server,
+  cast, clerk, new_hearing, new_lawsuit, post_hearing, rooms, substitute, whole, with_server,
 }
 
 with scenarios
@@ -39,11 +39,11 @@ test "a hearing that has begun is rebuilt, and one that has ended keeps its reco
     suit = new_lawsuit(people, "1")
     (ended, begun) = (new_hearing(suit.id, 9, 10), new_hearing(suit.id, 10, 11))
     wait(90m)
-    _ = substitute(people.mia.id, none, [suit.whole()])
+    _ = substitute(people.mia.id, none, [whole(suit.id)])
     expect rooms(ended).1 == [people.cy.id, people.mia.id]
     expect rooms(begun).1 == [people.cy.id]
     expect clerk().get("/hearings/{begun}").text_at("invitations.2.as_party") == "self_represented"
-    expect clerk().post("/hearings/{ended}/cancellation", "").text_at("code") == "hearing_ended"
+    expect court.post_cancellation(ended).text_at("code") == "hearing_ended"
   })
 }
 
@@ -73,11 +73,9 @@ test "a canceled hearing has no invitations, even after a substitution" {
     people = cast()
     suit = new_lawsuit(people, "1")
     id = new_hearing(suit.id, 10, 11)
-    for _ in 0..2 {
-      expect clerk().post("/hearings/{id}/cancellation", "").status() == 200
-    }
+    for _ in 0..2 { expect court.post_cancellation(id).status() == 200 }
 
-    _ = substitute(people.lee.id, people.noor.id, [suit.whole()])
+    _ = substitute(people.lee.id, people.noor.id, [whole(suit.id)])
     expect rooms(id) == ([], [])
   })
 }
@@ -98,7 +96,7 @@ test "a hearing ends in the future, after it starts, and calls its own case's pa
 
 test "a hearing or a case that doesn't exist gets 404, but times that won't do get 400 first" {
   with_server(() => {
-    expect clerk().post("/hearings/99/cancellation", "").status() == 404
+    expect court.post_cancellation(99).status() == 404
     too_late = post_hearing(99, 7, 8)
     expect too_late.status() == 400 and too_late.text_at("field") == "ends_at"
     expect post_hearing(99, 10, 11).status() == 404
@@ -115,7 +113,7 @@ test "a hearing that's scheduled during a substitution invites the incoming lawy
     at = each(0, 1)
     replies = tasks.map_index(2, turn => {
       if turn == at { return post_hearing(suit.id, 10, 11) }
-      substitute(people.lee.id, people.noor.id, [suit.whole()])
+      substitute(people.lee.id, people.noor.id, [whole(suit.id)])
     })
 
     expect rooms(replies[at].int_at("id")).0 == [people.ann.id, people.bo.id, people.noor.id]

@@ -6,7 +6,9 @@ import server/access_test { Customer }
 import server/db { Schema }
 import server/scenarios { Reply, wait }
 import server/test_db
-import ./court { Cast, cast, clerk, new_hearing, new_lawsuit, new_notice, substitute, with_server }
+import ./court {
+  Cast, cast, clerk, new_hearing, new_lawsuit, new_notice, substitute, whole, with_server,
+}
 import ./races
 
 with scenarios
@@ -22,7 +24,7 @@ test "a substitution is whole or absent after a fault, and a retry records it on
       _ = (new_hearing(suit.id, 10, 23), new_notice(suit.id, suit.ann))
     }
 
-    body = court.substitution(lee, noor, suits.map(suit => suit.whole()))
+    body = court.substitution(lee, noor, suits.map(suit => whole(suit.id)))
     retrying = clerk().with_header("idempotency-key", "k")
 
     _ = simulate(() => retrying.post("/substitutions", body))
@@ -106,7 +108,7 @@ test "the database refuses to strike someone who is on the record" {
     heard = new_lawsuit(people, "2")
     _ = new_hearing(heard.id, 9, 10)
     wait(1h)
-    _ = substitute(mia, none, [heard.whole()])
+    _ = substitute(mia, none, [whole(heard.id)])
     expect breaks(
       "in_own_sides_room",
       "delete from case_member where case_id = {heard.id} and account_id = {mia}",
@@ -169,7 +171,7 @@ test "only a hearing that has ended is closed, and so let off following the rost
     suit = new_lawsuit(people, "1")
     (ended, later) = (new_hearing(suit.id, 9, 10), new_hearing(suit.id, 10, 11))
     wait(1h)
-    expect substitute(people.lee.id, people.noor.id, [suit.whole()]).status() == 201
+    expect substitute(people.lee.id, people.noor.id, [whole(suit.id)]).status() == 201
     expect closed_hearings() == ["{ended}"]
 
     expect breaks(
@@ -195,7 +197,7 @@ test "the database refuses to move a hearing that has ended or been canceled" {
   with_server(() => {
     suit = new_lawsuit(cast(), "1")
     (ended, canceled) = (new_hearing(suit.id, 9, 10), new_hearing(suit.id, 11, 12))
-    _ = clerk().post("/hearings/{canceled}/cancellation", "")
+    _ = court.post_cancellation(canceled)
     wait(1h)
 
     for (rule, id) in [
@@ -213,7 +215,7 @@ test "the database refuses to change who was invited to a hearing that has ended
     people = cast()
     (lee, suit) = (people.lee.id, new_lawsuit(people, "1"))
     (id, _) = (new_hearing(suit.id, 9, 10, [suit.ann]), wait(1h))
-    _ = substitute(lee, people.noor.id, [suit.whole()])
+    _ = substitute(lee, people.noor.id, [whole(suit.id)])
     expect closed_hearings() == ["{id}"]
 
     rule = "unchanged_once_ended"
@@ -317,13 +319,13 @@ test "the database remembers who lost a seat once a hearing had begun, however t
     people = cast()
     (lee, noor, suit) = (people.lee.id, people.noor.id, new_lawsuit(people, "1"))
     hearing = new_hearing(suit.id, 10, 11, [suit.ann, suit.cy])
-    _ = substitute(lee, noor, [suit.whole()])
+    _ = substitute(lee, noor, [whole(suit.id)])
     wait(1h)
     expect past_seats() == []
 
     _ = court.post_dismissal(suit.id, suit.cy)
     expect past_seats() == ["1 cy", "1 mia"]
-    _ = clerk().post("/hearings/{hearing}/cancellation", "")
+    _ = court.post_cancellation(hearing)
     expect past_seats() == ["1 ann", "1 cy", "1 mia", "1 noor"]
 
     expect breaks("past_seat_is_kept", "delete from past_seat")
@@ -338,7 +340,7 @@ test "a seat is held until the change that revokes it commits, though that began
     starts_at = time.parse(court.hour(10)) else panic("that isn't an hour")
     _ = new_hearing(suit.id, 10, 11, [suit.cy])
     races.slow_until(starts_at - 500ms)
-    expect substitute(people.mia.id, none, [suit.whole()]).status() == 201
+    expect substitute(people.mia.id, none, [whole(suit.id)]).status() == 201
 
     expect test_db.rows("select 1 from substitution where recorded_at >= '2027-03-01 10:00Z'") == []
     expect past_seats() == ["1 cy", "1 mia"]
@@ -511,7 +513,7 @@ test "no write waits for the database once for each case, party or hearing" {
     _ = promptly(() => court.put_recipient(case_id, party_id, mia.id))
     hearing_id = promptly(() => court.post_hearing(case_id, 11, 12)).int_at("id")
     _ = promptly(() => court.put_time(hearing_id, court.hour(12), court.hour(13)))
-    _ = promptly(() => clerk().post("/hearings/{hearing_id}/cancellation", ""))
+    _ = promptly(() => court.post_cancellation(hearing_id))
     _ = promptly(() => court.post_dismissal(case_id, party_id))
     _ = promptly(() => court.strike(case_id, cy.id))
   })

@@ -47,6 +47,6 @@ pub fn Matter.send(self, write: Write) -> Reply {
     :deliver => court.deliver(lee.client, @notice, lee.id)
     :schedule => court.post_hearing(@id, 10, 12)
     :move => court.put_time(@hearing, court.hour(8), court.hour(12))
-    :cancel => clerk().post("/hearings/{@hearing}/cancellation", "")
+    :cancel => court.post_cancellation(@hearing)
   }
 }

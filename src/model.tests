@@ -4,7 +4,7 @@ import json { Json }
 import keys
 import time
 import server/scenarios { kill, start, wait }
-import ./court { Person, Selected, clerk, with_server }
+import ./court { Person, clerk, with_server }
 import ./replies {
   Appearance, Booking, Case, CaseloadItem, CaseView, Clash, Clashes, Entry, HearingView, Invitation,
   Named, NoticeView, Page, PartyView, Preview, Recorded, Redirected, Repair, Report, Room,
@@ -269,7 +269,7 @@ fn Model.substitute(
   case_ids = Set.of(selected.map(party => party.case_id)).keys()
   body = court.substitution(outgoing, incoming, case_ids.map(case_id => {
     ids = selected.filter(party => party.case_id == case_id).map(party => party.id)
-    Selected { case_id, party_ids: if names_parties { ids } else { none } }
+    if names_parties { court.select(case_id, ids) } else { court.whole(case_id) }
   }))
 
   @record(body, slots, outgoing, incoming)
@@ -452,7 +452,7 @@ fn Model.move(edit self, at: Int, from: Int, to: Int) {
 
 fn Model.cancel(edit self, at: Int) {
   hearing = copy @hearings[at]
-  status = clerk().post("/hearings/{hearing.id}/cancellation", "").status()
+  status = court.post_cancellation(hearing.id).status()
   expect status == if hearing.is_canceled or hearing.to > @hour { 200 } else { 409 }
   if status == 200 { @hearings[at].is_canceled = true }
 }

@@ -4,11 +4,11 @@ import keys
 import time
 import server/scenarios { kill, start, wait }
 import ./court {
-  Cast, Person, Selected, clerk, hearings_of, new_hearing_at, new_party, put_time, rooms,
-  saved_rows, select, substitute, times, with_field, with_server,
+  Cast, Person, clashes_of, clerk, hearings_of, new_hearing_at, new_party, put_time, rooms,
+  saved_rows, select, substitute, times, whole, with_field, with_server,
 }
 import ./races { race }
-import ./replies { Clashes, HearingView, Page, Recorded, Scheduled, decoded }
+import ./replies { HearingView, Page, Recorded, Scheduled, decoded, hearing_ids }
 
 with scenarios
 with Keys, keys.KeyChecks = court.test_keys()
@@ -37,14 +37,7 @@ fn new_calendar() -> Calendar {
 }
 
 fn Calendar.replace_lee(self, case_id: Int) -> Recorded {
-  cases = [Selected { case_id, party_ids: none }]
-  decoded<Recorded>(substitute(@people.lee.id, @people.noor.id, cases))
-}
-
-// The ids of the hearings in each of a person's clashes.
-fn clashes_of(person: Person) -> List<List<Int>> {
-  decoded<Clashes>(person.client.get("/accounts/{person.id}/clashes")).clashes
-    .map(clash => clash.hearings.map(booking => booking.hearing_id))
+  decoded<Recorded>(substitute(@people.lee.id, @people.noor.id, [whole(case_id)]))
 }
 
 fn first_appearance(person: Person) -> (Text, Text) {
@@ -145,7 +138,7 @@ test "a move that mends a preview's clash makes it stale" {
     Calendar { people, h, k, .. } = new_calendar()
     body = court.in_all_cases(people.lee.id, people.noor.id)
     shown = decoded<replies.Preview>(court.preview(body))
-    expect shown.clashes.map(clash => clash.hearings.map(booking => booking.hearing_id)) == [[h, k]]
+    expect hearing_ids(shown.clashes) == [[h, k]]
 
     _ = put_time(h, tomorrow("10:30"), tomorrow("11:30"))
     stale = court.record(with_field(body, "fingerprint", shown.fingerprint))
@@ -164,7 +157,7 @@ test "a move is refused for the first reason that applies, and then changes noth
     Calendar { people, b, ann, h, k, .. } = new_calendar()
     ended = new_hearing_at(b, from_now(-1m), from_now(3s))
     both = new_hearing_at(b, from_now(-1m), from_now(3s))
-    for id in [k, both] { _ = clerk().post("/hearings/{id}/cancellation", "") }
+    for id in [k, both] { _ = court.post_cancellation(id) }
     wait(5s)
 
     (before, good) = (saved_rows(), times(tomorrow("14:00"), tomorrow("15:00")))
@@ -296,7 +289,7 @@ test "a move that races a cancellation comes before it or is refused" {
     (moved, canceled, is_first) = race(
       delay,
       () => put_time(h, tomorrow("14:00"), tomorrow("15:00")),
-      () => clerk().post("/hearings/{h}/cancellation", ""),
+      () => court.post_cancellation(h),
     )
 
     expect canceled.status() == 200 and rooms(h) == ([], [])

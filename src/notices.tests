@@ -2,7 +2,7 @@ import keys
 import tasks
 import server/scenarios { wait }
 import server/test_db
-import ./court { cast, clerk, deliver, new_lawsuit, new_notice, substitute, with_server }
+import ./court { cast, clerk, deliver, new_lawsuit, new_notice, substitute, whole, with_server }
 
 with scenarios
 with Keys, keys.KeyChecks = court.test_keys()
@@ -35,7 +35,7 @@ test "notices follow a party that's left without counsel, and then its next lawy
     people = cast()
     suit = new_lawsuit(people, "1")
     first = new_notice(suit.id, suit.cy)
-    _ = substitute(people.mia.id, none, [suit.whole()])
+    _ = substitute(people.mia.id, none, [whole(suit.id)])
     _ = new_notice(suit.id, suit.cy)
     expect recipients() == [people.cy.id, people.cy.id]
 
@@ -50,7 +50,7 @@ test "handing a notice to a lawyer who has left doesn't deliver it" {
     people = cast()
     (lee, suit) = (people.lee, new_lawsuit(people, "1"))
     id = new_notice(suit.id, suit.ann)
-    _ = substitute(lee.id, people.noor.id, [suit.whole()])
+    _ = substitute(lee.id, people.noor.id, [whole(suit.id)])
     expect deliver(lee.client, id, lee.id).status() == 404
     expect deliver(lee.client, id, people.noor.id).status() == 404
     expect deliver(clerk(), id, lee.id).text_at("code") == "wrong_recipient"
@@ -85,7 +85,7 @@ test "a notice that's delivered or issued during a substitution ends up with the
     first = each(0..3)
     replies = tasks.map_index(3, turn => match (turn + first) % 3 {
       0 => deliver(clerk(), id, lee)
-      1 => substitute(lee, noor, [suit.whole()])
+      1 => substitute(lee, noor, [whole(suit.id)])
       else => court.post_notice(suit.id, suit.ann)
     })
 

@@ -2,16 +2,14 @@
 import keys
 import server/scenarios { Reply, kill, start, wait }
 import ./court {
-  Cast, Docket, Selected, caseload, clerk, in_all_cases, new_docket, new_party, preview, previewed,
-  record, saved_rows, select, substitute, substitution, with_field, with_server,
+  Cast, Docket, caseload, clerk, in_all_cases, new_docket, new_party, preview, previewed, record,
+  saved_rows, select, substitute, substitution, whole, with_field, with_server,
 }
 import ./races { race }
-import ./replies { Preview, Recorded, Redirected, Refused, decoded }
+import ./replies { Preview, Recorded, Redirected, Refused, decoded, hearing_ids }
 
 with scenarios
 with Keys, keys.KeyChecks = court.test_keys()
-
-fn whole(case_id: Int) -> Selected { Selected { case_id, party_ids: none } }
 
 test "a preview shows what would be refused and what the rest would do, and changes nothing" {
   with_server(() => {
@@ -29,8 +27,7 @@ test "a preview shows what would be refused and what the rest would do, and chan
     expect repair.revoked.map(invitation => invitation.person_id) == [lee]
     expect shown.cases[0].redirected_notices
       == [Redirected { notice_id: docket.notice, recipient_id: noor }]
-    expect shown.clashes.map(clash => clash.hearings.map(booking => booking.hearing_id))
-      == [[docket.hearing_a, docket.hearing_c]]
+    expect hearing_ids(shown.clashes) == [[docket.hearing_a, docket.hearing_c]]
     expect saved_rows() == before
 
     refused = record(in_all_cases(lee, noor))
@@ -184,7 +181,7 @@ fn happen(docket: Docket, meanwhile: Meanwhile) {
   reply = match meanwhile {
     :notice_issued => court.post_notice(docket.a, docket.bo)
     :notice_delivered => court.deliver(clerk(), docket.notice, lee)
-    :clash_canceled => clerk().post("/hearings/{docket.hearing_c}/cancellation", "")
+    :clash_canceled => court.post_cancellation(docket.hearing_c)
     :case_joined => {
       id = court.new_case("27-CV-4")
       substitute(none, lee, [select(id, [new_party(id, ann, "plaintiff")])])

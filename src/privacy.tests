@@ -5,7 +5,7 @@ import server/scenarios { wait }
 import server/two_worlds
 import ./court {
   add_lawyer, cast, clerk, deliver, new_hearing, new_lawsuit, new_notice, post_hearing, post_notice,
-  substitute, with_server,
+  substitute, whole, with_server,
 }
 
 with scenarios
@@ -40,7 +40,7 @@ test "an incoming lawyer can't tell that a notice was delivered to the outgoing 
       deliver(lee.client, new_notice(suit.id, suit.ann), lee.id)
     })
 
-    _ = substitute(lee.id, people.noor.id, [suit.whole()])
+    _ = substitute(lee.id, people.noor.id, [whole(suit.id)])
     worlds.also_get(["/notices?case_id={suit.id}&status=delivered"])
   })
 }
@@ -88,15 +88,15 @@ test "a lawyer who has left can't tell what happens in the case afterward" {
     _ = deliver(lee.client, new_notice(suit.id, suit.ann), lee.id)
     waiting = new_notice(suit.id, suit.ann)
     wait(1h)
-    _ = substitute(lee.id, noor.id, [suit.whole()])
+    _ = substitute(lee.id, noor.id, [whole(suit.id)])
 
     _ = worlds.secretly(owner: noor.client, outsiders: [lee.client], () => {
       _ = deliver(noor.client, waiting, noor.id)
       _ = (new_notice(suit.id, suit.bo), new_hearing(suit.id, 14, 15))
-      _ = clerk().post("/hearings/{coming}/cancellation", "")
+      _ = court.post_cancellation(coming)
       _ = court.new_party(suit.id, court.add_litigant("dee"), "defendant")
       _ = court.post_dismissal(suit.id, suit.bo)
-      substitute(people.mia.id, omar.id, [suit.whole()])
+      substitute(people.mia.id, omar.id, [whole(suit.id)])
     })
 
     expect lee.client.get("/hearings/{ended}").status() == 200

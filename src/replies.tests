@@ -122,3 +122,8 @@ pub data Appearance is Json {
 }
 
 pub data Clashes is Json { clashes: List<Clash> }
+
+// The ids of the hearings in each clash.
+pub fn hearing_ids(clashes: [Clash]) -> List<List<Int>> {
+  clashes.map(clash => clash.hearings.map(booking => booking.hearing_id))
+}

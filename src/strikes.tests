@@ -72,11 +72,10 @@ test "a lawyer who had a seat once a hearing began can't be struck, even if it's
     (lee, suit) = (people.lee.id, new_dispute(people))
     wait(1m)
     (hearing, _) = (new_hearing(suit.id, 9, 10), new_notice(suit.id, suit.bo))
-    cancellation = "/hearings/{hearing}/cancellation"
 
-    if canceled is :before_joining { _ = clerk().post(cancellation, "") }
+    if canceled is :before_joining { _ = court.post_cancellation(hearing) }
     _ = substitute(none, lee, [select(suit.id, [suit.bo])])
-    if canceled is :before_withdrawing { _ = clerk().post(cancellation, "") }
+    if canceled is :before_withdrawing { _ = court.post_cancellation(hearing) }
     expect strike(suit.id, lee).text_at("code") == "still_in_case"
     _ = substitute(lee, none, [select(suit.id, [suit.bo])])
 

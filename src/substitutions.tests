@@ -1,9 +1,10 @@
 import keys
 import tasks
-import server/scenarios { Reply, wait }
+import server/scenarios { wait }
 import ./court {
-  Lawsuit, add_lawyer, cast, clerk, new_hearing, new_lawsuit, substitute, with_server,
+  Lawsuit, add_lawyer, cast, clerk, new_hearing, new_lawsuit, substitute, whole, with_server,
 }
+import ./replies { Recorded, decoded, hearing_ids }
 
 with scenarios
 with Keys, keys.KeyChecks = court.test_keys()
@@ -19,7 +20,7 @@ test "a lawyer is replaced in the selected cases, and no others" {
     people = cast()
     (lee, mia, noor) = (people.lee.id, people.mia.id, people.noor.id)
     suits = ["1", "2", "3"].map(number => new_lawsuit(people, number))
-    reply = substitute(lee, noor, [suits[0].whole(), suits[2].only(suits[2].bo)])
+    reply = substitute(lee, noor, [whole(suits[0].id), suits[2].only(suits[2].bo)])
 
     expect reply.status() == 201
     expect reply.int_at("cases.0.parties.size") == 2 and reply.int_at("cases.1.parties.size") == 1
@@ -39,7 +40,7 @@ test "a lawyer sees a case until their last client is gone, who then represents 
     expect reply.int_at("cases.0.parties.0.recipient_id") == people.ann.id
     expect lee.client.get("/cases/{suit.id}").status() == 200
 
-    _ = substitute(lee.id, none, [suit.whole()])
+    _ = substitute(lee.id, none, [whole(suit.id)])
     expect lee.client.get("/cases/{suit.id}").status() == 404
   })
 }
@@ -51,7 +52,7 @@ test "a refusal in one case undoes the substitution in all of them" {
     _ = substitute(none, people.noor.id, [second.only(second.cy)])
     before = counsel(first)
 
-    reply = substitute(people.lee.id, people.noor.id, [first.whole(), second.whole()])
+    reply = substitute(people.lee.id, people.noor.id, [whole(first.id), whole(second.id)])
     expect reply.text_at("code") == "opposing_sides" and reply.contains("case {second.id}")
     expect counsel(first) == before
     expect clerk().get("/cases/{first.id}/substitutions").int_at("items.size") == 2
@@ -67,17 +68,17 @@ test "a substitution that makes no sense is refused" {
     (lee, noor) = (people.lee.id, people.noor.id)
     (suit, other) = (new_lawsuit(people, "1"), new_lawsuit(people, "2"))
     expect substitute(none, none, [suit.only(suit.ann)]).status() == 400
-    expect substitute(lee, lee, [suit.whole()]).status() == 400
-    expect substitute(none, noor, [suit.whole()]).status() == 400
-    expect substitute(lee, people.bo.id, [suit.whole()]).text_at("field") == "incoming_id"
+    expect substitute(lee, lee, [whole(suit.id)]).status() == 400
+    expect substitute(none, noor, [whole(suit.id)]).status() == 400
+    expect substitute(lee, people.bo.id, [whole(suit.id)]).text_at("field") == "incoming_id"
     expect substitute(lee, noor, []).status() == 400
-    expect substitute(lee, noor, [suit.whole(), suit.whole()]).status() == 400
+    expect substitute(lee, noor, [whole(suit.id), whole(suit.id)]).status() == 400
     expect substitute(lee, noor, [court.select(suit.id, [])]).status() == 400
     expect substitute(lee, noor, [court.select(suit.id, [suit.bo, suit.bo])]).status() == 400
     expect substitute(lee, noor, [court.select(99, [suit.ann])]).status() == 404
     expect substitute(lee, noor, [suit.only(other.ann)]).text_at("code") == "no_such_party"
     expect substitute(lee, noor, [suit.only(suit.cy)]).text_at("code") == "not_counsel"
-    expect substitute(noor, lee, [suit.whole()]).text_at("code") == "not_counsel"
+    expect substitute(noor, lee, [whole(suit.id)]).text_at("code") == "not_counsel"
   })
 }
 
@@ -85,7 +86,7 @@ test "a case's history says who was replaced, for whom, and by which clerk" {
   with_server(() => {
     people = cast()
     (suit, kim) = (new_lawsuit(people, "1"), court.add_clerk("kim"))
-    body = court.substitution(people.lee.id, people.noor.id, [suit.whole()])
+    body = court.substitution(people.lee.id, people.noor.id, [whole(suit.id)])
     expect kim.client.post("/substitutions", body).status() == 201
 
     history = clerk().get("/cases/{suit.id}/substitutions")
@@ -97,34 +98,28 @@ test "a case's history says who was replaced, for whom, and by which clerk" {
   })
 }
 
-fn clashing(reply: Reply) -> List<List<Int>> {
-  List.filled_by(reply.int_at("clashes.size"), clash => {
-    path = "clashes.{clash}.hearings"
-    List.filled_by(reply.int_at("{path}.size"), at => reply.int_at("{path}.{at}.hearing_id"))
-  })
-}
-
 test "the incoming lawyer's clashes are reported, with old cases and among the new ones" {
   with_server(() => {
     people = cast()
     (lee, noor) = (people.lee.id, people.noor)
     (a, b, c) = (new_lawsuit(people, "1"), new_lawsuit(people, "2"), new_lawsuit(people, "3"))
-    _ = substitute(lee, noor.id, [a.whole()])
+    _ = substitute(lee, noor.id, [whole(a.id)])
     morning = [new_hearing(a.id, 10, 12), new_hearing(b.id, 11, 12)]
     afternoon = [new_hearing(b.id, 14, 15), new_hearing(c.id, 14, 16)]
 
     // One follows straight on, one is for another lawyer's client, and one is canceled.
     _ = new_hearing(c.id, 12, 13)
     _ = new_hearing(c.id, 10, 11, [c.cy])
-    _ = clerk().post("/hearings/{new_hearing(c.id, 10, 16)}/cancellation", "")
+    _ = court.post_cancellation(new_hearing(c.id, 10, 16))
 
-    reply = substitute(lee, noor.id, [b.whole(), c.whole()])
-    expect reply.status() == 201 and clashing(reply) == [morning, afternoon]
+    reply = substitute(lee, noor.id, [whole(b.id), whole(c.id)])
+    expect reply.status() == 201
+      and hearing_ids(decoded<Recorded>(reply).clashes) == [morning, afternoon]
 
     wait(3h)
-    expect clashing(noor.client.get("/accounts/{noor.id}/clashes")) == [afternoon]
+    expect court.clashes_of(noor) == [afternoon]
     expect people.lee.client.get("/accounts/{noor.id}/clashes").status() == 404
-    expect clashing(substitute(noor.id, none, [a.whole()])) == []
+    expect decoded<Recorded>(substitute(noor.id, none, [whole(a.id)])).clashes == []
   })
 }
 
@@ -134,7 +129,7 @@ test "when two clerks give a lawyer clashing cases at once, one of them is told"
     suits = [new_lawsuit(people, "1"), new_lawsuit(people, "2")]
     for suit in suits { _ = new_hearing(suit.id, 10, 11) }
     replies =
-      tasks.map_index(2, at => substitute(people.lee.id, people.noor.id, [suits[at].whole()]))
+      tasks.map_index(2, at => substitute(people.lee.id, people.noor.id, [whole(suits[at].id)]))
     expect replies.map(reply => reply.int_at("clashes.size")).sorted() == [0, 1]
   })
 }
@@ -144,7 +139,7 @@ test "two clerks who choose the same idempotency key each have their substitutio
     people = cast()
     for number, client in [clerk(), court.add_clerk("kim").client] {
       suit = new_lawsuit(people, "{number}")
-      body = court.substitution(people.lee.id, people.noor.id, [suit.whole()])
+      body = court.substitution(people.lee.id, people.noor.id, [whole(suit.id)])
       reply = client.with_header("idempotency-key", "k").post("/substitutions", body)
       expect reply.int_at("cases.0.case_id") == suit.id
     }
