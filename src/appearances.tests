@@ -1,8 +1,7 @@
 import keys
 import server/scenarios { wait }
-import ./court {
-  cast, clerk, hearings_of, new_hearing, new_lawsuit, substitute, whole, with_server,
-}
+import ./court { cast, clerk, hearings_of, new_hearing, substitute, whole, with_server }
+import ./scenes { new_lawsuit }
 
 with scenarios
 with Keys, keys.KeyChecks = court.test_keys()

@@ -5,75 +5,72 @@ import server/db { Schema }
 import server/scenarios { Reply, TestClient }
 import server/test_db
 import ./court {
-  caseload, clerk, in_all_cases, new_docket, post_dismissal, record, select, substitute, with_field,
+  caseload, clerk, in_all_cases, post_dismissal, record, select, substitute, with_field,
   with_server,
 }
 import ./database
 import ./main
 import ./races { race }
 import ./replies { CaseloadItem, Page, Recorded, decoded }
+import ./scenes { new_three_cases }
 
 with scenarios
 with Keys, keys.KeyChecks = court.test_keys()
 
 test "a caseload has the cases where that person is counsel now, for them and for clerks" {
   with_server(() => {
-    docket = new_docket()
-    (lee, ann) = (docket.people.lee, docket.people.ann)
+    scene = new_three_cases()
+    (lee, ann) = (scene.people.lee, scene.people.ann)
     path = "/accounts/{lee.id}/caseload"
     for viewer in [clerk(), lee.client] {
       items = decoded<Page<CaseloadItem>>(viewer.get(path)).items
       expect items.map(item => (item.case_id, item.side, item.party_ids)) == [
-        (docket.a, :plaintiff, [docket.ann, docket.bo]),
-        (docket.b, :defendant, [docket.cy]),
-        (docket.c, :plaintiff, [docket.di]),
+        (scene.a, :plaintiff, [scene.ann, scene.bo]),
+        (scene.b, :defendant, [scene.cy]),
+        (scene.c, :plaintiff, [scene.di]),
       ]
       expect items[1].number == "27-CV-2" and items[1].title == "Case 27-CV-2"
     }
 
-    expect docket.people.noor.client.get(path).status() == 404
+    expect scene.people.noor.client.get(path).status() == 404
     expect clerk().get("/accounts/999/caseload").status() == 404
     expect ann.client.get("/accounts/{ann.id}/caseload").json_at("items") == "[]"
 
-    _ = post_dismissal(docket.b, docket.cy)
-    expect caseload(lee.id) == [docket.a, docket.c]
+    _ = post_dismissal(scene.b, scene.cy)
+    expect caseload(lee.id) == [scene.a, scene.c]
   })
 }
 
 test "a caseload is paged by case, and lists clients in order however they were taken on" {
   with_server(() => {
-    docket = new_docket()
-    mia = docket.people.mia
-    for (case_id, party_id) in [
-      (docket.c, docket.ed),
-      (docket.a, docket.bo),
-      (docket.a, docket.ann),
-    ] {
+    scene = new_three_cases()
+    mia = scene.people.mia
+    for (case_id, party_id) in [(scene.c, scene.ed), (scene.a, scene.bo), (scene.a, scene.ann)] {
       _ = substitute(none, mia.id, [select(case_id, [party_id])])
     }
 
     path = "/accounts/{mia.id}/caseload?limit=1"
     first = mia.client.get(path)
     expect first.int_at("items.size") == 1
-    expect court.ids_at(first, "items.0.party_ids") == [docket.ann, docket.bo]
+    expect court.ids_at(first, "items.0.party_ids") == [scene.ann, scene.bo]
     rest = decoded<Page<CaseloadItem>>(mia.client.get("{path}&after={first.text_at("next")}"))
-    expect rest.items.map(item => item.party_ids) == [[docket.ed]]
+    expect rest.items.map(item => item.party_ids) == [[scene.ed]]
   })
 }
 
 test "a substitution in all cases takes every client outside the exceptions, or none" {
   with_server(() => {
-    docket = new_docket()
-    (lee, noor) = (docket.people.lee.id, docket.people.noor.id)
+    scene = new_three_cases()
+    (lee, noor) = (scene.people.lee.id, scene.people.noor.id)
     expect record(in_all_cases(lee, noor)).text_at("code") == "opposing_sides"
-    expect caseload(lee) == [docket.a, docket.b, docket.c]
+    expect caseload(lee) == [scene.a, scene.b, scene.c]
 
-    recorded = decoded<Recorded>(record(in_all_cases(lee, noor, [docket.c, docket.c])))
-    expect recorded.cases.map(report => report.case_id) == [docket.a, docket.b]
-    expect caseload(lee) == [docket.c] and caseload(noor) == [docket.a, docket.b, docket.c]
-    history = clerk().get("/cases/{docket.a}/substitutions")
+    recorded = decoded<Recorded>(record(in_all_cases(lee, noor, [scene.c, scene.c])))
+    expect recorded.cases.map(report => report.case_id) == [scene.a, scene.b]
+    expect caseload(lee) == [scene.c] and caseload(noor) == [scene.a, scene.b, scene.c]
+    history = clerk().get("/cases/{scene.a}/substitutions")
     expect history.int_at("items.1.id") == recorded.id
-    expect court.ids_at(history, "items.1.party_ids") == [docket.ann, docket.bo]
+    expect court.ids_at(history, "items.1.party_ids") == [scene.ann, scene.bo]
 
     expect record(in_all_cases(lee, none, [])).status() == 201 and caseload(lee) == []
   })
@@ -90,19 +87,19 @@ fn refusal(body: Str, by: TestClient? = none) -> Reply {
 
 test "a substitution in all cases is refused if it makes no sense, or selects nothing" {
   with_server(() => {
-    docket = new_docket()
-    (lee, mia, noor) = (docket.people.lee, docket.people.mia.id, docket.people.noor.id)
-    named = court.substitution(lee.id, none, [select(docket.a, [docket.ann])])
+    scene = new_three_cases()
+    (lee, mia, noor) = (scene.people.lee, scene.people.mia.id, scene.people.noor.id)
+    named = court.substitution(lee.id, none, [select(scene.a, [scene.ann])])
     unselected = json.object().put("outgoing_id", lee.id).finish()
     for body in [
       with_field(named, "all_cases", true),
-      with_field(named, "except_case_ids", [docket.b]),
+      with_field(named, "except_case_ids", [scene.b]),
       with_field(named, "except_case_ids", List<Int>()),
       with_field(unselected, "all_cases", false),
-      with_field(unselected, "except_case_ids", [docket.b]),
+      with_field(unselected, "except_case_ids", [scene.b]),
       with_field(in_all_cases(lee.id, none), "cases", List<Int>()),
       in_all_cases(none, noor),
-      in_all_cases(docket.people.ann.id, none),
+      in_all_cases(scene.people.ann.id, none),
     ] {
       expect refusal(body).status() == 400
     }
@@ -111,9 +108,9 @@ test "a substitution in all cases is refused if it makes no sense, or selects no
     expect refusal(in_all_cases(lee.id, none), lee.client).status() == 403
 
     for body in [
-      in_all_cases(noor, none, [docket.a]),
+      in_all_cases(noor, none, [scene.a]),
       in_all_cases(noor, none, [999]),
-      in_all_cases(noor, none, [docket.c]),
+      in_all_cases(noor, none, [scene.c]),
       in_all_cases(mia, none),
     ] {
       refused = refusal(body)

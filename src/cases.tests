@@ -2,9 +2,10 @@ import keys
 import tasks
 import server/scenarios
 import ./court {
-  Cast, add_lawyer, add_litigant, new_party, cast, clerk, new_case, new_lawsuit, post_case,
-  post_dismissal, put_recipient, search, substitute, with_server,
+  Cast, add_lawyer, add_litigant, cast, clerk, new_case, new_party, post_case, post_dismissal,
+  put_recipient, search, substitute, with_server,
 }
+import ./scenes { new_lawsuit, new_three_cases }
 
 with scenarios
 with Keys, keys.KeyChecks = court.test_keys()
@@ -36,10 +37,10 @@ test "a case number is the same in capitals or small letters, and is shown as it
 
 test "a case is found by its whole number, among those that the caller may see" {
   with_server(() => {
-    docket = court.new_docket()
-    noor = docket.people.noor.client
-    expect search(clerk(), "27-cv-2") == [docket.b]
-    expect search(noor, "27-cv-2") == [] and search(noor, "27-Cv-3") == [docket.c]
+    scene = new_three_cases()
+    noor = scene.people.noor.client
+    expect search(clerk(), "27-cv-2") == [scene.b]
+    expect search(noor, "27-cv-2") == [] and search(noor, "27-Cv-3") == [scene.c]
     for number in ["", "27-cv", "27-cv-_", "%", "27-cv-2 "] { expect search(clerk(), number) == [] }
 
     // Only A to Z count.

@@ -80,59 +80,6 @@ pub fn cast() -> Cast {
   }
 }
 
-// The ids of a case and of its three parties.
-pub data Lawsuit { id: Int, ann: Int, bo: Int, cy: Int }
-
-// Ann and Bo, whom Lee represents, sue Cy, whom Mia represents.
-pub fn new_lawsuit(people: Cast, number: Str) -> Lawsuit {
-  id = new_case(number)
-  suit = Lawsuit {
-    id,
-    ann: new_party(id, people.ann, "plaintiff"),
-    bo: new_party(id, people.bo, "plaintiff"),
-    cy: new_party(id, people.cy, "defendant"),
-  }
-
-  expect substitute(none, people.lee.id, [select(id, [suit.ann, suit.bo])]).status() == 201
-  expect substitute(none, people.mia.id, [suit.only(suit.cy)]).status() == 201
-  suit
-}
-
-// The ids of three cases, of their five parties, of Ann's notice and of two hearings.
-pub data Docket {
-  people: Cast,
-  a: Int,
-  b: Int,
-  c: Int,
-  ann: Int,
-  bo: Int,
-  cy: Int,
-  di: Int,
-  ed: Int,
-  notice: Int,
-  hearing_a: Int,
-  hearing_c: Int,
-}
-
-// Lee represents the plaintiffs Ann and Bo in A, the defendant Cy in B, and the plaintiff Di in C,
-// where Noor represents the defendant Ed. A's hearing overlaps C's, and Ann has a waiting notice.
-pub fn new_docket() -> Docket {
-  people = cast()
-  (a, b, c) = (new_case("27-CV-1"), new_case("27-CV-2"), new_case("27-CV-3"))
-  (ann, bo) = (new_party(a, people.ann, "plaintiff"), new_party(a, people.bo, "plaintiff"))
-  cy = new_party(b, people.cy, "defendant")
-  di = new_party(c, add_litigant("di"), "plaintiff")
-  ed = new_party(c, add_litigant("ed"), "defendant")
-  lees = [select(a, [ann, bo]), select(b, [cy]), select(c, [di])]
-  expect substitute(none, people.lee.id, lees).status() == 201
-  expect substitute(none, people.noor.id, [select(c, [ed])]).status() == 201
-
-  notice = new_notice(a, ann)
-  hearing_a = new_hearing_at(a, "2027-03-02T09:00:00Z", "2027-03-02T10:00:00Z")
-  hearing_c = new_hearing_at(c, "2027-03-02T09:30:00Z", "2027-03-02T10:30:00Z")
-  Docket { people, a, b, c, ann, bo, cy, di, ed, notice, hearing_a, hearing_c }
-}
-
 // The ids of the cases in a lawyer's caseload, from all of its pages.
 pub fn caseload(lawyer_id: Int) -> List<Int> {
   var ids = List<Int>(), query = ""
@@ -149,7 +96,6 @@ data Substitution is Json { outgoing_id: Int?, incoming_id: Int?, cases: List<Se
 
 pub fn select(case_id: Int, party_ids: List<Int>) -> Selected { Selected { case_id, party_ids } }
 pub fn whole(case_id: Int) -> Selected { Selected { case_id, party_ids: none } }
-pub fn Lawsuit.only(self, party_id: Int) -> Selected { select(@id, [party_id]) }
 
 pub fn substitution(outgoing_id: Int?, incoming_id: Int?, cases: List<Selected>) -> Text {
   json.encode(Substitution { outgoing_id, incoming_id, cases })
@@ -200,6 +146,9 @@ pub fn deliver(client: TestClient, notice_id: Int, recipient_id: Int) -> Reply {
 
 // An hour of the day on which each scene begins, just after 9.
 pub fn hour(of_day: Int) -> Text { "2027-03-01T{of_day.zero_pad(2)}:00:00Z" }
+
+// A time on the next day, written as the server writes it.
+pub fn tomorrow(clock: Str) -> Text { "2027-03-02T{clock}:00.000Z" }
 
 data Scheduled is Json { starts_at: Text, ends_at: Text, party_ids: List<Int>? }
 

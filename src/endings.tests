@@ -5,27 +5,15 @@ import time
 import server/scenarios { Reply, set_peer, wait }
 import server/test_db
 import ./court {
-  Cast, clerk, in_all_cases, new_case, new_hearing, new_hearing_at, new_party, record, rooms,
-  select, strike, substitute, with_server,
+  Cast, in_all_cases, new_case, new_hearing, new_hearing_at, new_party, record, rooms, select,
+  strike, substitute, with_server,
 }
-import ./matters { Write, new_matter }
 import ./races { slow_until }
 import ./replies { Preview, Recorded, decoded }
+import ./scenes { Write, new_every_write_case, new_one_client_case }
 
 with scenarios
 with Keys, keys.KeyChecks = court.test_keys()
-
-// The ids of a case in which Lee represents Ann, and of a hearing to come.
-data Practice { people: Cast, case_id: Int, later: Int }
-
-fn new_practice() -> Practice {
-  (people, case_id) = (court.cast(), new_case("1"))
-  party_id = new_party(case_id, people.ann, "plaintiff")
-  _ = substitute(none, people.lee.id, [select(case_id, [party_id])])
-  Practice { people, case_id, later: new_hearing(case_id, 10, 11) }
-}
-
-fn Practice.handover(self) -> Text { in_all_cases(@people.lee.id, @people.noor.id) }
 
 fn under_way(case_id: Int, ends_at: Moment) -> Int {
   new_hearing_at(case_id, court.hour(8), time.format(ends_at))
@@ -38,15 +26,15 @@ fn rebuilt(cases: [replies.Report]) -> List<Int> {
 
 test "a hearing that ends during a substitution keeps its invitations, and isn't reported" {
   with_server(() => {
-    (practice, ends_at) = (new_practice(), Clock.now() + 1m)
-    (Cast { ann, lee, noor, .. }, case_id) = (practice.people, practice.case_id)
+    (scene, ends_at) = (new_one_client_case(), Clock.now() + 1m)
+    (Cast { ann, lee, noor, .. }, case_id) = (scene.people, scene.case_id)
     id = under_way(case_id, ends_at)
     slow_until(ends_at - 1200ms)
 
-    reply = record(practice.handover())
+    reply = record(scene.handover())
     expect reply.status() == 201 and Clock.now() > ends_at
-    expect rebuilt(decoded<Recorded>(reply).cases) == [practice.later]
-    expect rooms(id).0 == [ann.id, lee.id] and rooms(practice.later).0 == [ann.id, noor.id]
+    expect rebuilt(decoded<Recorded>(reply).cases) == [scene.later]
+    expect rooms(id).0 == [ann.id, lee.id] and rooms(scene.later).0 == [ann.id, noor.id]
     expect lee.client.get("/hearings/{id}").status() == 200
     expect noor.client.get("/hearings/{id}").status() == 404
 
@@ -82,16 +70,16 @@ test "a substitution doesn't wait for a start or an end that's 40 seconds away" 
 // Noor is a party to the other case, whose hearing overlaps the first case's.
 test "a substitution doesn't report a clash with a hearing that ends while it's running" {
   with_server(() => {
-    (practice, other) = (new_practice(), new_case("2"))
-    Cast { lee, noor, .. } = practice.people
-    _ = (new_party(other, noor, "plaintiff"), new_hearing(practice.case_id, 8, 10))
+    (scene, other) = (new_one_client_case(), new_case("2"))
+    Cast { lee, noor, .. } = scene.people
+    _ = (new_party(other, noor, "plaintiff"), new_hearing(scene.case_id, 8, 10))
     var counts = Set<Int>()
     for lead in 1..=15 {
       ends_at = Clock.now() + 1m
       _ = under_way(other, ends_at)
       slow_until(ends_at - 300ms * lead)
 
-      count = record(practice.handover()).int_at("clashes.size")
+      count = record(scene.handover()).int_at("clashes.size")
       counts.add(count)
       expect if count == 1 { Clock.now() < ends_at + 10ms } else { Clock.now() >= ends_at }
       expect record(in_all_cases(noor.id, lee.id)).status() == 201
@@ -104,31 +92,30 @@ test "a substitution doesn't report a clash with a hearing that ends while it's 
 
 test "a preview is stale if one of its hearings ends during the confirmation" {
   with_server(() => {
-    (practice, ends_at) = (new_practice(), Clock.now() + 1m)
-    Cast { ann, lee, .. } = practice.people
-    id = under_way(practice.case_id, ends_at)
-    expect rebuilt(decoded<Preview>(court.preview(practice.handover())).cases)
-      == [id, practice.later]
-    body = court.previewed(practice.handover())
+    (scene, ends_at) = (new_one_client_case(), Clock.now() + 1m)
+    Cast { ann, lee, .. } = scene.people
+    id = under_way(scene.case_id, ends_at)
+    expect rebuilt(decoded<Preview>(court.preview(scene.handover())).cases) == [id, scene.later]
+    body = court.previewed(scene.handover())
     slow_until(ends_at - 1200ms)
 
     expect record(body).text_at("code") == "preview_is_stale"
-    expect court.caseload(lee.id) == [practice.case_id] and rooms(id).0 == [ann.id, lee.id]
+    expect court.caseload(lee.id) == [scene.case_id] and rooms(id).0 == [ann.id, lee.id]
 
-    confirmed = decoded<Recorded>(record(court.previewed(practice.handover())))
-    expect rebuilt(confirmed.cases) == [practice.later]
+    confirmed = decoded<Recorded>(record(court.previewed(scene.handover())))
+    expect rebuilt(confirmed.cases) == [scene.later]
   })
 }
 
 // Each cancellation begins in time, and reaches a different step by the end.
 test "a hearing is only canceled if that takes effect before it ends" {
   with_server(() => {
-    practice = new_practice()
-    Cast { ann, lee, .. } = practice.people
+    scene = new_one_client_case()
+    Cast { ann, lee, .. } = scene.people
     var statuses = Set<Int>()
     for lead in 1..=15 {
       ends_at = Clock.now() + 1m
-      id = under_way(practice.case_id, ends_at)
+      id = under_way(scene.case_id, ends_at)
       slow_until(ends_at - 100ms * lead)
 
       reply = court.post_cancellation(id)
@@ -159,24 +146,24 @@ test "whatever write is running as a hearing ends, its record stays as it was at
   with_server(() => {
     people = court.cast()
     for lead in 0..16 {
-      (matter, ends_at) = (new_matter(people, "{lead}"), Clock.now() + 1m)
-      _ = court.put_time(matter.hearing, court.hour(8), time.format(ends_at))
+      (scene, ends_at) = (new_every_write_case(people, "{lead}"), Clock.now() + 1m)
+      _ = court.put_time(scene.hearing, court.hour(8), time.format(ends_at))
       slow_until(ends_at - 50ms - 100ms * lead)
 
       [at_the_end, _] = tasks.map_index(2, turn => {
         if turn == 0 {
           wait(ends_at - Clock.now())
-          return record_of(matter.hearing)
+          return record_of(scene.hearing)
         }
 
-        reply = matter.send(write)
+        reply = scene.send(write)
         expect reply.status() is 200 | 201 | 204
           or (write is :move | :cancel and reply.text_at("code") == "hearing_ended")
         []
       }) else panic("there were two")
 
       set_peer("sql", :ok)
-      expect record_of(matter.hearing) == at_the_end
+      expect record_of(scene.hearing) == at_the_end
     }
   })
 }

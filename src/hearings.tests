@@ -1,9 +1,8 @@
 import keys
 import tasks
 import server/scenarios { wait }
-import ./court {
-  cast, clerk, new_hearing, new_lawsuit, post_hearing, rooms, substitute, whole, with_server,
-}
+import ./court { cast, clerk, new_hearing, post_hearing, rooms, substitute, whole, with_server }
+import ./scenes { new_lawsuit }
 
 with scenarios
 with Keys, keys.KeyChecks = court.test_keys()

@@ -6,10 +6,9 @@ import server/access_test { Customer }
 import server/db { Schema }
 import server/scenarios { Reply, wait }
 import server/test_db
-import ./court {
-  Cast, cast, clerk, new_hearing, new_lawsuit, new_notice, substitute, whole, with_server,
-}
+import ./court { Cast, cast, clerk, new_hearing, new_notice, substitute, whole, with_server }
 import ./races
+import ./scenes { new_lawsuit }
 
 with scenarios
 with Keys, keys.KeyChecks = court.test_keys()

@@ -5,38 +5,18 @@ import time
 import server/scenarios { kill, start, wait }
 import ./court {
   Cast, Person, clashes_of, clerk, hearings_of, new_hearing_at, new_party, put_time, rooms,
-  saved_rows, select, substitute, times, whole, with_field, with_server,
+  saved_rows, select, substitute, times, tomorrow, whole, with_field, with_server,
 }
 import ./races { race }
 import ./replies { HearingView, Page, Recorded, Scheduled, decoded, hearing_ids }
+import ./scenes { ClashingCases, new_clashing_cases }
 
 with scenarios
 with Keys, keys.KeyChecks = court.test_keys()
 
-// These are written as the server writes them.
-fn tomorrow(clock: Str) -> Text { "2027-03-02T{clock}:00.000Z" }
 fn from_now(span: Duration) -> Text { time.format(Clock.now() + span) }
 
-// The ids of two cases, of Ann's and Bo's parties, and of two hearings.
-data Calendar { people: Cast, di: Person, a: Int, b: Int, ann: Int, bo: Int, h: Int, k: Int }
-
-// Ann and Bo sue Cy in A, and Di is the plaintiff in B. Lee represents Ann and Di, and Ann has a
-// waiting notice. A's hearing H overlaps B's hearing K.
-fn new_calendar() -> Calendar {
-  (people, di) = (court.cast(), court.add_litigant("di"))
-  (a, b) = (court.new_case("A"), court.new_case("B"))
-  (ann, bo) = (new_party(a, people.ann, "plaintiff"), new_party(a, people.bo, "plaintiff"))
-  _ = new_party(a, people.cy, "defendant")
-  lees = [select(a, [ann]), select(b, [new_party(b, di, "plaintiff")])]
-  expect substitute(none, people.lee.id, lees).status() == 201
-
-  _ = court.new_notice(a, ann)
-  h = new_hearing_at(a, tomorrow("09:00"), tomorrow("10:00"))
-  k = new_hearing_at(b, tomorrow("09:30"), tomorrow("10:30"))
-  Calendar { people, di, a, b, ann, bo, h, k }
-}
-
-fn Calendar.replace_lee(self, case_id: Int) -> Recorded {
+fn ClashingCases.replace_lee(self, case_id: Int) -> Recorded {
   decoded<Recorded>(substitute(@people.lee.id, @people.noor.id, [whole(case_id)]))
 }
 
@@ -52,7 +32,7 @@ fn times_of(hearing_id: Int) -> (Text, Text) {
 
 test "a move mends a clash, and changes only that hearing's times" {
   with_server(() => {
-    Calendar { people, h, k, .. } = new_calendar()
+    ClashingCases { people, h, k, .. } = new_clashing_cases()
     expect clashes_of(people.lee) == [[h, k]]
     (was, before) = (decoded<HearingView>(clerk().get("/hearings/{h}")), saved_rows())
 
@@ -76,7 +56,7 @@ test "a move mends a clash, and changes only that hearing's times" {
 
 test "a clash doesn't refuse a move, and the move outlasts a restart" {
   with_server(() => {
-    Calendar { people, h, k, .. } = new_calendar()
+    ClashingCases { people, h, k, .. } = new_clashing_cases()
     expect put_time(k, tomorrow("08:00"), tomorrow("09:01")).status() == 200
     expect clashes_of(people.lee) == [[k, h]]
 
@@ -88,22 +68,22 @@ test "a clash doesn't refuse a move, and the move outlasts a restart" {
 
 test "a substitution rebuilds a hearing that has been put off" {
   with_server(() => {
-    calendar = new_calendar()
-    Cast { lee, noor, .. } = calendar.people
+    scene = new_clashing_cases()
+    Cast { lee, noor, .. } = scene.people
     (from, to) = ("2027-03-03T09:00:00.000Z", "2027-03-03T10:00:00.000Z")
-    expect put_time(calendar.h, from, to).status() == 200
+    expect put_time(scene.h, from, to).status() == 200
 
-    [repair] = calendar.replace_lee(calendar.a).cases[0].invitations else panic("A has one hearing")
-    expect repair.hearing_id == calendar.h
+    [repair] = scene.replace_lee(scene.a).cases[0].invitations else panic("A has one hearing")
+    expect repair.hearing_id == scene.h
     expect repair.issued.map(invitation => invitation.person_id) == [noor.id]
     expect repair.revoked.map(invitation => invitation.person_id) == [lee.id]
-    expect first_appearance(noor) == (from, to) and hearings_of(lee) == [calendar.k]
+    expect first_appearance(noor) == (from, to) and hearings_of(lee) == [scene.k]
   })
 }
 
 test "a hearing that's moved still names a dismissed party, and invites it once it's restored" {
   with_server(() => {
-    Calendar { people, a, ann, bo, h, .. } = new_calendar()
+    ClashingCases { people, a, ann, bo, h, .. } = new_clashing_cases()
     body = with_field(times(tomorrow("14:00"), tomorrow("15:00")), "party_ids", [ann, bo])
     id = clerk().post("/cases/{a}/hearings", body).int_at("id")
     _ = court.post_dismissal(a, bo)
@@ -121,21 +101,21 @@ test "a hearing that's moved still names a dismissed party, and invites it once 
 
 test "a hearing that runs over is still listed and rebuilt after its old end" {
   with_server(() => {
-    calendar = new_calendar()
+    scene = new_clashing_cases()
     began = from_now(-1m)
-    id = new_hearing_at(calendar.b, began, from_now(3s))
+    id = new_hearing_at(scene.b, began, from_now(3s))
     expect put_time(id, began, from_now(1h)).status() == 200
     wait(5s)
-    expect hearings_of(calendar.di) == [id, calendar.k]
-    expect calendar.replace_lee(calendar.b).cases[0].invitations.any(repair => {
-      repair.hearing_id == id and repair.issued[0].person_id == calendar.people.noor.id
+    expect hearings_of(scene.di) == [id, scene.k]
+    expect scene.replace_lee(scene.b).cases[0].invitations.any(repair => {
+      repair.hearing_id == id and repair.issued[0].person_id == scene.people.noor.id
     })
   })
 }
 
 test "a move that mends a preview's clash makes it stale" {
   with_server(() => {
-    Calendar { people, h, k, .. } = new_calendar()
+    ClashingCases { people, h, k, .. } = new_clashing_cases()
     body = court.in_all_cases(people.lee.id, people.noor.id)
     shown = decoded<replies.Preview>(court.preview(body))
     expect hearing_ids(shown.clashes) == [[h, k]]
@@ -154,7 +134,7 @@ test "a move that mends a preview's clash makes it stale" {
 
 test "a move is refused for the first reason that applies, and then changes nothing" {
   with_server(() => {
-    Calendar { people, b, ann, h, k, .. } = new_calendar()
+    ClashingCases { people, b, ann, h, k, .. } = new_clashing_cases()
     ended = new_hearing_at(b, from_now(-1m), from_now(3s))
     both = new_hearing_at(b, from_now(-1m), from_now(3s))
     for id in [k, both] { _ = court.post_cancellation(id) }
@@ -193,7 +173,7 @@ test "a move is refused for the first reason that applies, and then changes noth
 
 test "a move that's repeated under its key gets the first reply, and doesn't undo a later one" {
   with_server(() => {
-    h = new_calendar().h
+    h = new_clashing_cases().h
     (keyed, path) = (clerk().with_header("idempotency-key", "k"), "/hearings/{h}/time")
     body = times(tomorrow("10:30"), tomorrow("11:30"))
     first = keyed.put(path, body)
@@ -209,7 +189,7 @@ test "a move that's repeated under its key gets the first reply, and doesn't und
 
 test "a move takes just the times that a new hearing does, however odd, and can be moved from them" {
   with_server(() => {
-    Calendar { a, h, .. } = new_calendar()
+    ClashingCases { a, h, .. } = new_clashing_cases()
     for (from, to, will_do) in [
       ("0001-01-01T00:00:00Z", "9999-12-31T23:59:59.999999Z", true),
       ("0000-01-01T00:00:00+23:59", "9999-12-31T23:59:59-23:59", true),
@@ -229,7 +209,7 @@ test "a move takes just the times that a new hearing does, however odd, and can 
 // The database is 100 ms away, so each move begins in time and reaches a different step by the end.
 test "a hearing that ends while it's being moved stays ended" {
   with_server(() => {
-    b = new_calendar().b
+    b = new_clashing_cases().b
     var statuses = Set<Int>()
     for lead in 1..=20 {
       (began, ends_at) = (from_now(-1m), Clock.now() + 10s)
@@ -249,7 +229,7 @@ test "a hearing that ends while it's being moved stays ended" {
 }
 
 // Lee withdraws from A, and is then struck from it if he can be.
-fn Calendar.is_lee_on_the_record(self) -> Bool {
+fn ClashingCases.is_lee_on_the_record(self) -> Bool {
   _ = substitute(@people.lee.id, none, [select(@a, [@ann])])
   reply = court.strike(@a, @people.lee.id)
   expect reply.status() == 204 or reply.text_at("code") == "on_the_record"
@@ -259,11 +239,11 @@ fn Calendar.is_lee_on_the_record(self) -> Bool {
 test "putting a hearing off doesn't let someone who sat in it change sides" {
   has_begun = each(false, true)
   with_server(() => {
-    calendar = new_calendar()
+    scene = new_clashing_cases()
     wait(if has_begun { 24h } else { 23h })
-    expect put_time(calendar.h, tomorrow("14:00"), tomorrow("15:00")).status() == 200
-    expect calendar.is_lee_on_the_record() == has_begun
-    expect court.post_party(calendar.a, calendar.people.lee.id, "defendant").status()
+    expect put_time(scene.h, tomorrow("14:00"), tomorrow("15:00")).status() == 200
+    expect scene.is_lee_on_the_record() == has_begun
+    expect court.post_party(scene.a, scene.people.lee.id, "defendant").status()
       == if has_begun { 409 } else { 201 }
   })
 }
@@ -271,21 +251,19 @@ test "putting a hearing off doesn't let someone who sat in it change sides" {
 test "a move to a start that has passed seats those who are invited, and nobody who has left" {
   (has_left, is_moved_back) = (each(false, true), each(false, true))
   with_server(() => {
-    calendar = new_calendar()
-    if has_left { _ = calendar.replace_lee(calendar.a) }
-    expect put_time(calendar.h, from_now(-1h), from_now(1h)).status() == 200
-    if is_moved_back {
-      _ = put_time(calendar.h, tomorrow("09:00"), tomorrow("10:00"))
-    }
+    scene = new_clashing_cases()
+    if has_left { _ = scene.replace_lee(scene.a) }
+    expect put_time(scene.h, from_now(-1h), from_now(1h)).status() == 200
+    if is_moved_back { _ = put_time(scene.h, tomorrow("09:00"), tomorrow("10:00")) }
 
-    expect calendar.is_lee_on_the_record() == not has_left
+    expect scene.is_lee_on_the_record() == not has_left
   })
 }
 
 test "a move that races a cancellation comes before it or is refused" {
   delay = 200ms * each(-4..=3)
   with_server(() => {
-    h = new_calendar().h
+    h = new_clashing_cases().h
     (moved, canceled, is_first) = race(
       delay,
       () => put_time(h, tomorrow("14:00"), tomorrow("15:00")),
@@ -307,7 +285,7 @@ test "a move that races a cancellation comes before it or is refused" {
 test "of two moves that race, the later one's times are kept whole" {
   delay = 200ms * each(-2..=2)
   with_server(() => {
-    h = new_calendar().h
+    h = new_clashing_cases().h
     (later, shorter, is_first) = race(
       delay,
       () => put_time(h, tomorrow("09:45"), tomorrow("10:00")),
@@ -324,22 +302,22 @@ test "of two moves that race, the later one's times are kept whole" {
 test "a hearing that's extended during a substitution either follows it, or has ended" {
   (delay, left) = (400ms * each(-3..=2), each(300ms, 700ms, 1100ms))
   with_server(() => {
-    calendar = new_calendar()
-    Cast { lee, noor, .. } = calendar.people
+    scene = new_clashing_cases()
+    Cast { lee, noor, .. } = scene.people
     (began, sent_at) = (from_now(-1m), races.soon())
-    _ = put_time(calendar.h, began, time.format(sent_at + left))
+    _ = put_time(scene.h, began, time.format(sent_at + left))
     (moved, replaced, _) = race(
       delay,
-      () => put_time(calendar.h, began, from_now(1h)),
-      () => substitute(lee.id, noor.id, [select(calendar.a, [calendar.ann])]),
+      () => put_time(scene.h, began, from_now(1h)),
+      () => substitute(lee.id, noor.id, [select(scene.a, [scene.ann])]),
       start: sent_at,
     )
 
     expect replaced.status() == 201
     if moved.status() == 200 {
-      expect hearings_of(noor) == [calendar.h] and hearings_of(lee) == [calendar.k]
+      expect hearings_of(noor) == [scene.h] and hearings_of(lee) == [scene.k]
     } else {
-      expect moved.text_at("code") == "hearing_ended" and hearings_of(calendar.people.cy) == []
+      expect moved.text_at("code") == "hearing_ended" and hearings_of(scene.people.cy) == []
     }
   })
 }
@@ -347,18 +325,18 @@ test "a hearing that's extended during a substitution either follows it, or has 
 test "a lawyer whose seat is revoked during a move is on the record if he still had it at the start" {
   (delay, starts_in) = (300ms * each(-8..=1), each(-1m, 700ms))
   with_server(() => {
-    calendar = new_calendar()
+    scene = new_clashing_cases()
     sent_at = races.soon()
     starts_at = sent_at + starts_in
     (moved, replaced, is_first) = race(
       delay,
-      () => put_time(calendar.h, time.format(starts_at), from_now(1h)),
-      () => substitute(calendar.people.lee.id, none, [select(calendar.a, [calendar.ann])]),
+      () => put_time(scene.h, time.format(starts_at), from_now(1h)),
+      () => substitute(scene.people.lee.id, none, [select(scene.a, [scene.ann])]),
       start: sent_at,
     )
 
     expect moved.status() == 200 and replaced.status() == 201
     was_seated = is_first and starts_at <= Clock.now()
-    expect calendar.is_lee_on_the_record() == was_seated
+    expect scene.is_lee_on_the_record() == was_seated
   })
 }

@@ -2,7 +2,8 @@ import keys
 import tasks
 import server/scenarios { wait }
 import server/test_db
-import ./court { cast, clerk, deliver, new_lawsuit, new_notice, substitute, whole, with_server }
+import ./court { cast, clerk, deliver, new_notice, substitute, whole, with_server }
+import ./scenes { new_lawsuit }
 
 with scenarios
 with Keys, keys.KeyChecks = court.test_keys()

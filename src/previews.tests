@@ -2,52 +2,53 @@
 import keys
 import server/scenarios { Reply, kill, start, wait }
 import ./court {
-  Cast, Docket, caseload, clerk, in_all_cases, new_docket, new_party, preview, previewed, record,
-  saved_rows, select, substitute, substitution, whole, with_field, with_server,
+  Cast, caseload, clerk, in_all_cases, new_party, preview, previewed, record, saved_rows, select,
+  substitute, substitution, whole, with_field, with_server,
 }
 import ./races { race }
 import ./replies { Preview, Recorded, Redirected, Refused, decoded, hearing_ids }
+import ./scenes { ThreeCases, new_three_cases }
 
 with scenarios
 with Keys, keys.KeyChecks = court.test_keys()
 
 test "a preview shows what would be refused and what the rest would do, and changes nothing" {
   with_server(() => {
-    docket = new_docket()
-    (lee, noor, before) = (docket.people.lee.id, docket.people.noor.id, saved_rows())
+    scene = new_three_cases()
+    (lee, noor, before) = (scene.people.lee.id, scene.people.noor.id, saved_rows())
     reply = preview(in_all_cases(lee, noor))
     shown = decoded<Preview>(reply)
     expect reply.status() == 200
-    expect shown.refused == [Refused { case_id: docket.c, code: "opposing_sides" }]
+    expect shown.refused == [Refused { case_id: scene.c, code: "opposing_sides" }]
     expect shown.fingerprint is none
-    expect shown.cases.map(report => report.case_id) == [docket.a, docket.b]
+    expect shown.cases.map(report => report.case_id) == [scene.a, scene.b]
 
     [repair] = shown.cases[0].invitations else panic("A has one hearing")
     expect repair.issued.map(invitation => invitation.person_id) == [noor]
     expect repair.revoked.map(invitation => invitation.person_id) == [lee]
     expect shown.cases[0].redirected_notices
-      == [Redirected { notice_id: docket.notice, recipient_id: noor }]
-    expect hearing_ids(shown.clashes) == [[docket.hearing_a, docket.hearing_c]]
+      == [Redirected { notice_id: scene.notice, recipient_id: noor }]
+    expect hearing_ids(shown.clashes) == [[scene.hearing_a, scene.hearing_c]]
     expect saved_rows() == before
 
     refused = record(in_all_cases(lee, noor))
     expect refused.status() == 409 and refused.text_at("code") == "opposing_sides"
     expect saved_rows() == before
 
-    rest = decoded<Recorded>(record(in_all_cases(lee, noor, [docket.c])))
+    rest = decoded<Recorded>(record(in_all_cases(lee, noor, [scene.c])))
     expect rest.cases == shown.cases and rest.clashes == shown.clashes
   })
 }
 
 test "a preview lists every refused case in order of id, each with its own code" {
   with_server(() => {
-    docket = new_docket()
-    cases = [whole(9999), whole(docket.c), whole(docket.b), select(docket.a, [docket.cy])]
+    scene = new_three_cases()
+    cases = [whole(9999), whole(scene.c), whole(scene.b), select(scene.a, [scene.cy])]
     shown =
-      decoded<Preview>(preview(substitution(docket.people.lee.id, docket.people.noor.id, cases)))
+      decoded<Preview>(preview(substitution(scene.people.lee.id, scene.people.noor.id, cases)))
     expect shown.refused.map(each => (each.case_id, each.code))
-      == [(docket.a, "no_such_party"), (docket.c, "opposing_sides"), (9999, "no_such_case")]
-    expect shown.cases.map(report => report.case_id) == [docket.b] and shown.clashes == []
+      == [(scene.a, "no_such_party"), (scene.c, "opposing_sides"), (9999, "no_such_case")]
+    expect shown.cases.map(report => report.case_id) == [scene.b] and shown.clashes == []
   })
 }
 
@@ -91,9 +92,9 @@ test "a preview of 120 cases refuses those that recording them does, and reports
 
 test "a preview that refuses every case has the incoming lawyer's present clashes" {
   with_server(() => {
-    docket = new_docket()
-    (lee, noor) = (docket.people.lee.id, docket.people.noor.id)
-    reply = preview(substitution(noor, lee, [whole(docket.a), whole(docket.c)]))
+    scene = new_three_cases()
+    (lee, noor) = (scene.people.lee.id, scene.people.noor.id)
+    reply = preview(substitution(noor, lee, [whole(scene.a), whole(scene.c)]))
     expect reply.int_at("refused.size") == 2 and reply.json_at("cases") == "[]"
     expect reply.int_at("clashes.size") == 1
     expect reply.json_at("clashes") == clerk().get("/accounts/{lee}/clashes").json_at("clashes")
@@ -102,26 +103,26 @@ test "a preview that refuses every case has the incoming lawyer's present clashe
 
 test "a preview during a hearing puts nobody on a side or on the record" {
   with_server(() => {
-    docket = new_docket()
-    (lee, noor) = (docket.people.lee.id, docket.people.noor.id)
-    _ = court.new_hearing_at(docket.b, "2027-03-01T08:59:00Z", court.hour(10))
+    scene = new_three_cases()
+    (lee, noor) = (scene.people.lee.id, scene.people.noor.id)
+    _ = court.new_hearing_at(scene.b, "2027-03-01T08:59:00Z", court.hour(10))
     before = saved_rows()
-    shown = preview(substitution(lee, noor, [whole(docket.b)]))
+    shown = preview(substitution(lee, noor, [whole(scene.b)]))
     expect shown.int_at("cases.0.invitations.0.issued.0.person_id") == noor
     expect saved_rows() == before
 
-    plaintiff = new_party(docket.b, docket.people.ann, "plaintiff")
-    expect substitute(none, noor, [select(docket.b, [plaintiff])]).status() == 201
+    plaintiff = new_party(scene.b, scene.people.ann, "plaintiff")
+    expect substitute(none, noor, [select(scene.b, [plaintiff])]).status() == 201
   })
 }
 
 test "a preview doesn't use up an idempotency key, and is never answered from one" {
   with_server(() => {
-    docket = new_docket()
+    scene = new_three_cases()
     (keyed, body) =
-      (clerk().with_header("idempotency-key", "k"), in_all_cases(docket.people.lee.id, none))
+      (clerk().with_header("idempotency-key", "k"), in_all_cases(scene.people.lee.id, none))
     expect keyed.post("/substitutions/preview", body).int_at("cases.size") == 3
-    _ = court.post_dismissal(docket.b, docket.cy)
+    _ = court.post_dismissal(scene.b, scene.cy)
     expect keyed.post("/substitutions/preview", body).int_at("cases.size") == 2
     expect keyed.post("/substitutions", body).status() == 201
   })
@@ -132,16 +133,15 @@ fn is_stale(reply: Reply) -> Bool {
 }
 
 // Noor replaces Lee everywhere but in C.
-fn handover(docket: Docket) -> Text {
-  in_all_cases(docket.people.lee.id, docket.people.noor.id, [docket.c])
+fn handover(scene: ThreeCases) -> Text {
+  in_all_cases(scene.people.lee.id, scene.people.noor.id, [scene.c])
 }
 
 test "any clerk can confirm a preview once, even after other changes and a restart" {
   with_server(() => {
-    docket = new_docket()
-    shown = decoded<Preview>(preview(handover(docket)))
-    everywhere =
-      decoded<Preview>(preview(in_all_cases(docket.people.lee.id, docket.people.noor.id)))
+    scene = new_three_cases()
+    shown = decoded<Preview>(preview(handover(scene)))
+    everywhere = decoded<Preview>(preview(in_all_cases(scene.people.lee.id, scene.people.noor.id)))
     expect shown.refused == [] and shown.cases == everywhere.cases
     expect shown.clashes == everywhere.clashes
 
@@ -149,17 +149,17 @@ test "any clerk can confirm a preview once, even after other changes and a resta
     fingerprint = shown.fingerprint else panic("nothing was refused")
     expect fingerprint == "1c2f4dcd7b4d8c39fa4885c5d1b41b4c8b591383ab5425412afaac4325e9cfec"
 
-    _ = court.new_notice(docket.c, docket.di)
+    _ = court.new_notice(scene.c, scene.di)
     kill()
     start([])
     (kim, body) =
-      (court.add_clerk("kim").client, with_field(handover(docket), "fingerprint", fingerprint))
+      (court.add_clerk("kim").client, with_field(handover(scene), "fingerprint", fingerprint))
     keyed = kim.with_header("idempotency-key", "k")
     reply = keyed.post("/substitutions", body)
     recorded = decoded<Recorded>(reply)
     expect reply.status() == 201
     expect recorded.cases == shown.cases and recorded.clashes == shown.clashes
-    expect caseload(docket.people.lee.id) == [docket.c]
+    expect caseload(scene.people.lee.id) == [scene.c]
 
     repeat = keyed.post("/substitutions", body)
     expect repeat.status() == 201 and repeat.body == reply.body
@@ -176,20 +176,20 @@ type Meanwhile =
   | exception_left
   | hearing_ended
 
-fn happen(docket: Docket, meanwhile: Meanwhile) {
-  (lee, noor, ann) = (docket.people.lee.id, docket.people.noor.id, docket.people.ann)
+fn happen(scene: ThreeCases, meanwhile: Meanwhile) {
+  (lee, noor, ann) = (scene.people.lee.id, scene.people.noor.id, scene.people.ann)
   reply = match meanwhile {
-    :notice_issued => court.post_notice(docket.a, docket.bo)
-    :notice_delivered => court.deliver(clerk(), docket.notice, lee)
-    :clash_canceled => court.post_cancellation(docket.hearing_c)
+    :notice_issued => court.post_notice(scene.a, scene.bo)
+    :notice_delivered => court.deliver(clerk(), scene.notice, lee)
+    :clash_canceled => court.post_cancellation(scene.hearing_c)
     :case_joined => {
       id = court.new_case("27-CV-4")
       substitute(none, lee, [select(id, [new_party(id, ann, "plaintiff")])])
     }
     :other_side_joined => {
-      substitute(none, noor, [select(docket.b, [new_party(docket.b, ann, "plaintiff")])])
+      substitute(none, noor, [select(scene.b, [new_party(scene.b, ann, "plaintiff")])])
     }
-    :exception_left => substitute(lee, none, [whole(docket.c)])
+    :exception_left => substitute(lee, none, [whole(scene.c)])
     :hearing_ended => return wait(25h)
   }
 
@@ -199,9 +199,9 @@ fn happen(docket: Docket, meanwhile: Meanwhile) {
 test "a preview is stale once the reply would differ, and confirming it then changes nothing" {
   meanwhile = each(Meanwhile.all)
   with_server(() => {
-    docket = new_docket()
-    body = previewed(handover(docket))
-    happen(docket, meanwhile)
+    scene = new_three_cases()
+    body = previewed(handover(scene))
+    happen(scene, meanwhile)
     before = saved_rows()
     expect is_stale(record(body)) and saved_rows() == before
   })
@@ -210,14 +210,14 @@ test "a preview is stale once the reply would differ, and confirming it then cha
 test "a made-up fingerprint is stale whatever is selected, but a 400 or a 403 comes first" {
   fingerprint = each("x", "", "\0", "x".repeat(1000))
   with_server(() => {
-    docket = new_docket()
-    (lee, noor, before) = (docket.people.lee, docket.people.noor.id, saved_rows())
+    scene = new_three_cases()
+    (lee, noor, before) = (scene.people.lee, scene.people.noor.id, saved_rows())
     for body in [
-      handover(docket),
+      handover(scene),
       in_all_cases(lee.id, noor),
-      in_all_cases(noor, none, [docket.a]),
+      in_all_cases(noor, none, [scene.a]),
       substitution(lee.id, noor, [whole(9999)]),
-      substitution(lee.id, noor, [select(docket.a, [docket.cy])]),
+      substitution(lee.id, noor, [select(scene.a, [scene.cy])]),
     ] {
       expect is_stale(record(with_field(body, "fingerprint", fingerprint)))
     }
@@ -226,46 +226,46 @@ test "a made-up fingerprint is stale whatever is selected, but a 400 or a 403 co
       expect record(with_field(body, "fingerprint", fingerprint)).status() == 400
     }
 
-    body = with_field(handover(docket), "fingerprint", fingerprint)
+    body = with_field(handover(scene), "fingerprint", fingerprint)
     expect lee.client.post("/substitutions", body).status() == 403
-    expect preview(body).body == preview(handover(docket)).body
+    expect preview(body).body == preview(handover(scene)).body
     expect saved_rows() == before
   })
 }
 
 test "a fingerprint is for the same lawyers, however the cases are selected" {
   with_server(() => {
-    docket = new_docket()
-    (lee, mia) = (docket.people.lee.id, docket.people.mia.id)
-    _ = substitute(none, mia, [select(docket.b, [docket.cy])])
+    scene = new_three_cases()
+    (lee, mia) = (scene.people.lee.id, scene.people.mia.id)
+    _ = substitute(none, mia, [select(scene.b, [scene.cy])])
 
     // Mia is co-counsel already, so replacing Lee with her has the same reply as his withdrawal.
     (withdrawal, replacement) =
-      (in_all_cases(lee, none, [docket.a, docket.c]), substitution(lee, mia, [whole(docket.b)]))
+      (in_all_cases(lee, none, [scene.a, scene.c]), substitution(lee, mia, [whole(scene.b)]))
     (shown, other) = (decoded<Preview>(preview(withdrawal)), decoded<Preview>(preview(replacement)))
     expect shown.cases == other.cases and shown.clashes == other.clashes
     expect is_stale(record(with_field(replacement, "fingerprint", shown.fingerprint)))
 
-    named = substitution(lee, none, [select(docket.b, [docket.cy])])
+    named = substitution(lee, none, [select(scene.b, [scene.cy])])
     expect record(with_field(named, "fingerprint", shown.fingerprint)).status() == 201
   })
 }
 
 test "a withdrawal from all cases is previewed and confirmed" {
   with_server(() => {
-    docket = new_docket()
-    body = in_all_cases(docket.people.lee.id, none)
+    scene = new_three_cases()
+    body = in_all_cases(scene.people.lee.id, none)
     shown = decoded<Preview>(preview(body))
-    expect shown.cases.map(report => report.case_id) == [docket.a, docket.b, docket.c]
+    expect shown.cases.map(report => report.case_id) == [scene.a, scene.b, scene.c]
     clients = shown.cases.flat_map(report => copy report.parties)
-    expect clients.map(party => party.id) == [docket.ann, docket.bo, docket.cy, docket.di]
+    expect clients.map(party => party.id) == [scene.ann, scene.bo, scene.cy, scene.di]
     expect clients.all(party => party.standing == "self_represented")
     expect shown.cases[0].redirected_notices
-      == [Redirected { notice_id: docket.notice, recipient_id: docket.people.ann.id }]
+      == [Redirected { notice_id: scene.notice, recipient_id: scene.people.ann.id }]
     expect shown.clashes == []
 
     expect record(with_field(body, "fingerprint", shown.fingerprint)).status() == 201
-    expect caseload(docket.people.lee.id) == []
+    expect caseload(scene.people.lee.id) == []
     expect record(body).text_at("code") == "not_counsel"
   })
 }
@@ -276,24 +276,24 @@ type Rival = notice | delivery | second_confirmation | change_elsewhere | closin
 test "a confirmation that races another write does just what was previewed, or nothing" {
   (rival, delay) = (each(Rival.all), 600ms * each(-1..=3))
   with_server(() => {
-    docket = new_docket()
-    (lee, noor) = (docket.people.lee.id, docket.people.noor.id)
+    scene = new_three_cases()
+    (lee, noor) = (scene.people.lee.id, scene.people.noor.id)
 
     // This has ended by the race, so whichever change to A's roster has its turn first closes it.
-    _ = court.new_hearing(docket.a, 9, 10)
+    _ = court.new_hearing(scene.a, 9, 10)
     wait(1h)
-    (shown, body) = (decoded<Preview>(preview(handover(docket))), previewed(handover(docket)))
+    (shown, body) = (decoded<Preview>(preview(handover(scene))), previewed(handover(scene)))
 
     (reply, other, _) = race(
       delay,
       () => record(body),
       () => match rival {
-        :notice => court.post_notice(docket.a, docket.bo)
-        :delivery => court.deliver(clerk(), docket.notice, lee)
+        :notice => court.post_notice(scene.a, scene.bo)
+        :delivery => court.deliver(clerk(), scene.notice, lee)
         :second_confirmation => record(body)
-        :change_elsewhere => substitute(none, docket.people.mia.id, [select(docket.c, [docket.di])])
-        :closing_a_hearing => court.put_recipient(docket.a, docket.ann, lee)
-        :move => court.put_time(docket.hearing_c, court.hour(14), court.hour(15))
+        :change_elsewhere => substitute(none, scene.people.mia.id, [select(scene.c, [scene.di])])
+        :closing_a_hearing => court.put_recipient(scene.a, scene.ann, lee)
+        :move => court.put_time(scene.hearing_c, court.hour(14), court.hour(15))
       },
     )
 
@@ -313,6 +313,6 @@ test "a confirmation that races another write does just what was previewed, or n
     }
 
     is_handed_over = is_done or rival is :second_confirmation
-    expect caseload(lee) == if is_handed_over { [docket.c] } else { [docket.a, docket.b, docket.c] }
+    expect caseload(lee) == if is_handed_over { [scene.c] } else { [scene.a, scene.b, scene.c] }
   })
 }

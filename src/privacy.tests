@@ -4,9 +4,10 @@ import keys
 import server/scenarios { wait }
 import server/two_worlds
 import ./court {
-  add_lawyer, cast, clerk, deliver, new_hearing, new_lawsuit, new_notice, post_hearing, post_notice,
-  substitute, whole, with_server,
+  add_lawyer, cast, deliver, new_hearing, new_notice, post_hearing, post_notice, substitute, whole,
+  with_server,
 }
+import ./scenes { new_lawsuit }
 
 with scenarios
 with Keys, keys.KeyChecks = court.test_keys()

@@ -3,9 +3,10 @@ import keys
 import tasks
 import server/scenarios { wait }
 import ./court {
-  Cast, cast, clerk, new_case, new_hearing, new_notice, new_party, post_dismissal, post_party,
-  rooms, select, strike, substitute, with_server,
+  cast, clerk, new_case, new_hearing, new_notice, new_party, post_dismissal, post_party, rooms,
+  select, strike, substitute, with_server,
 }
+import ./scenes { new_unrepresented_case }
 
 with scenarios
 with Keys, keys.KeyChecks = court.test_keys()
@@ -35,22 +36,10 @@ test "someone who was added to the wrong side is struck, and added to the right 
   })
 }
 
-// The ids of a case in which Ann sues Bo, and of its parties. Neither has a lawyer.
-data Dispute { id: Int, ann: Int, bo: Int }
-
-fn new_dispute(people: Cast) -> Dispute {
-  id = new_case("1")
-  Dispute {
-    id,
-    ann: new_party(id, people.ann, "plaintiff"),
-    bo: new_party(id, people.bo, "defendant"),
-  }
-}
-
 test "a lawyer who was entered for the wrong party is struck, and joins for the right one" {
   with_server(() => {
     people = cast()
-    (lee, suit) = (people.lee.id, new_dispute(people))
+    (lee, suit) = (people.lee.id, new_unrepresented_case(people))
     (hearing, _) = (new_hearing(suit.id, 10, 11), new_notice(suit.id, suit.bo))
     _ = substitute(none, lee, [select(suit.id, [suit.bo])])
     _ = substitute(lee, none, [select(suit.id, [suit.bo])])
@@ -69,7 +58,7 @@ test "a lawyer who had a seat once a hearing began can't be struck, even if it's
   canceled = each(Canceled.all)
   with_server(() => {
     people = cast()
-    (lee, suit) = (people.lee.id, new_dispute(people))
+    (lee, suit) = (people.lee.id, new_unrepresented_case(people))
     wait(1m)
     (hearing, _) = (new_hearing(suit.id, 9, 10), new_notice(suit.id, suit.bo))
 
@@ -92,7 +81,7 @@ test "a lawyer who had a seat once a hearing began can't be struck, even if it's
 test "a delivered notice keeps both its recipient and its party on the record" {
   with_server(() => {
     people = cast()
-    (lee, suit) = (people.lee.id, new_dispute(people))
+    (lee, suit) = (people.lee.id, new_unrepresented_case(people))
     _ = substitute(none, lee, [select(suit.id, [suit.bo])])
     _ = court.deliver(clerk(), new_notice(suit.id, suit.bo), lee)
     _ = post_dismissal(suit.id, suit.bo)
@@ -109,7 +98,7 @@ test "a strike and a write that races it act as if one came first" {
   (rival, at) = (each(Rival.all), each(0, 1))
   with_server(() => {
     people = cast()
-    (lee, suit) = (people.lee, new_dispute(people))
+    (lee, suit) = (people.lee, new_unrepresented_case(people))
     hearing = new_hearing(suit.id, 10, 11)
     party_id = new_party(suit.id, lee, "defendant")
     _ = post_dismissal(suit.id, party_id)

@@ -1,10 +1,9 @@
 import keys
 import tasks
 import server/scenarios { wait }
-import ./court {
-  Lawsuit, add_lawyer, cast, clerk, new_hearing, new_lawsuit, substitute, whole, with_server,
-}
+import ./court { cast, clerk, new_hearing, substitute, whole, with_server }
 import ./replies { Recorded, decoded, hearing_ids }
+import ./scenes { Lawsuit, new_lawsuit }
 
 with scenarios
 with Keys, keys.KeyChecks = court.test_keys()

@@ -4,11 +4,10 @@ import tasks
 import server/scenarios { Reply, wait }
 import server/test_db
 import ./court {
-  Cast, clerk, in_all_cases, new_case, new_hearing, new_party, record, select, substitute,
-  with_server,
+  Cast, in_all_cases, new_case, new_hearing, new_party, record, select, substitute, with_server,
 }
-import ./matters { Write, new_matter }
 import ./races { race, slow_database }
+import ./scenes { Write, new_every_write_case }
 
 with scenarios
 with Keys, keys.KeyChecks = court.test_keys()
@@ -45,8 +44,8 @@ test "no kind of write in other cases makes a handover run again, or is refused 
   write = each(Write.all)
   with_server(() => {
     (people, strangers) = (court.cast(), court.cast())
-    _ = new_matter(people, "own")
-    others = List.filled_by(4, at => new_matter(strangers, "{at}"))
+    _ = new_every_write_case(people, "own")
+    others = List.filled_by(4, at => new_every_write_case(strangers, "{at}"))
 
     slow_database()
     alone = time_handover(people.lee.id, people.noor.id)
@@ -90,16 +89,15 @@ test "two writes that race in one case do just what they would have done in turn
   delay = 400ms * each(0..3)
   var raced = List<Text>(), order = [0, 1]
   with_server(() => {
-    matter = new_matter(court.cast(), "1")
-    (reply, other, is_first) =
-      race(delay, () => matter.send(writes[0]), () => matter.send(writes[1]))
+    scene = new_every_write_case(court.cast(), "1")
+    (reply, other, is_first) = race(delay, () => scene.send(writes[0]), () => scene.send(writes[1]))
     if not is_first { order = [1, 0] }
     raced = outcome(if is_first { [reply, other] } else { [other, reply] })
   })
 
   with_server(() => {
-    matter = new_matter(court.cast(), "1")
-    expect outcome(order.map(turn => matter.send(writes[turn]))) == raced
+    scene = new_every_write_case(court.cast(), "1")
+    expect outcome(order.map(turn => scene.send(writes[turn]))) == raced
   })
 }
 
@@ -107,7 +105,7 @@ test "a handover of all cases that races a dismissal takes those that are still 
   delay = 200ms * each(-3..=3)
   with_server(() => {
     people = court.cast()
-    (kept, lost) = (new_matter(people, "1"), new_matter(people, "2"))
+    (kept, lost) = (new_every_write_case(people, "1"), new_every_write_case(people, "2"))
     body = in_all_cases(people.lee.id, people.noor.id)
     (handover, dismissal, _) = race(delay, () => record(body), () => lost.send(:dismiss))
 
