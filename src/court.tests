@@ -226,3 +226,17 @@ pub fn saved_rows() -> List<List<Text?>> {
     order by 1
     """)
 }
+
+pub fn closed_hearings() -> List<Text> {
+  test_db.rows("select id from hearing where is_closed order by id").filter_map(row => row[0])
+}
+
+// The number of the case and the name of the person, for each seat that the database remembers.
+pub fn past_seats() -> List<Text> {
+  test_db.rows("""
+    select number || ' ' || name
+    from past_seat join account on account.id = account_id join court_case on court_case.id = case_id
+    order by 1
+    """)
+    .filter_map(row => row[0])
+}
