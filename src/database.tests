@@ -1,14 +1,11 @@
-// The tests that cross all of the routes: failures, the database's own rules, and who may do what.
+// The rules that the database keeps by itself, whichever route writes to it.
 import keys
 import sql
 import time
-import server/access_test { Customer }
-import server/db { Schema }
-import server/scenarios { Reply, wait }
+import server/scenarios { wait }
 import server/test_db
 import ./court {
-  Cast, cast, clerk, closed_hearings, past_seats, new_hearing, new_notice, substitute, whole,
-  with_server,
+  cast, clerk, closed_hearings, new_hearing, new_notice, past_seats, substitute, whole, with_server,
 }
 import ./races
 import ./scenes { new_lawsuit }
@@ -16,39 +13,15 @@ import ./scenes { new_lawsuit }
 with scenarios
 with Keys, keys.KeyChecks = court.test_keys()
 
-test "a substitution is whole or absent after a fault, and a retry records it once" {
-  set_time_limit(5m)
-  with_server(() => {
-    people = cast()
-    (lee, noor) = (people.lee.id, people.noor.id)
-    suits = [new_lawsuit(people, "1"), new_lawsuit(people, "2")]
-    for suit in suits {
-      _ = (new_hearing(suit.id, 10, 23), new_notice(suit.id, suit.ann))
-    }
-
-    body = court.substitution(lee, noor, suits.map(suit => whole(suit.id)))
-    retrying = clerk().with_header("idempotency-key", "k")
-
-    _ = simulate(() => retrying.post("/substitutions", body))
-    expect mentions(lee) + mentions(noor) == 8 and mentions(noor) % 8 == 0
-
-    reply = retrying.post("/substitutions", body)
-    expect reply.status() == 201 and reply.int_at("clashes.size") == 1
-    expect mentions(lee) == 0 and mentions(noor) == 8
-    expect test_db.rows("select id from substitution where incoming_id = {noor}").size == 1
-  })
+// No route sends the statements that this is given. They stand for a later mistake, or for a repair
+// by hand.
+fn breaks(rule: Str, statement: Sql) -> Bool {
+  with db.Pool = db.new_pool(), db.Db = test_db.of_scene() {
+    _ = db.execute(db.unchecked(statement)) catch e { return "{e.detail()}".contains(rule) }
+    false
+  }
 }
 
-// Counts this lawyer's clients, invitations and notices.
-fn mentions(lawyer: Int) -> Int {
-  test_db.rows("""
-    select 1 from party where {lawyer} = any(lawyer_ids)
-    union all select 1 from invitation where person_id = {lawyer}
-    union all select 1 from notice where recipient_id = {lawyer}
-    """).size
-}
-
-// No route sends these statements. They stand for a later mistake, or for a repair by hand.
 test "the database refuses a write that breaks a rule" {
   with_server(() => {
     people = cast()
@@ -292,102 +265,4 @@ test "the database remembers who had a seat at a hearing that's put off once it 
 
     expect past_seats() == ["1 cy", "1 mia"]
   })
-}
-
-fn breaks(rule: Str, statement: Sql) -> Bool {
-  with db.Pool = db.new_pool(), db.Db = test_db.of_scene() {
-    _ = db.execute(db.unchecked(statement)) catch e { return "{e.detail()}".contains(rule) }
-    false
-  }
-}
-
-// Each customer is a litigant and their lawyer, with a case of their own.
-fn set_up_customer(name: Str) -> Customer {
-  (litigant, lawyer) = (court.add_litigant("{name} litigant"), court.add_lawyer("{name} lawyer"))
-  case_id = court.new_case(name)
-  party_id = court.new_party(case_id, litigant, "plaintiff")
-  both = [party_id, court.new_party(case_id, court.add_litigant("{name} spouse"), "plaintiff")]
-  former = court.add_lawyer("{name} former lawyer")
-  _ = substitute(none, former.id, [court.select(case_id, both)])
-  replacing = court.substitution(former.id, lawyer.id, [court.select(case_id, both)])
-  _ = court.record(court.previewed(court.with_field(replacing, "all_cases", false)))
-  (_, moved) = (new_hearing(case_id, 10, 12, both), new_hearing(case_id, 14, 15))
-  _ = court.put_time(moved, court.hour(11), court.hour(12))
-  _ = court.deliver(lawyer.client, new_notice(case_id, party_id), lawyer.id)
-  _ = new_notice(case_id, party_id)
-
-  // The former lawyer comes and goes again, so that there's still someone to strike.
-  _ = court.strike(case_id, former.id)
-  kept = ["second", "third"].map(number => {
-    id = court.new_case("{name} {number}")
-    court.select(id, [court.new_party(id, litigant, "plaintiff")])
-  })
-
-  _ = substitute(none, former.id, kept + [court.select(case_id, both)])
-  leaving = court.in_all_cases(former.id, none, kept.map(selected => selected.case_id))
-  _ = court.preview(court.previewed(court.substitution(former.id, none, kept)))
-  _ = court.record(court.previewed(leaving))
-  Customer {
-    people: [lawyer.client, litigant.client],
-    staff: [clerk(), court.add_clerk("{name} clerk").client],
-    staff_only: [
-      "POST /accounts",
-      "POST /accounts/:id/token",
-      "POST /cases",
-      "POST PUT DELETE /cases/:id/*",
-      "GET /cases/:id/substitutions",
-      "PUT /hearings/:id/time",
-      "POST /hearings/:id/cancellation",
-      "POST /substitutions",
-      "POST /substitutions/preview",
-    ],
-  }
-}
-
-// This finds each route by itself, including any that are added later.
-test "each route keeps one case's people from another's" {
-  set_time_limit(5m)
-  access_test.run(with_server, set_up_customer)
-}
-
-// The database is 100 ms away here, so a wait for each case, client or hearing would add 6 s. That
-// many cases or hearings also take more than one batch.
-test "no write waits for the database once for each case, party or hearing" {
-  (case_count, client_count, hearing_count) = each((60, 1, 1), (1, 60, 1), (1, 1, 60))
-  with_server(() => {
-    Cast { cy, lee, mia, noor, .. } = cast()
-    clients = List.filled_by(client_count, at => court.add_litigant("client {at}"))
-    cases = List.filled_by(case_count, at => {
-      id = court.new_case("{at}")
-      party_ids = clients.map(client => court.new_party(id, client, "plaintiff"))
-      for party_id in party_ids { _ = new_notice(id, party_id) }
-      for _ in 0..hearing_count { _ = new_hearing(id, 10, 11) }
-      court.select(id, party_ids)
-    })
-
-    races.slow_database()
-    _ = promptly(() => substitute(none, lee.id, cases))
-    _ = promptly(() => court.preview(court.in_all_cases(lee.id, noor.id)))
-    _ = promptly(() => court.preview(court.substitution(noor.id, lee.id, cases)))
-    _ = promptly(() => substitute(lee.id, noor.id, cases))
-    _ = promptly(() => substitute(noor.id, none, cases))
-
-    case_id = cases[0].case_id
-    party_id = promptly(() => court.post_party(case_id, cy.id, "defendant")).int_at("id")
-    _ = promptly(() => substitute(none, mia.id, [court.select(case_id, [party_id])]))
-    _ = promptly(() => court.put_recipient(case_id, party_id, mia.id))
-    hearing_id = promptly(() => court.post_hearing(case_id, 11, 12)).int_at("id")
-    _ = promptly(() => court.put_time(hearing_id, court.hour(12), court.hour(13)))
-    _ = promptly(() => court.post_cancellation(hearing_id))
-    _ = promptly(() => court.post_dismissal(case_id, party_id))
-    _ = promptly(() => court.strike(case_id, cy.id))
-  })
-}
-
-fn promptly(write: fn() -> Reply) -> Reply {
-  began = Clock.monotonic()
-  reply = write()
-  expect reply.status() is 200 | 201 | 204
-  expect Clock.monotonic() - began < 4s
-  reply
 }
