@@ -99,7 +99,7 @@ pub fn Timing.settle(edit self, edit tx: Tx, locked: Locked) -> Set<Int> {
   if ends.is_empty() { return Set() }
 
   now = database.now(edit tx)
-  window = window_among(ends, now, now + allowance(Clock.monotonic() - @began))
+  window = among(ends, now, now + allowance(Clock.monotonic() - @began))
   @window = window
 
   var ended = Set<Int>(), to_come = List<HeldBack>()
@@ -145,7 +145,7 @@ data Window is Row { opens_at: Moment, closes_at: Moment? }
 fn allowance(work_so_far: Duration) -> Duration { work_so_far.clamp(0s, 10s) }
 
 // The rest of the change is expected to be done at `ready_at`.
-fn window_among(ends: [Moment], now: Moment, ready_at: Moment) -> Window {
+fn among(ends: [Moment], now: Moment, ready_at: Moment) -> Window {
   require now <= ready_at
 
   // No hearing ends while it's open, so the report is right whenever the commit comes.
