@@ -34,8 +34,7 @@
 ### Cases and parties
 - A case number is shown as it was typed. A search by a number that older cases share lists them all,
   and a search by an empty number lists none.
-- A case has two sides, with one room for each in every hearing. Co-defendants whose interests differ
-  share a room.
+- Each side has just one room in a hearing, so co-defendants whose interests differ share it.
 - A lawyer may be a party, and may represent others on that side. A clerk's account can't be a party
   or counsel.
 - Dismissing a party releases its lawyers. It still sees the case, and any notices, waiting or new, go
@@ -58,8 +57,7 @@
   to back don't clash.
 
 ### Hearings
-- A hearing has to end in the future, but may start in the past. A new one gets 400 if it ends before
-  it can be saved.
+- A new hearing gets 400 if it ends before it can be saved.
 - A hearing for the whole case also invites parties who are added later.
 - Canceling a hearing revokes its invitations, so only clerks see it afterward. Neither scheduling nor
   canceling issues a notice.
@@ -77,14 +75,6 @@
   listed twice.
 
 ### Notices
-- The service sends nothing itself. A notice waits until its recipient acknowledges it, or a clerk
-  records its delivery.
 - A notice that has been redirected can't be recorded as delivered to its earlier recipient.
 - A departing lawyer keeps the notices that were delivered to them, and the incoming one isn't shown
   those. A represented party isn't shown the notices that go to its lawyer.
-
-### Sizes
-- A request has up to 256 KiB, which is room to name about 30,000 parties in one substitution.
-- A substitution takes up to 1,000 cases, and a case has up to 1,000 parties, counting those that
-  were dismissed and not struck. In characters, a name has up to 200, a case number 100, a title or
-  a subject 500, and a notice's body 10,000.
