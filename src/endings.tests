@@ -2,7 +2,7 @@
 import keys
 import tasks
 import time
-import server/scenarios { Reply, set_peer, wait }
+import server/scenarios { set_peer, wait }
 import server/test_db
 import ./court {
   Cast, in_all_cases, new_case, new_hearing, new_hearing_at, new_party, record, rooms, select,

@@ -7,7 +7,7 @@ import server/db_group
 import server/http { Created, MaybeStaff, Staff }
 import server/owned
 import server/verbs { Verbs }
-import ./access { Cases, Locked }
+import ./access { Locked }
 import ./case_files
 import ./database
 import ./invitations { Invitation }
