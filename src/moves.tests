@@ -210,11 +210,13 @@ test "a move takes just the times that a new hearing does, however odd, and can 
 test "a hearing that ends while it's being moved stays ended" {
   with_server(() => {
     b = new_clashing_cases().b
+    races.slow_database()
+    since = scenarios.checkpoint()
     var statuses = Set<Int>()
-    for lead in 1..=20 {
+    for lead in 1..=40 {
       (began, ends_at) = (from_now(-1m), Clock.now() + 10s)
       id = new_hearing_at(b, began, time.format(ends_at))
-      races.slow_until(ends_at - 50ms * lead)
+      wait(ends_at - Clock.now() - 25ms * lead)
       reply = put_time(id, began, from_now(1h))
       statuses.add(reply.status())
       if reply.status() == 200 {
@@ -225,6 +227,9 @@ test "a hearing that ends while it's being moved stays ended" {
     }
 
     expect statuses == Set.of([200, 409])
+
+    // At least one passed the handler's check, and was refused at its commit.
+    expect since.was_logged("ended_hearing_stays_put")
   })
 }
 
@@ -300,7 +305,7 @@ test "of two moves that race, the later one's times are kept whole" {
 
 // H is about to end as the move is sent, and a substitution that comes after that would close it.
 test "a hearing that's extended during a substitution either follows it, or has ended" {
-  (delay, left) = (400ms * each(-3..=2), each(300ms, 700ms, 1100ms))
+  (delay, left) = (400ms * each(-3..=2), each(300ms, 700ms, 800ms, 1100ms))
   with_server(() => {
     scene = new_clashing_cases()
     Cast { lee, noor, .. } = scene.people
